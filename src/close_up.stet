@@ -1,0 +1,79 @@
+// Draws the paper around the ant, which stays near the left while the paper scrolls past.
+import extra/tui { Color, Frame, Style }
+import ./palette
+import ./race { Race, middle_step, steps_per_spot }
+import ./track { Lane, Spot }
+
+// A spot is as many columns wide as the ant has steps across it, so a step scrolls one column.
+const lane_rows = 3
+const paper_rows = track.lane_count * lane_rows
+
+// The paper, and a row for each of its edges.
+pub const rows = paper_rows + 2
+
+// The column of the middle of the ant.
+const ant_column = 12
+
+type Sprite = [Str; lane_rows]
+
+const blank: Sprite = ["     ", "     ", "    ·"]
+const seam: Sprite = ["┆    ", "┆    ", "┆   ·"]
+const start_line: Sprite = ["▀▄   ", "▀▄   ", "▀▄  ·"]
+
+const running_ant: [Sprite; 2] = [[` \|/╭`, "██━●█", ` /|\╰`], [` /|\╭`, "██━●█", ` \|/╰`]]
+
+// How one spot looks.
+type Tile { sprite: Sprite, color: Color, background: Color }
+
+pub fn draw(edit frame: Frame, race: Race) {
+  // The frame's first column is this many steps into the ant's spot.
+  first_step = race.step - ant_column
+  for distance in first_step.floor_div(steps_per_spot)
+      ..=(first_step + frame.columns) / steps_per_spot {
+    along = race.ant.ahead(distance).along
+    column = distance * steps_per_spot - first_step
+    edge = Style { color: palette.paper(along), background: palette.desk }
+    frame.put(column, 0, "▄".repeat(steps_per_spot), edge)
+    frame.put(column, rows - 1, "▀".repeat(steps_per_spot), edge)
+    for lane in 0..track.lane_count {
+      draw_tile(edit frame, column, top_row(lane), tile_at(Spot { along, lane }))
+    }
+  }
+
+  draw_ant(edit frame, race)
+}
+
+fn top_row(lane: Lane) -> Int { 1 + lane * lane_rows }
+
+fn tile_at(spot: Spot) -> Tile {
+  background = palette.paper(spot.along)
+  sprite = if spot.along == 0 {
+    start_line
+  } else if spot.along == track.paper_length {
+    seam
+  } else {
+    blank
+  }
+
+  Tile { sprite, color: palette.ruling, background }
+}
+
+fn draw_tile(edit frame: Frame, column: Int, row: Int, tile: Tile) {
+  style = Style { color: tile.color, background: tile.background }
+  for down, line in tile.sprite { frame.put(column, row + down, line, style) }
+}
+
+fn draw_ant(edit frame: Frame, race: Race) {
+  sprite = running_ant[if race.step < middle_step { 0 } else { 1 }]
+  for down, line in sprite {
+    for across, char in line.char_list() {
+      if char == ' ' { continue }
+
+      // The ant may be astride two spots, and each shows between its legs.
+      offset = across - middle_step
+      below = race.ant.ahead((race.step + offset).floor_div(steps_per_spot))
+      style = Style { color: palette.ant, background: tile_at(below).background, bold: true }
+      frame.put(ant_column + offset, top_row(race.ant.lane) + down, "{char}", style)
+    }
+  }
+}

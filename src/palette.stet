@@ -1,0 +1,15 @@
+// The game's colors. Everything that matters has a shape of its own too, for terminals with none.
+import extra/tui { Color, Style }
+import ./track { Along }
+
+pub const desk = Color.numbered(234)
+pub const ant = Color.numbered(124)
+pub const ruling = Color.numbered(251)
+
+pub const plain = Style { color: :numbered(253), background: desk }
+pub const quiet = Style { color: :numbered(244), background: desk }
+
+// The sheet was cream on one face and blue on the other before its ends were joined.
+pub fn paper(along: Along) -> Color {
+  if along < track.paper_length { :numbered(230) } else { :numbered(195) }
+}

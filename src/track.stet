@@ -1,0 +1,38 @@
+// The geometry of a paper loop with a half twist. Its one side is a route that's twice as long as
+// the paper, so each piece of paper is at two spots on the route.
+
+pub const paper_length = 36
+pub const route_length = 2 * paper_length
+pub const lane_count = 5
+pub const last_lane = lane_count - 1
+
+pub type Along = Int where 0 <= it < route_length
+
+// Lanes are counted from the ant's left.
+pub type Lane = Int where 0 <= it < lane_count
+
+pub data Spot { along: Along, lane: Lane }
+
+// Returns the spot on the other face of the same piece of paper.
+pub fn Spot.back(self) -> Spot {
+  // It's half the route away, and as far from one edge as this spot is from the other.
+  claim 2 * (result.along - @along).abs() == route_length
+  claim result.lane + @lane == lane_count - 1
+
+  Spot { along: (@along + paper_length) % route_length, lane: last_lane - @lane }
+}
+
+// Returns the spot that's this much further on in the same lane. A negative distance goes back.
+pub fn Spot.ahead(self, distance: Int) -> Spot {
+  Spot { along: (@along + distance.floor_mod(route_length)) % route_length, lane: @lane }
+}
+
+test "the back of the back is where you started" (spot: Spot) {
+  expect spot.back() != spot and spot.back().back() == spot
+}
+
+test "the route is a loop" {
+  expect Spot { along: 71, lane: 1 }.ahead(1) == Spot { along: 0, lane: 1 }
+  expect Spot { along: 0, lane: 1 }.ahead(-2) == Spot { along: 70, lane: 1 }
+  expect Spot { along: 40, lane: 1 }.back() == Spot { along: 4, lane: 3 }
+}
