@@ -19,6 +19,8 @@ type Sprite = [Str; lane_rows]
 const blank: Sprite = ["     ", "     ", "    ·"]
 const seam: Sprite = ["┆    ", "┆    ", "┆   ·"]
 const start_line: Sprite = ["▀▄   ", "▀▄   ", "▀▄  ·"]
+const hole: Sprite = ["▛▘ ▝▜", "     ", "▙▖ ▗▟"]
+const frayed: Sprite = [" ~  ~", "~  ~ ", "  ~ ·"]
 
 const running_ant: [Sprite; 2] = [[` \|/╭`, "██━●█", ` /|\╰`], [` /|\╭`, "██━●█", ` \|/╰`]]
 
@@ -36,26 +38,32 @@ pub fn draw(edit frame: Frame, race: Race) {
     frame.put(column, 0, "▄".repeat(steps_per_spot), edge)
     frame.put(column, rows - 1, "▀".repeat(steps_per_spot), edge)
     for lane in 0..track.lane_count {
-      draw_tile(edit frame, column, top_row(lane), tile_at(Spot { along, lane }))
+      draw_tile(edit frame, column, top_row(lane), tile_at(race, Spot { along, lane }))
     }
   }
 
   draw_ant(edit frame, race)
+  draw_remark(edit frame, race)
 }
 
 fn top_row(lane: Lane) -> Int { 1 + lane * lane_rows }
 
-fn tile_at(spot: Spot) -> Tile {
-  background = palette.paper(spot.along)
-  sprite = if spot.along == 0 {
-    start_line
-  } else if spot.along == track.paper_length {
-    seam
-  } else {
-    blank
+fn tile_at(race: Race, spot: Spot) -> Tile {
+  paper = palette.paper(spot.along)
+  if race.strip.has_hole(spot) {
+    return Tile { sprite: hole, color: paper, background: palette.desk }
   }
 
-  Tile { sprite, color: palette.ruling, background }
+  (sprite, color) = marks_at(race, spot)
+  Tile { sprite, color, background: paper }
+}
+
+// Returns what's on a spot that has no hole. Where there are several things, the first here shows.
+fn marks_at(race: Race, spot: Spot) -> (Sprite, Color) {
+  if race.strip.is_frayed(spot) { return (frayed, palette.fray) }
+  if spot.along == 0 { return (start_line, palette.ruling) }
+  if spot.along == track.paper_length { return (seam, palette.ruling) }
+  (blank, palette.ruling)
 }
 
 fn draw_tile(edit frame: Frame, column: Int, row: Int, tile: Tile) {
@@ -64,7 +72,13 @@ fn draw_tile(edit frame: Frame, column: Int, row: Int, tile: Tile) {
 }
 
 fn draw_ant(edit frame: Frame, race: Race) {
-  sprite = running_ant[if race.step < middle_step { 0 } else { 1 }]
+  is_first_pose = if race.activity is :running {
+    race.step < middle_step
+  } else {
+    race.busy_ticks % 8 < 4
+  }
+
+  sprite = running_ant[if is_first_pose { 0 } else { 1 }]
   for down, line in sprite {
     for across, char in line.char_list() {
       if char == ' ' { continue }
@@ -72,8 +86,26 @@ fn draw_ant(edit frame: Frame, race: Race) {
       // The ant may be astride two spots, and each shows between its legs.
       offset = across - middle_step
       below = race.ant.ahead((race.step + offset).floor_div(steps_per_spot))
-      style = Style { color: palette.ant, background: tile_at(below).background, bold: true }
+      color = if race.strip.has_hole(below) { palette.ant_in_hole } else { palette.ant }
+      style = Style { color, background: tile_at(race, below).background, bold: true }
       frame.put(ant_column + offset, top_row(race.ant.lane) + down, "{char}", style)
     }
   }
+}
+
+// Says why the ant has stopped. It goes behind the ant, so as not to hide what's coming.
+fn draw_remark(edit frame: Frame, race: Race) {
+  remark: Text = match race.activity {
+    :running | :landing => return
+    :chewing => chewing_bar(race)
+    :dazed => " dazed! "
+  }
+
+  frame.put(1, top_row(race.ant.lane) + 1, remark, palette.remark)
+}
+
+fn chewing_bar(race: Race) -> Text {
+  width = 8
+  left = (width * race.busy_ticks).ceil_div(race.ticks_to_chew())
+  "█".repeat(width - left) + "░".repeat(left)
 }

@@ -4,10 +4,13 @@ import ./track { Along }
 
 pub const desk = Color.numbered(234)
 pub const ant = Color.numbered(124)
+pub const ant_in_hole = Color.numbered(209)
+pub const fray = Color.numbered(180)
 pub const ruling = Color.numbered(251)
 
 pub const plain = Style { color: :numbered(253), background: desk }
 pub const quiet = Style { color: :numbered(244), background: desk }
+pub const remark = Style { color: :numbered(231), background: :numbered(94), bold: true }
 
 // The sheet was cream on one face and blue on the other before its ends were joined.
 pub fn paper(along: Along) -> Color {

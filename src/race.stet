@@ -1,4 +1,5 @@
 // The rules of one race, which moves on a tick at a time and knows nothing about the screen.
+import ./strip { Strip }
 import ./track { Lane, Spot }
 
 pub const ticks_per_second = 30
@@ -6,6 +7,13 @@ pub const ticks_per_second = 30
 // A running ant takes one step in each tick.
 pub const steps_per_spot = 5
 pub const middle_step = steps_per_spot / 2
+
+// Half a lap takes 180 ticks to run. Falling through an old hole costs more than chewing a new one,
+// or nobody would chew after the first lap. Frayed paper is quick, to tempt holes into touching.
+const chew_ticks = 45
+const frayed_chew_ticks = 12
+const landing_ticks = 12
+const daze_ticks = 90
 
 pub const start = Spot { along: 0, lane: track.lane_count / 2 }
 
@@ -16,27 +24,80 @@ pub table Direction | lanes: Int {
   right             | 1
 }
 
+// An ant that isn't running stays where it is along the route, but it can still change lanes.
+pub type Activity = running | chewing | landing | dazed
+
 pub type Race {
+  pub readonly strip: Strip,
   pub readonly ant: Spot = start,
   pub readonly step: Step = middle_step,  // how far across its spot the ant is
-  pub readonly distance: Size = 0,        // in spots, from the start
+  pub readonly distance: Size = 0,        // in spots from the start, with shortcuts
+  pub readonly activity: Activity = :running,
+  pub readonly busy_ticks: Size = 0,  // until an activity other than running is over
 }
 
-pub fn Race.new() -> Race { Race {} }
+pub fn Race.new() -> Race { Race { strip: Strip.new() } }
 
 pub fn Race.lap(self) -> Int { @distance / track.route_length + 1 }
 
-pub fn Race.tick(edit self) { @run() }
+// Returns how long it takes to chew through the spot that the ant is on.
+pub fn Race.ticks_to_chew(self) -> Size {
+  if @strip.is_frayed(@ant) { frayed_chew_ticks } else { chew_ticks }
+}
 
+pub fn Race.tick(edit self) {
+  if @activity is :running {
+    @run()
+  } else if @busy_ticks > 1 {
+    @busy_ticks -= 1
+  } else if @activity is :chewing {
+    @break_through()
+  } else {
+    @activity = :running
+  }
+}
+
+// Changes lanes, which gives up a chew.
 pub fn Race.steer(edit self, direction: Direction) {
   lane = Lane.of(@ant.lane + direction.lanes) else return
-  @ant = Spot { ..@ant, lane }
+  if @activity is :chewing { @activity = :running }
+  @enter(Spot { ..@ant, lane })
+}
+
+pub fn Race.chew(edit self) {
+  if @activity is :running and not @strip.has_hole(@ant) { @stop_for(:chewing, @ticks_to_chew()) }
 }
 
 fn Race.run(edit self) {
   @step = (@step + 1) % steps_per_spot
   if @step == 0 {
     @distance += 1
-    @ant = @ant.ahead(1)
+    @enter(@ant.ahead(1))
   }
+}
+
+fn Race.enter(edit self, spot: Spot) {
+  @ant = spot
+  if @strip.has_hole(spot) {
+    @drop_through()
+    @stop_for(:dazed, daze_ticks)
+  }
+}
+
+fn Race.break_through(edit self) {
+  @strip.punch(@ant)
+  @drop_through()
+  @stop_for(:landing, landing_ticks)
+}
+
+// The ant comes out clinging to the rim, so it only falls again if it enters another hole.
+fn Race.drop_through(edit self) {
+  @ant = @ant.back()
+  @distance += track.paper_length
+}
+
+fn Race.stop_for(edit self, activity: Activity, ticks: Size) {
+  @activity = activity
+  @busy_ticks = ticks
+  @step = middle_step
 }

@@ -17,3 +17,64 @@ test "the ant can't steer off the paper" {
   for _ in 0..9 { race.steer(:right) }
   expect race.ant.lane == 4
 }
+
+fn with_holes(holes: [Spot]) -> Race {
+  var race = Race.new()
+  for hole in holes { race.strip.punch(hole) }
+  race
+}
+
+test "chewing takes time, and then drops the ant half a lap away in the mirrored lane" {
+  var race = Race.new()
+  race.steer(:left)
+  race.chew()
+  race.wait(chew_ticks - 1)
+  expect race.ant == Spot { along: 0, lane: 1 } and race.strip.hole_count() == 0
+  race.wait(1)
+  expect race.ant == Spot { along: 36, lane: 3 } and race.strip.hole_count() == 1
+  race.wait(landing_ticks + steps_per_spot)
+  expect race.ant == Spot { along: 37, lane: 3 }
+}
+
+test "a held space bar neither restarts a chew nor chews the new hole" {
+  var race = Race.new()
+  for _ in 0..chew_ticks + landing_ticks + 2 {
+    race.chew()
+    race.tick()
+  }
+
+  expect race.strip.hole_count() == 1 and race.activity is :running
+}
+
+test "steering gives up a chew, and leaves no hole" {
+  var race = Race.new()
+  race.chew()
+  race.wait(chew_ticks - 1)
+  race.steer(:right)
+  race.wait(chew_ticks)
+  expect race.strip.hole_count() == 0 and race.ant == Spot { along: 9, lane: 3 }
+}
+
+test "frayed paper is quicker to chew" {
+  var race = with_holes([Spot { along: 1, lane: 1 }])
+  race.chew()
+  race.wait(frayed_chew_ticks)
+  expect race.strip.hole_count() == 2
+}
+
+test "a hole is still there half a lap later, and the ant falls through it" {
+  var race = Race.new()
+  race.chew()
+  race.wait(chew_ticks + landing_ticks + 36 * steps_per_spot)
+  expect race.ant == Spot { along: 36, lane: 2 } and race.activity is :dazed and race.lap() == 2
+  expect race.strip.hole_count() == 1
+}
+
+test "steering into a hole is a fall too, and a daze can't be steered off" {
+  var race = with_holes([Spot { along: 0, lane: 1 }])
+  race.steer(:left)
+  expect race.ant == Spot { along: 36, lane: 3 }
+  race.steer(:right)
+  race.wait(daze_ticks - 1)
+  expect race.ant == Spot { along: 36, lane: 4 } and race.activity is :dazed
+}

@@ -13,6 +13,10 @@ pub type Lane = Int where 0 <= it < lane_count
 
 pub data Spot { along: Along, lane: Lane }
 
+pub const all_spots: List<Spot> = List.filled_by(route_length * lane_count, index => {
+  Spot { along: index / lane_count, lane: index % lane_count }
+})
+
 // Returns the spot on the other face of the same piece of paper.
 pub fn Spot.back(self) -> Spot {
   // It's half the route away, and as far from one edge as this spot is from the other.
@@ -25,6 +29,16 @@ pub fn Spot.back(self) -> Spot {
 // Returns the spot that's this much further on in the same lane. A negative distance goes back.
 pub fn Spot.ahead(self, distance: Int) -> Spot {
   Spot { along: (@along + distance.floor_mod(route_length)) % route_length, lane: @lane }
+}
+
+// Returns how far an ant has to run from this spot to draw level with `other`.
+pub fn Spot.distance_to(self, other: Spot) -> Along {
+  if other.along >= @along { other.along - @along } else { other.along + route_length - @along }
+}
+
+// Two spots touch if they share a side or a corner.
+pub fn Spot.touches(self, other: Spot) -> Bool {
+  (@lane - other.lane).abs() <= 1 and min(@distance_to(other), other.distance_to(self)) <= 1
 }
 
 test "the back of the back is where you started" (spot: Spot) {

@@ -12,6 +12,7 @@ pub fn show(edit race: Race) {
   if ui.every("tick", tick) { race.tick() }
   if is_any_pressed([:up, :char('w'), :char('k')]) { race.steer(:left) }
   if is_any_pressed([:down, :char('s'), :char('j')]) { race.steer(:right) }
+  if ui.is_pressed(:char(' ')) { race.chew() }
   if ui.is_pressed(:char('q')) { ui.quit() }
   ui.canvas((edit frame) => draw_race(edit frame, race))
 }
@@ -20,10 +21,10 @@ fn is_any_pressed(keys: [Key]) -> Bool { keys.any(key => ui.is_pressed(key)) }
 
 fn draw_race(edit frame: Frame, race: Race) {
   for row in 0..frame.rows { frame.put(0, row, " ".repeat(frame.columns), palette.plain) }
-  frame.put(1, 0, "Lap {race.lap()}", palette.plain)
+  frame.put(1, 0, "Lap {race.lap()}   Holes {race.strip.hole_count()}", palette.plain)
 
   var paper = Frame.new((frame.columns, close_up.rows))
   close_up.draw(edit paper, race)
   frame.put_frame(0, 1, paper)
-  frame.put(1, 23, "↑↓ steer  q quit", palette.quiet)
+  frame.put(1, 23, "↑↓ steer  space chew  q quit", palette.quiet)
 }

@@ -47,3 +47,14 @@ test "the ant runs by itself, at six spots a second" {
   player.wait(ticks_per_second)
   expect player.race.ant.along == 6
 }
+
+test "space chews, with a bar that fills, and the hole is drawn" {
+  var player = Player.new()
+  player.press(up + " ")
+  player.wait(23)
+  expect player.screen().contains("████░░░░")
+  player.wait(22)
+  expect player.ant_row() == 12 and player.screen().contains("Holes 1")
+  player.wait(20)
+  expect player.screen().contains("▛▘ ▝▜")
+}

@@ -1,0 +1,43 @@
+// The paper, and the holes that have been chewed in it.
+import ./track { Spot }
+
+// `openings` has both mouths of each hole.
+pub type Strip { pub readonly openings: Set<Spot> = Set() }
+  // Every hole goes right through the paper.
+  claim every spot in @openings { @openings.has(spot.back()) }
+
+pub fn Strip.new() -> Strip { Strip {} }
+
+pub fn Strip.has_hole(self, spot: Spot) -> Bool { @openings.has(spot) }
+
+pub fn Strip.hole_count(self) -> Int { @openings.size / 2 }
+
+// Paper that touches a hole is frayed.
+pub fn Strip.is_frayed(self, spot: Spot) -> Bool {
+  not @has_hole(spot) and @openings.any(opening => opening.touches(spot))
+}
+
+pub fn Strip.punch(edit self, spot: Spot) {
+  // The hole opens at these two spots, and no other spot changes.
+  claim every other: Spot {
+    @has_hole(other) == ((old self).has_hole(other) or other == spot or other == spot.back())
+  }
+
+  @openings.add(spot)
+  @openings.add(spot.back())
+}
+
+test "a hole opens half the route away, mirrored" {
+  var strip = Strip.new()
+  strip.punch(Spot { along: 50, lane: 0 })
+  expect strip.openings == Set.of([Spot { along: 50, lane: 0 }, Spot { along: 14, lane: 4 }])
+  expect strip.hole_count() == 1
+}
+
+test "a hole frays the eight spots around it, on both faces" {
+  var strip = Strip.new()
+  strip.punch(Spot { along: 0, lane: 1 })
+  expect track.all_spots.count(spot => strip.is_frayed(spot)) == 16
+  expect strip.is_frayed(Spot { along: 71, lane: 0 })
+  expect strip.is_frayed(Spot { along: 35, lane: 4 })
+}
