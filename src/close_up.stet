@@ -21,6 +21,7 @@ const seam: Sprite = ["┆    ", "┆    ", "┆   ·"]
 const start_line: Sprite = ["▀▄   ", "▀▄   ", "▀▄  ·"]
 const hole: Sprite = ["▛▘ ▝▜", "     ", "▙▖ ▗▟"]
 const frayed: Sprite = [" ~  ~", "~  ~ ", "  ~ ·"]
+const last_thread: Sprite = ["! ! !", " ! ! ", "! ! !"]
 
 const running_ant: [Sprite; 2] = [[` \|/╭`, "██━●█", ` /|\╰`], [` /|\╭`, "██━●█", ` \|/╰`]]
 
@@ -60,7 +61,14 @@ fn tile_at(race: Race, spot: Spot) -> Tile {
 
 // Returns what's on a spot that has no hole. Where there are several things, the first here shows.
 fn marks_at(race: Race, spot: Spot) -> (Sprite, Color) {
-  if race.strip.is_frayed(spot) { return (frayed, palette.fray) }
+  if race.strip.is_frayed(spot) {
+    return if race.strip.would_tear_at(spot) {
+      (last_thread, palette.danger)
+    } else {
+      (frayed, palette.fray)
+    }
+  }
+
   if spot.along == 0 { return (start_line, palette.ruling) }
   if spot.along == track.paper_length { return (seam, palette.ruling) }
   (blank, palette.ruling)

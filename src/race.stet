@@ -27,6 +27,8 @@ pub table Direction | lanes: Int {
 // An ant that isn't running stays where it is along the route, but it can still change lanes.
 pub type Activity = running | chewing | landing | dazed
 
+pub type Ending = torn
+
 pub type Race {
   pub readonly strip: Strip,
   pub readonly ant: Spot = start,
@@ -34,9 +36,12 @@ pub type Race {
   pub readonly distance: Size = 0,        // in spots from the start, with shortcuts
   pub readonly activity: Activity = :running,
   pub readonly busy_ticks: Size = 0,  // until an activity other than running is over
+  pub readonly ending: Ending? = none,
 }
 
 pub fn Race.new() -> Race { Race { strip: Strip.new() } }
+
+pub fn Race.is_over(self) -> Bool { @ending is not none }
 
 pub fn Race.lap(self) -> Int { @distance / track.route_length + 1 }
 
@@ -46,6 +51,7 @@ pub fn Race.ticks_to_chew(self) -> Size {
 }
 
 pub fn Race.tick(edit self) {
+  if @is_over() { return }
   if @activity is :running {
     @run()
   } else if @busy_ticks > 1 {
@@ -59,12 +65,14 @@ pub fn Race.tick(edit self) {
 
 // Changes lanes, which gives up a chew.
 pub fn Race.steer(edit self, direction: Direction) {
+  if @is_over() { return }
   lane = Lane.of(@ant.lane + direction.lanes) else return
   if @activity is :chewing { @activity = :running }
   @enter(Spot { ..@ant, lane })
 }
 
 pub fn Race.chew(edit self) {
+  if @is_over() { return }
   if @activity is :running and not @strip.has_hole(@ant) { @stop_for(:chewing, @ticks_to_chew()) }
 }
 
@@ -86,6 +94,11 @@ fn Race.enter(edit self, spot: Spot) {
 
 fn Race.break_through(edit self) {
   @strip.punch(@ant)
+  if @strip.is_torn() {
+    @ending = :torn
+    return
+  }
+
   @drop_through()
   @stop_for(:landing, landing_ticks)
 }

@@ -78,3 +78,22 @@ test "steering into a hole is a fall too, and a daze can't be steered off" {
   race.wait(daze_ticks - 1)
   expect race.ant == Spot { along: 36, lane: 4 } and race.activity is :dazed
 }
+
+fn nearly_torn() -> Race {
+  with_holes([0, 1, 3, 4].map(lane => Spot { along: 0, lane }))
+}
+
+test "the hole that completes a path tears the strip, and the race stops there" {
+  var race = nearly_torn()
+  race.chew()
+  race.wait(frayed_chew_ticks - 1)
+  expect not race.is_over()
+  race.wait(1)
+  expect race.ending == :torn
+
+  ended = copy race
+  race.steer(:left)
+  race.chew()
+  race.wait(100)
+  expect race == ended
+}

@@ -1,4 +1,5 @@
 // The paper, and the holes that have been chewed in it.
+import ./tear
 import ./track { Spot }
 
 // `openings` has both mouths of each hole.
@@ -25,6 +26,18 @@ pub fn Strip.punch(edit self, spot: Spot) {
 
   @openings.add(spot)
   @openings.add(spot.back())
+}
+
+// Returns the holes that the strip has torn along, or none if it holds.
+pub fn Strip.tear_line(self) -> List<Spot>? { tear.find(@openings) }
+
+pub fn Strip.is_torn(self) -> Bool { @tear_line() is not none }
+
+// Returns whether one more hole, at this spot, would tear the strip.
+pub fn Strip.would_tear_at(self, spot: Spot) -> Bool {
+  var weakened = copy self
+  weakened.punch(spot)
+  weakened.is_torn()
 }
 
 test "a hole opens half the route away, mirrored" {

@@ -58,3 +58,27 @@ test "space chews, with a bar that fills, and the hole is drawn" {
   player.wait(20)
   expect player.screen().contains("▛▘ ▝▜")
 }
+
+fn Player.chew_through(edit self) {
+  @press(" ")
+  while @race.activity is :chewing and not @race.is_over() { @wait(1) }
+}
+
+// Chews straight across the start line, and stops on the last lane. Each hole mirrors the lanes.
+fn Player.chew_four_lanes(edit self) {
+  @press(up + up)
+  for hole in 0..4 {
+    @chew_through()
+    @press(if hole % 2 == 0 { up } else { down })
+    while @race.activity is not :running { @wait(1) }
+  }
+}
+
+test "a spot that would tear the strip is marked, and chewing it ends the race" {
+  var player = Player.new()
+  expect not player.screen().contains("! ! !")
+  player.chew_four_lanes()
+  expect player.screen().contains("! ! !")
+  player.chew_through()
+  expect player.screen().contains("The strip tore")
+}
