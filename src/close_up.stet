@@ -22,6 +22,13 @@ const start_line: Sprite = ["▀▄   ", "▀▄   ", "▀▄  ·"]
 const hole: Sprite = ["▛▘ ▝▜", "     ", "▙▖ ▗▟"]
 const frayed: Sprite = [" ~  ~", "~  ~ ", "  ~ ·"]
 const last_thread: Sprite = ["! ! !", " ! ! ", "! ! !"]
+const shadow: Sprite = [" ░░░ ", "░░░░░", " ░░░ "]
+
+const blots: [Sprite; 3] = [
+  ["▗▟█▄▝", "▐███▙", "▖▜█▀▘"],
+  ["▘▄█▙▖", "▟███▌", "▝▀█▛▗"],
+  ["▗▙▟█▖", "▝███▙", "▗▛▜▛ "],
+]
 
 const running_ant: [Sprite; 2] = [[` \|/╭`, "██━●█", ` /|\╰`], [` /|\╭`, "██━●█", ` \|/╰`]]
 
@@ -61,14 +68,14 @@ fn tile_at(race: Race, spot: Spot) -> Tile {
 
 // Returns what's on a spot that has no hole. Where there are several things, the first here shows.
 fn marks_at(race: Race, spot: Spot) -> (Sprite, Color) {
-  if race.strip.is_frayed(spot) {
-    return if race.strip.would_tear_at(spot) {
-      (last_thread, palette.danger)
-    } else {
-      (frayed, palette.fray)
-    }
+  is_frayed = race.strip.is_frayed(spot)
+  if race.strip.has_ink(spot) {
+    return (blots[(spot.along / 3 + spot.lane) % blots.size], palette.ink)
   }
 
+  if is_frayed and race.strip.would_tear_at(spot) { return (last_thread, palette.danger) }
+  if race.strip.has_ink(spot.back()) { return (shadow, palette.ink_shadow) }
+  if is_frayed { return (frayed, palette.fray) }
   if spot.along == 0 { return (start_line, palette.ruling) }
   if spot.along == track.paper_length { return (seam, palette.ruling) }
   (blank, palette.ruling)
@@ -106,6 +113,7 @@ fn draw_remark(edit frame: Frame, race: Race) {
   remark: Text = match race.activity {
     :running | :landing => return
     :chewing => chewing_bar(race)
+    :stuck => " inked! "
     :dazed => " dazed! "
   }
 

@@ -10,7 +10,14 @@ import ./race { Race }
 import ./view
 
 // Races an ant around a paper loop with a half twist.
-data Options is cli.Cli {}
+data Options {
+  seed: u64?,  // race on the strip with this number, and not a random one
+}
+
+Options is cli.Cli { seed as "--seed N" }
+
+// A random seed is kept short enough to read off the screen and type again.
+const random_seeds = 1_000_000
 
 // How long the program has to finish after a signal such as SIGTERM.
 const time_to_stop = 5s
@@ -29,8 +36,8 @@ fn run_on_screen(edit race: Race) -> ui.Ending {
 }
 
 fn main() -> u8 {
-  _ = cli.read<Options>("twisted-loop") catch e { return cli.report(e) }
-  var race = Race.new()
+  options = cli.read<Options>("twisted-loop") catch e { return cli.report(e) }
+  var race = Race.new(options.seed else u64(Random.below(random_seeds)))
   ending = run_on_screen(edit race) catch e {
     return io.report(1, "twisted-loop: can't use the terminal: {e}")
   }

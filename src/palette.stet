@@ -6,6 +6,8 @@ pub const desk = Color.numbered(234)
 pub const ant = Color.numbered(124)
 pub const ant_in_hole = Color.numbered(209)
 pub const danger = Color.numbered(196)
+pub const ink = Color.numbered(18)
+pub const ink_shadow = Color.numbered(103)
 pub const fray = Color.numbered(180)
 pub const ruling = Color.numbered(251)
 

@@ -1,4 +1,6 @@
 // The rules of one race, which moves on a tick at a time and knows nothing about the screen.
+import random
+import ./ink
 import ./strip { Strip }
 import ./track { Lane, Spot }
 
@@ -14,6 +16,7 @@ const chew_ticks = 45
 const frayed_chew_ticks = 12
 const landing_ticks = 12
 const daze_ticks = 90
+const ink_ticks = 36
 
 pub const start = Spot { along: 0, lane: track.lane_count / 2 }
 
@@ -25,7 +28,7 @@ pub table Direction | lanes: Int {
 }
 
 // An ant that isn't running stays where it is along the route, but it can still change lanes.
-pub type Activity = running | chewing | landing | dazed
+pub type Activity = running | chewing | landing | stuck | dazed
 
 pub type Ending = torn
 
@@ -39,7 +42,10 @@ pub type Race {
   pub readonly ending: Ending? = none,
 }
 
-pub fn Race.new() -> Race { Race { strip: Strip.new() } }
+pub fn Race.new(seed: u64) -> Race {
+  var rng = random.new(seed)
+  Race { strip: Strip.new(ink.spill(edit rng)) }
+}
 
 pub fn Race.is_over(self) -> Bool { @ending is not none }
 
@@ -59,7 +65,7 @@ pub fn Race.tick(edit self) {
   } else if @activity is :chewing {
     @break_through()
   } else {
-    @activity = :running
+    @set_off()
   }
 }
 
@@ -67,7 +73,7 @@ pub fn Race.tick(edit self) {
 pub fn Race.steer(edit self, direction: Direction) {
   if @is_over() { return }
   lane = Lane.of(@ant.lane + direction.lanes) else return
-  if @activity is :chewing { @activity = :running }
+  if @activity is :chewing { @set_off() }
   @enter(Spot { ..@ant, lane })
 }
 
@@ -89,10 +95,13 @@ fn Race.enter(edit self, spot: Spot) {
   if @strip.has_hole(spot) {
     @drop_through()
     @stop_for(:dazed, daze_ticks)
+  } else if @strip.has_ink(spot) and @busy_ticks < ink_ticks {  // Ink is no cure for a longer daze.
+    @stop_for(:stuck, ink_ticks)
   }
 }
 
 fn Race.break_through(edit self) {
+  comes_up_in_ink = @strip.has_ink(@ant.back())
   @strip.punch(@ant)
   if @strip.is_torn() {
     @ending = :torn
@@ -100,7 +109,7 @@ fn Race.break_through(edit self) {
   }
 
   @drop_through()
-  @stop_for(:landing, landing_ticks)
+  if comes_up_in_ink { @stop_for(:stuck, ink_ticks) } else { @stop_for(:landing, landing_ticks) }
 }
 
 // The ant comes out clinging to the rim, so it only falls again if it enters another hole.
@@ -113,4 +122,9 @@ fn Race.stop_for(edit self, activity: Activity, ticks: Size) {
   @activity = activity
   @busy_ticks = ticks
   @step = middle_step
+}
+
+fn Race.set_off(edit self) {
+  @activity = :running
+  @busy_ticks = 0
 }

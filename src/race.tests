@@ -2,8 +2,12 @@ fn Race.wait(edit self, ticks: Int) {
   for _ in 0..ticks { @tick() }
 }
 
+fn with_ink(inked: [Spot]) -> Race { Race { ..Race.new(0), strip: Strip.new(Set.of(inked)) } }
+
+fn on_clean_paper() -> Race { with_ink([]) }
+
 test "a lap covers both faces of the paper" {
-  var race = Race.new()
+  var race = on_clean_paper()
   race.wait(36 * steps_per_spot)
   expect race.ant == Spot { along: 36, lane: 2 } and race.lap() == 1
   race.wait(36 * steps_per_spot)
@@ -11,7 +15,7 @@ test "a lap covers both faces of the paper" {
 }
 
 test "the ant can't steer off the paper" {
-  var race = Race.new()
+  var race = on_clean_paper()
   for _ in 0..9 { race.steer(:left) }
   expect race.ant.lane == 0
   for _ in 0..9 { race.steer(:right) }
@@ -19,13 +23,13 @@ test "the ant can't steer off the paper" {
 }
 
 fn with_holes(holes: [Spot]) -> Race {
-  var race = Race.new()
+  var race = on_clean_paper()
   for hole in holes { race.strip.punch(hole) }
   race
 }
 
 test "chewing takes time, and then drops the ant half a lap away in the mirrored lane" {
-  var race = Race.new()
+  var race = on_clean_paper()
   race.steer(:left)
   race.chew()
   race.wait(chew_ticks - 1)
@@ -37,7 +41,7 @@ test "chewing takes time, and then drops the ant half a lap away in the mirrored
 }
 
 test "a held space bar neither restarts a chew nor chews the new hole" {
-  var race = Race.new()
+  var race = on_clean_paper()
   for _ in 0..chew_ticks + landing_ticks + 2 {
     race.chew()
     race.tick()
@@ -47,7 +51,7 @@ test "a held space bar neither restarts a chew nor chews the new hole" {
 }
 
 test "steering gives up a chew, and leaves no hole" {
-  var race = Race.new()
+  var race = on_clean_paper()
   race.chew()
   race.wait(chew_ticks - 1)
   race.steer(:right)
@@ -63,7 +67,7 @@ test "frayed paper is quicker to chew" {
 }
 
 test "a hole is still there half a lap later, and the ant falls through it" {
-  var race = Race.new()
+  var race = on_clean_paper()
   race.chew()
   race.wait(chew_ticks + landing_ticks + 36 * steps_per_spot)
   expect race.ant == Spot { along: 36, lane: 2 } and race.activity is :dazed and race.lap() == 2
@@ -96,4 +100,29 @@ test "the hole that completes a path tears the strip, and the race stops there" 
   race.chew()
   race.wait(100)
   expect race == ended
+}
+
+test "ink holds the ant up once, and then lets it run on" {
+  var race = with_ink([start.ahead(1)])
+  race.wait(3 + ink_ticks - 1)
+  expect race.ant == start.ahead(1) and race.activity is :stuck
+  race.wait(1 + 3)
+  expect race.ant == start.ahead(2) and race.activity is :running
+}
+
+test "ink on the back only catches an ant that chews up into it" {
+  var race = with_ink([start.ahead(1).back()])
+  race.wait(3)
+  expect race.activity is :running
+  race.chew()
+  race.wait(chew_ticks)
+  expect race.activity is :stuck and not race.strip.has_ink(race.ant)
+}
+
+test "stepping into ink doesn't shorten a daze" {
+  var race = with_ink([Spot { along: 36, lane: 4 }])
+  race.strip.punch(Spot { along: 0, lane: 1 })
+  race.steer(:left)
+  race.steer(:right)
+  expect race.busy_ticks == daze_ticks
 }

@@ -1,17 +1,20 @@
-// The paper, and the holes that have been chewed in it.
+// The paper, with its ink and the holes that have been chewed in it.
 import ./tear
 import ./track { Spot }
 
 // `openings` has both mouths of each hole.
-pub type Strip { pub readonly openings: Set<Spot> = Set() }
+pub type Strip { pub readonly openings: Set<Spot> = Set(), inked: Set<Spot> }
   // Every hole goes right through the paper.
   claim every spot in @openings { @openings.has(spot.back()) }
 
-pub fn Strip.new() -> Strip { Strip {} }
+pub fn Strip.new(take inked: Set<Spot> = Set()) -> Strip { Strip { inked } }
 
 pub fn Strip.has_hole(self, spot: Spot) -> Bool { @openings.has(spot) }
 
 pub fn Strip.hole_count(self) -> Int { @openings.size / 2 }
+
+// Ink is on one face only, and a hole takes it away with the paper.
+pub fn Strip.has_ink(self, spot: Spot) -> Bool { @inked.has(spot) and not @has_hole(spot) }
 
 // Paper that touches a hole is frayed.
 pub fn Strip.is_frayed(self, spot: Spot) -> Bool {

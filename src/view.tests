@@ -1,4 +1,5 @@
 // A Session runs the view with no terminal.
+import ./track
 
 const up = "\x1b[A"
 const down = "\x1b[B"
@@ -6,7 +7,7 @@ const down = "\x1b[B"
 type Player { race: Race, session: ui.Session }
 
 fn Player.new() -> Player {
-  var player = Player { race: Race.new(), session: ui.Session.new((80, 24)) }
+  var player = Player { race: Race.new(1), session: ui.Session.new((80, 24)) }
   _ = player.screen()
   player
 }
@@ -81,4 +82,24 @@ test "a spot that would tear the strip is marked, and chewing it ends the race" 
   expect player.screen().contains("! ! !")
   player.chew_through()
   expect player.screen().contains("The strip tore")
+}
+
+// Returns the middle row of a spot that's near the start, as the first screen shows it.
+fn middle_of(screen: Str, spot: track.Spot) -> Text {
+  cells = screen.lines()[3 + 3 * spot.lane].pad_end(80).char_list()
+  cells[10 + 5 * spot.along..15 + 5 * spot.along].map(cell => "{cell}").join("")
+}
+
+test "ink is solid on this face, and a mirrored shadow if it's on the back" {
+  var player = Player.new()
+  screen = player.screen()
+  for spot in track.all_spots.filter(spot => 1 <= spot.along <= 13) {
+    is_inked = player.race.strip.has_ink(spot)
+    behind = track.Spot { along: spot.along + 36, lane: 4 - spot.lane }
+    expect middle_of(screen, spot).contains("███") == is_inked
+    expect (middle_of(screen, spot) == "░░░░░")
+      == (player.race.strip.has_ink(behind) and not is_inked)
+  }
+
+  expect screen.contains("███") and screen.contains("░░░░░")
 }
