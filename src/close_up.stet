@@ -21,7 +21,8 @@ const seam: Sprite = ["┆    ", "┆    ", "┆   ·"]
 const start_line: Sprite = ["▀▄   ", "▀▄   ", "▀▄  ·"]
 const hole: Sprite = ["▛▘ ▝▜", "     ", "▙▖ ▗▟"]
 const frayed: Sprite = [" ~  ~", "~  ~ ", "  ~ ·"]
-const last_thread: Sprite = ["! ! !", " ! ! ", "! ! !"]
+const due_crumb: Sprite = ["▗▟█▙▖", "█████", "▝▜█▛▘"]
+const later_crumb: Sprite = [" ▄▄▄ ", "▐███▌", " ▀▀▀ "]
 const shadow: Sprite = [" ░░░ ", "░░░░░", " ░░░ "]
 
 const blots: [Sprite; 3] = [
@@ -33,7 +34,7 @@ const blots: [Sprite; 3] = [
 const running_ant: [Sprite; 2] = [[` \|/╭`, "██━●█", ` /|\╰`], [` /|\╭`, "██━●█", ` \|/╰`]]
 
 // How one spot looks.
-type Tile { sprite: Sprite, color: Color, background: Color }
+type Tile { sprite: Sprite, color: Color, background: Color, is_fatal: Bool = false }
 
 pub fn draw(edit frame: Frame, race: Race) {
   // The frame's first column is this many steps into the ant's spot.
@@ -45,9 +46,7 @@ pub fn draw(edit frame: Frame, race: Race) {
     edge = Style { color: palette.paper(along), background: palette.desk }
     frame.put(column, 0, "▄".repeat(steps_per_spot), edge)
     frame.put(column, rows - 1, "▀".repeat(steps_per_spot), edge)
-    for lane in 0..track.lane_count {
-      draw_tile(edit frame, column, top_row(lane), tile_at(race, Spot { along, lane }))
-    }
+    for lane in 0..track.lane_count { draw_spot(edit frame, column, race, Spot { along, lane }) }
   }
 
   draw_ant(edit frame, race)
@@ -62,29 +61,66 @@ fn tile_at(race: Race, spot: Spot) -> Tile {
     return Tile { sprite: hole, color: paper, background: palette.desk }
   }
 
+  is_frayed = race.strip.is_frayed(spot)
+  is_fatal = is_frayed and race.strip.would_tear_at(spot)
+  background = if is_fatal {
+    palette.fatal_paper
+  } else if is_frayed {
+    palette.frayed_paper
+  } else {
+    paper
+  }
+
   (sprite, color) = marks_at(race, spot)
-  Tile { sprite, color, background: paper }
+  Tile { sprite, color, background, is_fatal }
 }
 
 // Returns what's on a spot that has no hole. Where there are several things, the first here shows.
 fn marks_at(race: Race, spot: Spot) -> (Sprite, Color) {
-  is_frayed = race.strip.is_frayed(spot)
+  if race.trail.crumbs.has(spot) {
+    return (if spot == race.trail.due() { due_crumb } else { later_crumb }, crumb_color(race, spot))
+  }
+
   if race.strip.has_ink(spot) {
     return (blots[(spot.along / 3 + spot.lane) % blots.size], palette.ink)
   }
 
-  if is_frayed and race.strip.would_tear_at(spot) { return (last_thread, palette.danger) }
+  if race.trail.crumbs.has(spot.back()) { return (shadow, crumb_color(race, spot.back())) }
   if race.strip.has_ink(spot.back()) { return (shadow, palette.ink_shadow) }
-  if is_frayed { return (frayed, palette.fray) }
+  if race.strip.is_frayed(spot) { return (frayed, palette.fray) }
   if spot.along == 0 { return (start_line, palette.ruling) }
   if spot.along == track.paper_length { return (seam, palette.ruling) }
   (blank, palette.ruling)
 }
 
-fn draw_tile(edit frame: Frame, column: Int, row: Int, tile: Tile) {
+fn crumb_color(race: Race, crumb: Spot) -> Color {
+  if crumb == race.trail.due() { palette.crumb } else { palette.later_crumb }
+}
+
+fn draw_spot(edit frame: Frame, column: Int, race: Race, spot: Spot) {
+  tile = tile_at(race, spot)
+  row = top_row(spot.lane)
   style = Style { color: tile.color, background: tile.background }
   for down, line in tile.sprite { frame.put(column, row + down, line, style) }
+
+  // Numbers and warnings go on top, so that nothing else on the spot can hide them.
+  if race.trail.number_at(spot) is some(number) {
+    label = Style { color: palette.desk, background: crumb_color(race, spot), bold: true }
+    frame.put(column + 1, row + 1, centered(number), label)
+  } else if race.trail.number_at(spot.back()) is some(number) {
+    label = Style { color: crumb_color(race, spot.back()), background: tile.background, bold: true }
+    frame.put(column + 1, row + 1, centered(number), label)
+  }
+
+  if tile.is_fatal {
+    warning = Style { color: palette.danger, background: tile.background, bold: true }
+    for (across, down) in [(0, 0), (4, 0), (0, 2), (4, 2)] {
+      frame.put(column + across, row + down, "!", warning)
+    }
+  }
 }
+
+fn centered(number: Int) -> Text { "{number}".pad_start(2).pad_end(3) }
 
 fn draw_ant(edit frame: Frame, race: Race) {
   is_first_pose = if race.activity is :running {
@@ -121,7 +157,7 @@ fn draw_remark(edit frame: Frame, race: Race) {
 }
 
 fn chewing_bar(race: Race) -> Text {
-  width = 8
+  width = 6
   left = (width * race.busy_ticks).ceil_div(race.ticks_to_chew())
-  "█".repeat(width - left) + "░".repeat(left)
+  " {"█".repeat(width - left)}{"░".repeat(left)} "
 }

@@ -8,7 +8,11 @@ pub const ant_in_hole = Color.numbered(209)
 pub const danger = Color.numbered(196)
 pub const ink = Color.numbered(18)
 pub const ink_shadow = Color.numbered(103)
-pub const fray = Color.numbered(180)
+pub const crumb = Color.numbered(208)
+pub const later_crumb = Color.numbered(138)
+pub const frayed_paper = Color.numbered(187)
+pub const fatal_paper = Color.numbered(217)
+pub const fray = Color.numbered(137)
 pub const ruling = Color.numbered(251)
 
 pub const plain = Style { color: :numbered(253), background: desk }

@@ -3,6 +3,7 @@ import random
 import ./ink
 import ./strip { Strip }
 import ./track { Lane, Spot }
+import ./trail { Trail }
 
 pub const ticks_per_second = 30
 
@@ -34,6 +35,7 @@ pub type Ending = torn
 
 pub type Race {
   pub readonly strip: Strip,
+  pub readonly trail: Trail,
   pub readonly ant: Spot = start,
   pub readonly step: Step = middle_step,  // how far across its spot the ant is
   pub readonly distance: Size = 0,        // in spots from the start, with shortcuts
@@ -44,7 +46,8 @@ pub type Race {
 
 pub fn Race.new(seed: u64) -> Race {
   var rng = random.new(seed)
-  Race { strip: Strip.new(ink.spill(edit rng)) }
+  paper = Strip.new(ink.spill(edit rng))
+  Race { trail: Trail.new(rng, paper, start), strip: paper }
 }
 
 pub fn Race.is_over(self) -> Bool { @ending is not none }
@@ -92,6 +95,7 @@ fn Race.run(edit self) {
 
 fn Race.enter(edit self, spot: Spot) {
   @ant = spot
+  @trail.gather_at(spot, @strip)
   if @strip.has_hole(spot) {
     @drop_through()
     @stop_for(:dazed, daze_ticks)
@@ -103,11 +107,11 @@ fn Race.enter(edit self, spot: Spot) {
 fn Race.break_through(edit self) {
   comes_up_in_ink = @strip.has_ink(@ant.back())
   @strip.punch(@ant)
-  if @strip.is_torn() {
-    @ending = :torn
-    return
-  }
 
+  // An ant that chews up under the crumb that's due gets it before it can roll away.
+  @trail.gather_at(@ant.back(), @strip)
+  @trail.move_off_holes(@strip)
+  if @strip.is_torn() { @ending = :torn }
   @drop_through()
   if comes_up_in_ink { @stop_for(:stuck, ink_ticks) } else { @stop_for(:landing, landing_ticks) }
 }

@@ -83,6 +83,11 @@ test "steering into a hole is a fall too, and a daze can't be steered off" {
   expect race.ant == Spot { along: 36, lane: 4 } and race.activity is :dazed
 }
 
+// A Race has no `==`, because its random generator has none.
+fn Race.summary(self) -> Text {
+  "{@strip.openings.keys()} {@trail.crumbs} {@trail.gathered} {@ant} {@step} {@distance} {@activity} {@busy_ticks}"
+}
+
 fn nearly_torn() -> Race {
   with_holes([0, 1, 3, 4].map(lane => Spot { along: 0, lane }))
 }
@@ -99,7 +104,7 @@ test "the hole that completes a path tears the strip, and the race stops there" 
   race.steer(:left)
   race.chew()
   race.wait(100)
-  expect race == ended
+  expect race.summary() == ended.summary()
 }
 
 test "ink holds the ant up once, and then lets it run on" {
@@ -125,4 +130,32 @@ test "stepping into ink doesn't shorten a daze" {
   race.steer(:left)
   race.steer(:right)
   expect race.busy_ticks == daze_ticks
+}
+
+fn standing_at(spot: Spot) -> Race { Race { ..on_clean_paper(), ant: spot } }
+
+test "running over a crumb gathers it only if it's due" {
+  crumbs = on_clean_paper().trail.crumbs
+  at = each(0..3)
+  var race = standing_at(crumbs[at].ahead(-1))
+  race.wait(steps_per_spot)
+  expect race.trail.gathered == if at == 0 { 1 } else { 0 }
+}
+
+test "running over its shadow doesn't gather a crumb, but chewing up under it does" {
+  var race = standing_at(on_clean_paper().trail.due().back().ahead(-1))
+  race.wait(steps_per_spot)
+  expect race.trail.gathered == 0
+  race.chew()
+  race.wait(chew_ticks)
+  expect race.trail.gathered == 1
+}
+
+test "a later crumb rolls away from a new hole, whichever face it's on" {
+  [first, second, third] = on_clean_paper().trail.crumbs
+  var race = standing_at(each(second, second.back()))
+  race.chew()
+  race.wait(chew_ticks)
+  expect race.trail.gathered == 0 and race.strip.has_hole(second)
+  expect race.trail.crumbs is [a, b, c] and a == first and c == third and not race.strip.has_hole(b)
 }

@@ -21,7 +21,12 @@ fn is_any_pressed(keys: [Key]) -> Bool { keys.any(key => ui.is_pressed(key)) }
 
 fn draw_race(edit frame: Frame, race: Race) {
   for row in 0..frame.rows { frame.put(0, row, " ".repeat(frame.columns), palette.plain) }
-  frame.put(1, 0, "Lap {race.lap()}   Holes {race.strip.hole_count()}", palette.plain)
+  frame.put(
+    1,
+    0,
+    "Crumbs {race.trail.gathered}   Lap {race.lap()}   Holes {race.strip.hole_count()}",
+    palette.plain,
+  )
   if race.ending is :torn { frame.put(40, 0, "The strip tore!", palette.plain) }
 
   var paper = Frame.new((frame.columns, close_up.rows))

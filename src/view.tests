@@ -53,7 +53,7 @@ test "space chews, with a bar that fills, and the hole is drawn" {
   var player = Player.new()
   player.press(up + " ")
   player.wait(23)
-  expect player.screen().contains("████░░░░")
+  expect player.screen().contains(" ███░░░ ")
   player.wait(22)
   expect player.ant_row() == 12 and player.screen().contains("Holes 1")
   player.wait(20)
@@ -77,9 +77,9 @@ fn Player.chew_four_lanes(edit self) {
 
 test "a spot that would tear the strip is marked, and chewing it ends the race" {
   var player = Player.new()
-  expect not player.screen().contains("! ! !")
+  expect not player.screen().contains("!")
   player.chew_four_lanes()
-  expect player.screen().contains("! ! !")
+  expect player.screen().contains("!")
   player.chew_through()
   expect player.screen().contains("The strip tore")
 }
@@ -94,6 +94,7 @@ test "ink is solid on this face, and a mirrored shadow if it's on the back" {
   var player = Player.new()
   screen = player.screen()
   for spot in track.all_spots.filter(spot => 1 <= spot.along <= 13) {
+    if player.race.trail.crumbs.any(crumb => crumb == spot or crumb == spot.back()) { continue }
     is_inked = player.race.strip.has_ink(spot)
     behind = track.Spot { along: spot.along + 36, lane: 4 - spot.lane }
     expect middle_of(screen, spot).contains("███") == is_inked
@@ -102,4 +103,19 @@ test "ink is solid on this face, and a mirrored shadow if it's on the back" {
   }
 
   expect screen.contains("███") and screen.contains("░░░░░")
+}
+
+test "a crumb shows its number, and so does its shadow" {
+  var faces_seen = Set<Bool>()
+  for seed in 0..20 {
+    var player = Player { ..Player.new(), race: Race.new(u64(seed)) }
+    crumb = player.race.trail.due()
+    is_in_front = crumb.along < 36
+    spot = if is_in_front { crumb } else { crumb.back() }
+    if spot.along > 13 or player.race.strip.has_ink(spot) { continue }
+    expect middle_of(player.screen(), spot) == if is_in_front { "█ 1 █" } else { "░ 1 ░" }
+    faces_seen.add(is_in_front)
+  }
+
+  expect faces_seen.size == 2
 }

@@ -1,0 +1,61 @@
+// The numbered crumbs, and where each new one goes.
+import random { Rng }
+import ./strip { Strip }
+import ./track { Spot, paper_length }
+
+const crumbs_in_view = 3
+
+// A crumb, or its shadow, is this far past the one before it.
+const min_gap = 7
+const max_gap = 20
+const chance_of_the_back = 0.65
+
+// `crumbs` is in the order of gathering, so the first is the one that's due.
+pub type Trail {
+  pub readonly crumbs: [Spot; crumbs_in_view],
+  pub readonly gathered: Size,
+  rng: Rng,
+}
+
+pub fn Trail.new(take rng: Rng, strip: Strip, start: Spot) -> Trail {
+  first = choose_spot(edit rng, strip, start, [])
+  second = choose_spot(edit rng, strip, first, [first])
+  third = choose_spot(edit rng, strip, second, [first, second])
+  Trail { crumbs: [first, second, third], gathered: 0, rng }
+}
+
+pub fn Trail.due(self) -> Spot { @crumbs[0] }
+
+// Returns the number that's shown on the crumb at this spot. The first of the race is 1.
+pub fn Trail.number_at(self, spot: Spot) -> Int? { @gathered + 1 + try @crumbs.find(spot) }
+
+// Gathers the crumb at this spot if it's the one that's due, and lays another at the end.
+pub fn Trail.gather_at(edit self, spot: Spot, strip: Strip) {
+  if spot != @due() { return }
+  newest = choose_spot(edit @rng, strip, @crumbs[2], @crumbs)
+  @crumbs = [@crumbs[1], @crumbs[2], newest]
+  @gathered += 1
+}
+
+// Moves any crumb that a new hole has opened under. It keeps its place in the order.
+pub fn Trail.move_off_holes(edit self, strip: Strip) {
+  for at in 0..crumbs_in_view {
+    if strip.has_hole(@crumbs[at]) {
+      @crumbs[at] = choose_spot(edit @rng, strip, @crumbs[at], @crumbs)
+    }
+  }
+}
+
+// Chooses clean paper a short way past `previous`, on either face, or else anywhere.
+fn choose_spot(edit rng: Rng, strip: Strip, previous: Spot, taken: [Spot]) -> Spot {
+  clean = track.all_spots.filter(spot => {
+    not strip.has_hole(spot) and not strip.has_ink(spot) and not taken.has(spot)
+  })
+
+  from = if rng.chance(chance_of_the_back) { previous.ahead(paper_length) } else { previous }
+  near = clean.filter(spot => min_gap <= from.distance_to(spot) <= max_gap)
+
+  // Until the last hole of a race, all 72 places along the route have paper in some lane, and
+  // there's ink at only 21 of them.
+  rng.choice(if near.is_empty() { clean } else { near }) else panic("a strip has clean paper")
+}

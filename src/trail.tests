@@ -1,0 +1,38 @@
+import ./ink
+
+const start = Spot { along: 0, lane: 2 }
+
+test "only the crumb that's due can be gathered" (seed: u64) {
+  paper = Strip.new()
+  var trail = Trail.new(random.new(seed), paper, start)
+  [first, second, third] = trail.crumbs
+  trail.gather_at(third, paper)
+  trail.gather_at(second, paper)
+  trail.gather_at(first.back(), paper)
+  expect trail.gathered == 0 and trail.crumbs == [first, second, third]
+  trail.gather_at(first, paper)
+  expect trail.gathered == 1 and trail.due() == second
+  expect trail.number_at(first) is none and trail.number_at(third) == 3
+}
+
+test "crumbs keep off the ink and each other, and each is a short way past the last" (seed: u64) {
+  var rng = random.new(seed)
+  paper = Strip.new(ink.spill(edit rng))
+  var trail = Trail.new(rng, paper, start)
+  for _ in 0..20 {
+    expect trail.crumbs.all(crumb => not paper.has_ink(crumb)) and Set.of(trail.crumbs).size == 3
+    expect 7 <= trail.crumbs[0].distance_to(trail.crumbs[1]) % 36 <= 20
+    trail.gather_at(trail.due(), paper)
+  }
+}
+
+test "a crumb finds the last clean paper on a strip that's all holes and ink" (seed: u64) {
+  var paper = Strip.new(Set.of([start.ahead(36), start.ahead(37), start.ahead(38)]))
+  var trail = Trail.new(random.new(seed), paper, start)
+  for spot in track.all_spots {
+    if spot.lane != 2 or spot.along % 36 > 2 { paper.punch(spot) }
+  }
+
+  trail.move_off_holes(paper)
+  expect Set.of(trail.crumbs) == Set.of([start, start.ahead(1), start.ahead(2)])
+}
