@@ -6,6 +6,7 @@ import ./track { Lane, Spot }
 import ./trail { Trail }
 
 pub const ticks_per_second = 30
+pub const race_ticks = 120 * ticks_per_second
 
 // A running ant takes one step in each tick.
 pub const steps_per_spot = 5
@@ -31,7 +32,7 @@ pub table Direction | lanes: Int {
 // An ant that isn't running stays where it is along the route, but it can still change lanes.
 pub type Activity = running | chewing | landing | stuck | dazed
 
-pub type Ending = torn
+pub type Ending = out_of_time | torn
 
 pub type Race {
   pub readonly strip: Strip,
@@ -41,6 +42,7 @@ pub type Race {
   pub readonly distance: Size = 0,        // in spots from the start, with shortcuts
   pub readonly activity: Activity = :running,
   pub readonly busy_ticks: Size = 0,  // until an activity other than running is over
+  pub readonly ticks_left: Size = race_ticks,
   pub readonly ending: Ending? = none,
 }
 
@@ -61,15 +63,9 @@ pub fn Race.ticks_to_chew(self) -> Size {
 
 pub fn Race.tick(edit self) {
   if @is_over() { return }
-  if @activity is :running {
-    @run()
-  } else if @busy_ticks > 1 {
-    @busy_ticks -= 1
-  } else if @activity is :chewing {
-    @break_through()
-  } else {
-    @set_off()
-  }
+  @carry_on()
+  @ticks_left -= 1
+  if @ticks_left == 0 and not @is_over() { @ending = :out_of_time }
 }
 
 // Changes lanes, which gives up a chew.
@@ -83,6 +79,18 @@ pub fn Race.steer(edit self, direction: Direction) {
 pub fn Race.chew(edit self) {
   if @is_over() { return }
   if @activity is :running and not @strip.has_hole(@ant) { @stop_for(:chewing, @ticks_to_chew()) }
+}
+
+fn Race.carry_on(edit self) {
+  if @activity is :running {
+    @run()
+  } else if @busy_ticks > 1 {
+    @busy_ticks -= 1
+  } else if @activity is :chewing {
+    @break_through()
+  } else {
+    @set_off()
+  }
 }
 
 fn Race.run(edit self) {

@@ -85,7 +85,8 @@ test "steering into a hole is a fall too, and a daze can't be steered off" {
 
 // A Race has no `==`, because its random generator has none.
 fn Race.summary(self) -> Text {
-  "{@strip.openings.keys()} {@trail.crumbs} {@trail.gathered} {@ant} {@step} {@distance} {@activity} {@busy_ticks}"
+  "{@strip.openings.keys()} {@trail.crumbs} {@trail.gathered} {@ant} {@step} {@distance} "
+    + "{@activity} {@busy_ticks} {@ticks_left} {@ending == :torn}"
 }
 
 fn nearly_torn() -> Race {
@@ -158,4 +159,42 @@ test "a later crumb rolls away from a new hole, whichever face it's on" {
   race.wait(chew_ticks)
   expect race.trail.gathered == 0 and race.strip.has_hole(second)
   expect race.trail.crumbs is [a, b, c] and a == first and c == third and not race.strip.has_hole(b)
+}
+
+test "time runs out after two minutes, even in the middle of a chew" {
+  var race = on_clean_paper()
+  race.wait(120 * 30 - 1)
+  expect not race.is_over()
+  race.chew()
+  race.wait(100)
+  expect race.ending == :out_of_time and race.strip.hole_count() == 0
+}
+
+test "a strip that tears on the last tick counts as torn" {
+  var race = Race { ..nearly_torn(), ticks_left: frayed_chew_ticks }
+  race.chew()
+  race.wait(frayed_chew_ticks)
+  expect race.ending == :torn and race.ticks_left == 0
+}
+
+test "random keys never break a rule, from the start of a race to its end" {
+  seed = each(0..30)
+  var race = Race.new(u64(seed)), rng = random.new(seed)
+  while not race.is_over() {
+    before = copy race
+    match rng.below(20) {
+      0 => race.steer(:left)
+      1 => race.steer(:right)
+      2 | 3 => race.chew()
+      else => if race.activity is :chewing { race.wait(race.busy_ticks) } else { race.tick() }
+    }
+
+    expect race.strip.openings.has_all(before.strip.openings)
+    expect race.strip.hole_count() == before.strip.hole_count() or before.activity is :chewing
+    expect race.trail.crumbs.all(crumb => not race.strip.has_hole(crumb))
+    expect (race.trail.gathered > before.trail.gathered) == (race.ant == before.trail.due())
+    expect race.distance % track.route_length == race.ant.along
+  }
+
+  expect race.ending == if race.strip.is_torn() { :torn } else { :out_of_time }
 }

@@ -46,7 +46,7 @@ test "the arrows, w and s, and k and j all steer" {
 test "the ant runs by itself, at six spots a second" {
   var player = Player.new()
   player.wait(ticks_per_second)
-  expect player.race.ant.along == 6
+  expect player.race.ant.along == 6 and player.screen().contains("Time 1:59")
 }
 
 test "space chews, with a bar that fills, and the hole is drawn" {
@@ -77,9 +77,9 @@ fn Player.chew_four_lanes(edit self) {
 
 test "a spot that would tear the strip is marked, and chewing it ends the race" {
   var player = Player.new()
-  expect not player.screen().contains("!")
+  expect not player.screen().contains("!~  !")
   player.chew_four_lanes()
-  expect player.screen().contains("!")
+  expect player.screen().contains("!~  !")
   player.chew_through()
   expect player.screen().contains("The strip tore")
 }
