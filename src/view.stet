@@ -2,6 +2,7 @@
 import extra/term_ui as ui
 import extra/tui { Frame, Key }
 import ./close_up
+import ./overview
 import ./palette
 import ./race { Ending, Race, ticks_per_second }
 
@@ -27,6 +28,10 @@ fn draw_race(edit frame: Frame, race: Race) {
   var paper = Frame.new((frame.columns, close_up.rows))
   close_up.draw(edit paper, race)
   frame.put_frame(0, 1, paper)
+
+  var map = Frame.new((overview.columns, overview.rows))
+  overview.draw(edit map, race)
+  frame.put_frame(4, 1 + close_up.rows, map)
   frame.put(1, 23, "↑↓ steer  space chew  q quit", palette.quiet)
   if race.ending is some(ending) { frame.put(40, 23, headline(ending), palette.alarm) }
 }
@@ -35,9 +40,11 @@ fn draw_status(edit frame: Frame, race: Race) {
   seconds = race.ticks_left.ceil_div(ticks_per_second)
   clock_style = if seconds <= hurry_seconds { palette.alarm } else { palette.strong }
   frame.put(1, 0, "Time {seconds / 60}:{(seconds % 60).zero_pad(2)}", clock_style)
-  frame.put(13, 0, "Crumbs {race.trail.gathered}", palette.strong)
-  frame.put(25, 0, "Lap {race.lap()}", palette.plain)
-  frame.put(34, 0, "Holes {race.strip.hole_count()}", palette.plain)
+  frame.put(12, 0, "Crumbs {race.trail.gathered}", palette.strong)
+  frame.put(23, 0, "Lap {race.lap()}", palette.plain)
+  frame.put(31, 0, "Holes {race.strip.hole_count()}", palette.plain)
+  hint = overview.hint(race)
+  frame.put(frame.columns - 1 - hint.size, 0, hint, palette.hint)
 }
 
 table headline(ending: Ending) -> Str {

@@ -1,0 +1,44 @@
+// Draws the whole route as a small map, and says where the next crumb is.
+import extra/tui { Frame, Style }
+import ./palette
+import ./race { Race }
+import ./track { Spot, paper_length }
+
+pub const columns = track.route_length
+pub const rows = track.lane_count
+
+// The map starts at the start line, so both mouths of a hole are always half its width apart.
+pub fn draw(edit frame: Frame, race: Race) {
+  for spot in track.all_spots {
+    (mark, style) = mark_at(race, spot)
+    frame.put(spot.along, spot.lane, mark, style)
+  }
+}
+
+fn mark_at(race: Race, spot: Spot) -> (Text, Style) {
+  paper = Style { background: palette.paper(spot.along), bold: true }
+  if spot == race.ant {
+    return ("@", Style { ..paper, color: palette.paper(spot.along), background: palette.ant })
+  }
+
+  if race.trail.number_at(spot) is some(number) {
+    background = if spot == race.trail.due() { palette.crumb } else { palette.later_crumb }
+    return ("{number % 10}", Style { ..paper, color: palette.desk, background })
+  }
+
+  if race.strip.has_hole(spot) { return ("o", palette.quiet) }
+  if race.strip.has_ink(spot) { return ("▪", Style { ..paper, color: palette.ink }) }
+
+  // This is where the ant would come out if it chewed now.
+  if spot == race.ant.back() { return ("+", Style { ..paper, color: palette.ant }) }
+  (" ", paper)
+}
+
+pub fn hint(race: Race) -> Text {
+  crumb = "Crumb {race.trail.gathered + 1}"
+  distance = race.ant.distance_to(race.trail.due())
+  if distance == 0 { return "{crumb} is beside you" }
+  if distance < paper_length { return "{crumb} is {distance} ahead" }
+  if distance == paper_length { return "{crumb} is below you: chew!" }
+  "{crumb} is {distance - paper_length} ahead on the back: chew!"
+}
