@@ -6,7 +6,7 @@ import io
 import screen_io { ScreenIo }
 import terminal
 import extra/term_ui as ui
-import ./race { Race }
+import ./app { App }
 import ./view
 
 // Races an ant around a paper loop with a half twist.
@@ -23,9 +23,10 @@ const random_seeds = 1_000_000
 const time_to_stop = 5s
 
 // Takes over the terminal, runs the view until it ends, and then puts the terminal back.
-fn run_on_screen(edit race: Race) -> ui.Ending {
+fn run_on_screen(edit app: App) -> ui.Ending {
+  options = ui.Options { uses_mouse: false }
   (ending, received) = terminal.full_screen(time_to_stop, screen => with ScreenIo = screen.io() {
-    ui.run(edit race, (edit draft, edit provider) => with ui.View = edit provider {
+    ui.run(edit app, options, (edit draft, edit provider) => with ui.View = edit provider {
       view.show(edit draft)
     })
   })
@@ -37,8 +38,8 @@ fn run_on_screen(edit race: Race) -> ui.Ending {
 
 fn main() -> u8 {
   options = cli.read<Options>("twisted-loop") catch e { return cli.report(e) }
-  var race = Race.new(options.seed else u64(Random.below(random_seeds)))
-  ending = run_on_screen(edit race) catch e {
+  var app = App.new(options.seed else u64(Random.below(random_seeds)))
+  ending = run_on_screen(edit app) catch e {
     return io.report(1, "twisted-loop: can't use the terminal: {e}")
   }
 

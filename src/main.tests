@@ -2,6 +2,7 @@
 import sockets { FakeSignals }
 import system { FakeEnv, FakeLog, FakeStdin, FakeStdout }
 import unix { FakeTerminal }
+import extra/tui
 
 with Env = FakeEnv.new(),
   Log = FakeLog.new(),
@@ -10,13 +11,22 @@ with Env = FakeEnv.new(),
   Stdout, Console = FakeStdout.new(),
   Terminal = FakeTerminal.new()
 
+// Only changes are sent to the terminal, so this replays them, up to where the screen is given
+// back.
+fn last_screen() -> Text {
+  var terminal_screen = tui.Pane.new(80, 24, 0)
+  (drawn, _) = Stdout.out.cut_bytes("\x1b[?1049l")
+  _ = terminal_screen.push(drawn)
+  terminal_screen.frame(0).text()
+}
+
 test "q quits, and the terminal is put back" {
   // If the q were lost, the program would rightly keep running.
   run_as_written()
-  Stdin.after(1s, "w")
+  Stdin.after(1s, "\r")
   Stdin.after(2s, "q")
   expect main() == 0 and Terminal.mode is :normal
-  expect Stdout.out.contains("Lap 1")
+  expect last_screen().contains("Lap 1")
 }
 
 test "Ctrl-C isn't a success" {
@@ -35,4 +45,13 @@ test "the terminal is put back after SIGTERM" {
 test "it says so if there's no terminal" {
   Terminal.attached = false
   expect main() == 1 and Log.lines.any(line => line.contains("can't use the terminal"))
+}
+
+test "a race that's left alone runs out of time, and shows its results" {
+  run_as_written()
+  set_time_limit(180s)  // It draws every frame of a whole race.
+  Env.arguments = ["--seed", "7"]
+  Stdin.after(1s, "\r")
+  Stdin.after(125s, "q")
+  expect main() == 0 and last_screen().contains("Time's up!") and last_screen().contains("strip 7.")
 }

@@ -4,16 +4,23 @@ import ./track
 const up = "\x1b[A"
 const down = "\x1b[B"
 
-type Player { race: Race, session: ui.Session }
+type Player { state: App, session: ui.Session }
 
-fn Player.new() -> Player {
-  var player = Player { race: Race.new(1), session: ui.Session.new((80, 24)) }
+fn Player.at_title(seed: u64 = 1) -> Player {
+  var player = Player { state: App.new(seed), session: ui.Session.new((80, 24)) }
   _ = player.screen()
   player
 }
 
+// Returns a player whose race has just begun.
+fn Player.new(seed: u64 = 1) -> Player {
+  var player = Player.at_title(seed)
+  player.press("\r")
+  player
+}
+
 fn Player.screen(edit self) -> Text {
-  frame = @session.render((edit provider) => with ui.View = edit provider { show(edit @race) })
+  frame = @session.render((edit provider) => with ui.View = edit provider { show(edit @state) })
   frame.text()
 }
 
@@ -34,7 +41,7 @@ fn Player.ant_row(edit self) -> Int? {
 }
 
 test "the arrows, w and s, and k and j all steer" {
-  (left, right) = each((up, down), ("w", "s"), ("k", "j"))
+  (left, right) = each((up, down), ("w", "s"), ("k", "j"), ("W", "S"))
   var player = Player.new()
   expect player.ant_row() == 9
   player.press(left)
@@ -46,7 +53,7 @@ test "the arrows, w and s, and k and j all steer" {
 test "the ant runs by itself, at six spots a second" {
   var player = Player.new()
   player.wait(ticks_per_second)
-  expect player.race.ant.along == 6 and player.screen().contains("Time 1:59")
+  expect player.state.race.ant.along == 6 and player.screen().contains("Time 1:59")
 }
 
 test "space chews, with a bar that fills, and the hole is drawn" {
@@ -62,7 +69,7 @@ test "space chews, with a bar that fills, and the hole is drawn" {
 
 fn Player.chew_through(edit self) {
   @press(" ")
-  while @race.activity is :chewing and not @race.is_over() { @wait(1) }
+  while @state.race.activity is :chewing and not @state.race.is_over() { @wait(1) }
 }
 
 // Chews straight across the start line, and stops on the last lane. Each hole mirrors the lanes.
@@ -71,7 +78,7 @@ fn Player.chew_four_lanes(edit self) {
   for hole in 0..4 {
     @chew_through()
     @press(if hole % 2 == 0 { up } else { down })
-    while @race.activity is not :running { @wait(1) }
+    while @state.race.activity is not :running { @wait(1) }
   }
 }
 
@@ -94,12 +101,15 @@ test "ink is solid on this face, and a mirrored shadow if it's on the back" {
   var player = Player.new()
   screen = player.screen()
   for spot in track.all_spots.filter(spot => 1 <= spot.along <= 13) {
-    if player.race.trail.crumbs.any(crumb => crumb == spot or crumb == spot.back()) { continue }
-    is_inked = player.race.strip.has_ink(spot)
+    if player.state.race.trail.crumbs.any(crumb => crumb == spot or crumb == spot.back()) {
+      continue
+    }
+
+    is_inked = player.state.race.strip.has_ink(spot)
     behind = track.Spot { along: spot.along + 36, lane: 4 - spot.lane }
     expect middle_of(screen, spot).contains("███") == is_inked
     expect (middle_of(screen, spot) == "░░░░░")
-      == (player.race.strip.has_ink(behind) and not is_inked)
+      == (player.state.race.strip.has_ink(behind) and not is_inked)
   }
 
   expect screen.contains("███") and screen.contains("░░░░░")
@@ -108,14 +118,72 @@ test "ink is solid on this face, and a mirrored shadow if it's on the back" {
 test "a crumb shows its number, and so does its shadow" {
   var faces_seen = Set<Bool>()
   for seed in 0..20 {
-    var player = Player { ..Player.new(), race: Race.new(u64(seed)) }
-    crumb = player.race.trail.due()
+    var player = Player.new(u64(seed))
+    crumb = player.state.race.trail.due()
     is_in_front = crumb.along < 36
     spot = if is_in_front { crumb } else { crumb.back() }
-    if spot.along > 13 or player.race.strip.has_ink(spot) { continue }
+    if spot.along > 13 or player.state.race.strip.has_ink(spot) { continue }
     expect middle_of(player.screen(), spot) == if is_in_front { "█ 1 █" } else { "░ 1 ░" }
     faces_seen.add(is_in_front)
   }
 
   expect faces_seen.size == 2
+}
+
+test "the race waits at the title, and while it's paused" {
+  var player = Player.at_title()
+  player.wait(10)
+  expect player.screen().contains("ANT ON A TWISTED LOOP")
+  player.press("\rp" + up)
+  player.wait(10)
+  expect player.screen().contains("Paused")
+  expect player.state.race.ticks_left == race.race_ticks and player.state.race.ant == race.start
+  player.press("p")
+  player.wait(10)
+  expect player.state.race.ticks_left == race.race_ticks - 10
+}
+
+test "a terminal that gets too small pauses the race" {
+  var player = Player.new()
+  player.session.resize(each((79, 24), (80, 23)))
+  expect player.screen().contains("at least 80 by 24")
+  player.wait(10)
+  player.session.resize((80, 24))
+  expect player.screen().contains("Paused") and player.state.race.ticks_left == race.race_ticks
+}
+
+test "every scene can be drawn at any size, and q quits it" {
+  var player = Player.at_title()
+  scene = each(app.Scene.all)
+  if scene is not :title { player.press("\r") }
+  if scene is :paused { player.press("p") }
+  if scene is :finish | :results { player.tear_the_strip() }
+  if scene is :results { player.wait(60) }
+  expect player.state.scene == scene
+  for size in [(0, 0), (1, 1), (81, 25), (500, 100)] {
+    player.session.resize(size)
+    _ = player.screen()
+  }
+
+  player.press("q")
+  expect player.session.has_quit()
+}
+
+fn Player.tear_the_strip(edit self) {
+  @chew_four_lanes()
+  @chew_through()
+}
+
+test "the results outlast the space bar, and lead to the same strip or a new one" {
+  (key, seed) = each(("r", 1), ("\r", 2))
+  var player = Player.new()
+  player.tear_the_strip()
+  player.wait(60)
+  player.press("   ")
+  expect player.screen().contains("You gathered 0 crumbs.") and player.screen().contains("5 holes")
+  player.press(key)
+  expect player.state.seed == u64(seed) and player.screen().contains("Holes 0")
+  player.tear_the_strip()
+  player.wait(60)
+  expect player.screen().contains("Your best is 0.")
 }

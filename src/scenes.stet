@@ -1,0 +1,127 @@
+// Draws each scene of the game.
+import extra/tui { Frame, Style }
+import ./app { App }
+import ./close_up
+import ./overview
+import ./palette
+import ./race { Ending, Race, ticks_per_second }
+
+// Every scene fits in this. A wider terminal shows more of the paper ahead.
+pub const min_columns = 80
+pub const rows = 24
+
+const last_row = rows - 1
+const hurry_seconds = 10
+
+const instructions = [
+  "This paper loop has a half twist, so it",
+  "has one side, and you must run it all.",
+  "",
+  "Gather the numbered crumbs in order,",
+  "and keep out of the ink. Shadows show",
+  "what's on the back of the paper.",
+  "",
+  "Chew a hole to drop through, half a lap",
+  "away. It stays there to fall into later.",
+  "",
+  "Paper beside a hole is quick to chew,",
+  "but holes that join from edge to edge",
+  "tear the strip. Don't chew on a !",
+]
+
+table headline(ending: Ending) -> Str {
+  :out_of_time => "Time's up!"
+  :torn        => "The strip tore!"
+}
+
+// Draws the app's scene in the middle of the frame.
+pub fn draw(edit frame: Frame, state: App) {
+  var stage = Frame.new((frame.columns, rows))
+  clear(edit stage)
+  match state.scene {
+    :title => draw_title(edit stage)
+    :racing | :finish => draw_race(edit stage, state.race)
+    :paused => {
+      draw_race(edit stage, state.race)
+      draw_banner(edit stage, "Paused. Press p to go on.")
+    }
+    :results => draw_results(edit stage, state)
+  }
+
+  clear(edit frame)
+  frame.put_frame(0, (frame.rows - rows) / 2, stage)
+}
+
+fn clear(edit frame: Frame) {
+  for row in 0..frame.rows { frame.put(0, row, " ".repeat(frame.columns), palette.plain) }
+}
+
+fn put_centered(edit frame: Frame, row: Int, text: Str, style: Style) {
+  frame.put((frame.columns - text.char_count()) / 2, row, text, style)
+}
+
+fn draw_title(edit frame: Frame) {
+  draw_page(edit frame, "ANT ON A TWISTED LOOP", instructions.map(line => "{line}"))
+  put_centered(edit frame, last_row, "enter start   ↑↓ steer   space chew   q quit", palette.quiet)
+}
+
+fn draw_results(edit frame: Frame, state: App) {
+  ending = state.race.ending else panic("results follow a race that's over")
+  crumbs = state.race.trail.gathered
+  var lines: List<Text> = [
+    "You gathered {crumbs.with_noun("crumb", "crumbs")}.",
+    "",
+    "You chewed {state.race.strip.hole_count().with_noun("hole", "holes")},",
+    "and reached lap {state.race.lap()} of strip {state.seed}.",
+  ]
+
+  if state.earlier_best is some(best) {
+    lines.push("")
+    lines.push(
+      if crumbs > best { "That beats your best of {best}!" } else { "Your best is {best}." }
+    )
+  }
+
+  draw_page(edit frame, headline(ending), lines)
+  put_centered(edit frame, last_row, "enter new strip   r same strip   q quit", palette.quiet)
+}
+
+fn draw_page(edit frame: Frame, heading: Str, lines: [Text]) {
+  left = (frame.columns - min_columns) / 2 + 39
+  top = (rows - lines.size - 2) / 2 - 1
+  frame.put(left, top, heading, palette.hint)
+  for at, line in lines { frame.put(left, top + 2 + at, line, palette.plain) }
+}
+
+fn draw_race(edit frame: Frame, race: Race) {
+  draw_status(edit frame, race)
+
+  var paper = Frame.new((frame.columns, close_up.rows))
+  close_up.draw(edit paper, race)
+  frame.put_frame(0, 1, paper)
+
+  var map = Frame.new((overview.columns, overview.rows))
+  overview.draw(edit map, race)
+  frame.put_frame((frame.columns - overview.columns) / 2, 1 + close_up.rows, map)
+
+  put_centered(edit frame, last_row, "↑↓ steer   space chew   p pause   q quit", palette.quiet)
+  if race.ending is some(ending) { draw_banner(edit frame, headline(ending)) }
+}
+
+fn draw_status(edit frame: Frame, race: Race) {
+  seconds = race.ticks_left.ceil_div(ticks_per_second)
+  clock_style = if seconds <= hurry_seconds { palette.alarm } else { palette.strong }
+  frame.put(1, 0, "Time {seconds / 60}:{(seconds % 60).zero_pad(2)}", clock_style)
+  frame.put(12, 0, "Crumbs {race.trail.gathered}", palette.strong)
+  frame.put(23, 0, "Lap {race.lap()}", palette.plain)
+  frame.put(31, 0, "Holes {race.strip.hole_count()}", palette.plain)
+  hint = overview.hint(race)
+  frame.put(frame.columns - 1 - hint.size, 0, hint, palette.hint)
+}
+
+fn draw_banner(edit frame: Frame, text: Str) {
+  margin = " ".repeat(text.size + 6)
+  for at, line in [margin, "   {text}   ", margin] {
+    put_centered(edit frame, close_up.rows / 2 + at, line, palette.remark)
+  }
+}
