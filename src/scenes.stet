@@ -4,6 +4,7 @@ import ./app { App }
 import ./close_up
 import ./overview
 import ./palette
+import ./portrait
 import ./race { Ending, Race, ticks_per_second }
 
 // Every scene fits in this. A wider terminal shows more of the paper ahead.
@@ -12,6 +13,7 @@ pub const rows = 24
 
 const last_row = rows - 1
 const hurry_seconds = 10
+const spin_per_tick = 0.012  // in radians
 
 const instructions = [
   "This paper loop has a half twist, so it",
@@ -22,11 +24,11 @@ const instructions = [
   "what's on the back of the paper.",
   "",
   "Chew a hole to drop through, half a lap",
-  "away. It stays there to fall into later.",
+  "away. Mind it on the next lap!",
   "",
   "Paper beside a hole is quick to chew,",
   "but holes that join from edge to edge",
-  "tear the strip. Don't chew on a !",
+  "tear the strip. A ! marks the danger.",
 ]
 
 table headline(ending: Ending) -> Str {
@@ -39,7 +41,7 @@ pub fn draw(edit frame: Frame, state: App) {
   var stage = Frame.new((frame.columns, rows))
   clear(edit stage)
   match state.scene {
-    :title => draw_title(edit stage)
+    :title => draw_title(edit stage, state)
     :racing | :finish => draw_race(edit stage, state.race)
     :paused => {
       draw_race(edit stage, state.race)
@@ -60,8 +62,8 @@ fn put_centered(edit frame: Frame, row: Int, text: Str, style: Style) {
   frame.put((frame.columns - text.char_count()) / 2, row, text, style)
 }
 
-fn draw_title(edit frame: Frame) {
-  draw_page(edit frame, "ANT ON A TWISTED LOOP", instructions.map(line => "{line}"))
+fn draw_title(edit frame: Frame, state: App) {
+  draw_page(edit frame, state, "ANT ON A TWISTED LOOP", instructions.map(line => "{line}"))
   put_centered(edit frame, last_row, "enter start   ↑↓ steer   space chew   q quit", palette.quiet)
 }
 
@@ -82,12 +84,19 @@ fn draw_results(edit frame: Frame, state: App) {
     )
   }
 
-  draw_page(edit frame, headline(ending), lines)
+  draw_page(edit frame, state, headline(ending), lines)
   put_centered(edit frame, last_row, "enter new strip   r same strip   q quit", palette.quiet)
 }
 
-fn draw_page(edit frame: Frame, heading: Str, lines: [Text]) {
-  left = (frame.columns - min_columns) / 2 + 39
+// Draws some text beside the turning loop, with an ant that strolls round it.
+fn draw_page(edit frame: Frame, state: App, heading: Str, lines: [Text]) {
+  margin = (frame.columns - min_columns) / 2
+  ant = state.race.ant.ahead(state.scene_ticks / race.steps_per_spot)
+  var picture = Frame.new((portrait.columns, portrait.rows))
+  portrait.draw(edit picture, state.race, ant, F64(state.scene_ticks) * spin_per_tick)
+  frame.put_frame(margin, 2, picture)
+
+  left = margin + portrait.columns + 2
   top = (rows - lines.size - 2) / 2 - 1
   frame.put(left, top, heading, palette.hint)
   for at, line in lines { frame.put(left, top + 2 + at, line, palette.plain) }
