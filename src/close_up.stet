@@ -36,7 +36,36 @@ const running_ant: [Sprite; 2] = [[` \|/╭`, "██━●█", ` /|\╰`], [` 
 // How one spot looks.
 type Tile { sprite: Sprite, color: Color, background: Color, is_fatal: Bool = false }
 
+// After a drop, the new face swings into view over this many ticks.
+const flip_ticks = 6
+
 pub fn draw(edit frame: Frame, race: Race) {
+  var flat = Frame.new((frame.columns, rows))
+  draw_flat(edit flat, race)
+
+  // While it swings, the paper is squeezed toward its middle row.
+  lines = flat.runs()
+  middle = rows / 2
+  for row in 0..rows {
+    source = middle + (row - middle) * flip_ticks / flip_progress(race)
+    if lines.get(source) is some(line) {
+      frame.put_row(0, row, line)
+    } else {
+      frame.put(0, row, " ".repeat(frame.columns), palette.plain)
+    }
+  }
+}
+
+// Returns a number from 1, for paper that's nearly edge on, to `flip_ticks`, for paper that's flat.
+fn flip_progress(race: Race) -> Int {
+  if race.last_drop is some(dropped) and not race.is_over() {
+    min(1 + dropped - race.ticks_left, flip_ticks)
+  } else {
+    flip_ticks
+  }
+}
+
+fn draw_flat(edit frame: Frame, race: Race) {
   // The frame's first column is this many steps into the ant's spot.
   first_step = race.step - ant_column
   for distance in first_step.floor_div(steps_per_spot)
@@ -50,29 +79,35 @@ pub fn draw(edit frame: Frame, race: Race) {
   }
 
   draw_ant(edit frame, race)
-  draw_remark(edit frame, race)
+  if not race.is_over() { draw_remark(edit frame, race) }
 }
 
 fn top_row(lane: Lane) -> Int { 1 + lane * lane_rows }
 
 fn tile_at(race: Race, spot: Spot) -> Tile {
-  paper = palette.paper(spot.along)
   if race.strip.has_hole(spot) {
-    return Tile { sprite: hole, color: paper, background: palette.desk }
+    rim = if is_on_tear(race, spot) { palette.danger } else { palette.frayed_paper }
+    return Tile { sprite: hole, color: rim, background: palette.desk }
   }
 
   is_frayed = race.strip.is_frayed(spot)
-  is_fatal = is_frayed and race.strip.would_tear_at(spot)
+  is_fatal = is_frayed and not race.is_over() and race.strip.would_tear_at(spot)
   background = if is_fatal {
     palette.fatal_paper
   } else if is_frayed {
     palette.frayed_paper
   } else {
-    paper
+    palette.paper(spot.along)
   }
 
   (sprite, color) = marks_at(race, spot)
   Tile { sprite, color, background, is_fatal }
+}
+
+fn is_on_tear(race: Race, spot: Spot) -> Bool {
+  race.ending is :torn
+    and race.strip.tear_line() is some(line)
+    and (line.has(spot) or line.has(spot.back()))
 }
 
 // Returns what's on a spot that has no hole. Where there are several things, the first here shows.

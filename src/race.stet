@@ -43,6 +43,7 @@ pub type Race {
   pub readonly activity: Activity = :running,
   pub readonly busy_ticks: Size = 0,  // until an activity other than running is over
   pub readonly ticks_left: Size = race_ticks,
+  pub readonly last_drop: Size? = none,  // `ticks_left` when the ant last went through a hole
   pub readonly ending: Ending? = none,
 }
 
@@ -128,6 +129,7 @@ fn Race.break_through(edit self) {
 fn Race.drop_through(edit self) {
   @ant = @ant.back()
   @distance += track.paper_length
+  @last_drop = @ticks_left
 }
 
 fn Race.stop_for(edit self, activity: Activity, ticks: Size) {

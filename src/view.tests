@@ -61,9 +61,9 @@ test "space chews, with a bar that fills, and the hole is drawn" {
   player.press(up + " ")
   player.wait(23)
   expect player.screen().contains(" ███░░░ ")
-  player.wait(22)
+  player.wait(27)  // The rest of the chew, and the flip.
   expect player.ant_row() == 12 and player.screen().contains("Holes 1")
-  player.wait(20)
+  player.wait(15)
   expect player.screen().contains("▛▘ ▝▜")
 }
 
@@ -186,4 +186,12 @@ test "the results outlast the space bar, and lead to the same strip or a new one
   player.tear_the_strip()
   player.wait(60)
   expect player.screen().contains("Your best is 0.")
+}
+
+test "the paper swings over after a drop, and is flat again before the ant runs on" {
+  var player = Player.new()
+  player.chew_through()
+  expect player.screen().lines()[1].is_blank()
+  player.wait(5)
+  expect player.screen().lines()[1] == "▄".repeat(80) and player.state.race.activity is :landing
 }
