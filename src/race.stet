@@ -46,8 +46,49 @@ pub type Race {
   pub readonly last_drop: Size? = none,  // `ticks_left` when the ant last went through a hole
   pub readonly ending: Ending? = none,
 }
+  // No crumb is ever over a hole.
+  claim @trail.is_on_paper(@strip)
+
+  // The race ends when the strip tears or time runs out, and for no other reason.
+  claim (@ending is :torn) == @strip.is_torn()
+  claim @is_over() == (@strip.is_torn() or @ticks_left == 0)
+
+  // The ant never stands on the crumb that's due without gathering it, and never chews thin air.
+  claim @ant != @trail.due()
+  claim if @activity is :chewing { not @strip.has_hole(@ant) }
+
+// The score goes up just when the ant gets to the crumb that's due, and the next in line is then
+// due. No crumb jumps the line, and the one that's due only moves if a hole opens under it.
+spec fn gathers_in_order(before: Race, after: Race) -> Bool {
+  is_gathered = after.ant == before.trail.due()
+  next = before.trail.crumbs[if is_gathered { 1 } else { 0 }]
+  after.trail.gathered == before.trail.gathered + if is_gathered { 1 } else { 0 }
+    and (after.trail.due() == next or after.strip.has_hole(next))
+}
+
+// Where an ant ends up if it steps onto `spot`.
+spec fn Race.destination(self, spot: Spot) -> Spot {
+  if @strip.has_hole(spot) { spot.back() } else { spot }
+}
+
+// On the last tick of a chew, a hole opens at the ant's spot and at its back, and the ant goes
+// through. On any other tick the holes stay as they are, and only a running ant moves.
+spec fn is_one_tick(before: Race, after: Race) -> Bool {
+  if before.activity is :chewing and before.busy_ticks <= 1 {
+    after.ant == before.ant.back() and every spot: Spot {
+      after.strip.has_hole(spot)
+        == (before.strip.has_hole(spot) or spot == before.ant or spot == after.ant)
+    }
+  } else {
+    moves = before.activity is :running and before.step == steps_per_spot - 1
+    identical(after.strip, before.strip)
+      and after.ant == if moves { before.destination(before.ant.ahead(1)) } else { before.ant }
+  }
+}
 
 pub fn Race.new(seed: u64) -> Race {
+  claim not result.is_over() and result.strip.openings.is_empty() and result.trail.gathered == 0
+
   var rng = random.new(seed)
   paper = Strip.new(ink.spill(edit rng))
   Race { trail: Trail.new(rng, paper, start), strip: paper }
@@ -63,14 +104,31 @@ pub fn Race.ticks_to_chew(self) -> Size {
 }
 
 pub fn Race.tick(edit self) {
+  claim if (old self).is_over() {
+    identical(self, old self)
+  } else {
+    @ticks_left == old @ticks_left - 1 and is_one_tick(old self, self)
+  }
+
+  claim gathers_in_order(old self, self)
+
   if @is_over() { return }
   @carry_on()
   @ticks_left -= 1
-  if @ticks_left == 0 and not @is_over() { @ending = :out_of_time }
+  if @ticks_left == 0 and @ending is none { @ending = :out_of_time }
 }
 
 // Changes lanes, which gives up a chew.
 pub fn Race.steer(edit self, direction: Direction) {
+  claim if (old self).is_over() { identical(self, old self) }
+  claim identical(@strip, old @strip) and @ticks_left == old @ticks_left
+  claim gathers_in_order(old self, self)
+  claim if not @is_over() and Lane.of((old @ant).lane + direction.lanes) is some(lane) {
+    @ant == @destination(Spot { ..old @ant, lane })
+  } else {
+    @ant == old @ant
+  }
+
   if @is_over() { return }
   lane = Lane.of(@ant.lane + direction.lanes) else return
   if @activity is :chewing { @set_off() }
@@ -78,11 +136,17 @@ pub fn Race.steer(edit self, direction: Direction) {
 }
 
 pub fn Race.chew(edit self) {
+  claim if (old self).is_over() { identical(self, old self) }
+  claim identical(@strip, old @strip) and identical(@trail, old @trail)
+  claim @ant == old @ant and @ticks_left == old @ticks_left
+
   if @is_over() { return }
   if @activity is :running and not @strip.has_hole(@ant) { @stop_for(:chewing, @ticks_to_chew()) }
 }
 
 fn Race.carry_on(edit self) {
+  proved require not @is_over()
+
   if @activity is :running {
     @run()
   } else if @busy_ticks > 1 {
@@ -95,6 +159,8 @@ fn Race.carry_on(edit self) {
 }
 
 fn Race.run(edit self) {
+  proved require @activity is :running
+
   @step = (@step + 1) % steps_per_spot
   if @step == 0 {
     @distance += 1
@@ -103,6 +169,8 @@ fn Race.run(edit self) {
 }
 
 fn Race.enter(edit self, spot: Spot) {
+  proved require @activity is not :chewing
+
   @ant = spot
   @trail.gather_at(spot, @strip)
   if @strip.has_hole(spot) {
@@ -114,6 +182,8 @@ fn Race.enter(edit self, spot: Spot) {
 }
 
 fn Race.break_through(edit self) {
+  proved require not @is_over()
+
   comes_up_in_ink = @strip.has_ink(@ant.back())
   @strip.punch(@ant)
 
@@ -121,18 +191,23 @@ fn Race.break_through(edit self) {
   @trail.gather_at(@ant.back(), @strip)
   @trail.move_off_holes(@strip)
   if @strip.is_torn() { @ending = :torn }
+  @activity = if comes_up_in_ink { :stuck } else { :landing }
+  @busy_ticks = if comes_up_in_ink { ink_ticks } else { landing_ticks }
   @drop_through()
-  if comes_up_in_ink { @stop_for(:stuck, ink_ticks) } else { @stop_for(:landing, landing_ticks) }
 }
 
 // The ant comes out clinging to the rim, so it only falls again if it enters another hole.
 fn Race.drop_through(edit self) {
+  proved require @strip.has_hole(@ant)
+
   @ant = @ant.back()
   @distance += track.paper_length
   @last_drop = @ticks_left
 }
 
 fn Race.stop_for(edit self, activity: Activity, ticks: Size) {
+  proved require if activity is :chewing { not @strip.has_hole(@ant) }
+
   @activity = activity
   @busy_ticks = ticks
   @step = middle_step

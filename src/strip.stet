@@ -7,7 +7,11 @@ pub type Strip { pub readonly openings: Set<Spot> = Set(), inked: Set<Spot> }
   // Every hole goes right through the paper.
   claim every spot in @openings { @openings.has(spot.back()) }
 
-pub fn Strip.new(take inked: Set<Spot> = Set()) -> Strip { Strip { inked } }
+pub fn Strip.new(take inked: Set<Spot> = Set()) -> Strip {
+  claim result.openings.is_empty()
+
+  Strip { inked }
+}
 
 pub fn Strip.has_hole(self, spot: Spot) -> Bool { @openings.has(spot) }
 
@@ -34,7 +38,11 @@ pub fn Strip.punch(edit self, spot: Spot) {
 // Returns the holes that the strip has torn along, or none if it holds.
 pub fn Strip.tear_line(self) -> List<Spot>? { tear.find(@openings) }
 
-pub fn Strip.is_torn(self) -> Bool { @tear_line() is not none }
+pub fn Strip.is_torn(self) -> Bool {
+  claim result == any path: List<Spot> { tear.is_tear(path, @openings) }
+
+  @tear_line() is not none
+}
 
 // Returns whether one more hole, at this spot, would tear the strip.
 pub fn Strip.would_tear_at(self, spot: Spot) -> Bool {

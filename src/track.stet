@@ -38,6 +38,9 @@ pub fn Spot.distance_to(self, other: Spot) -> Along {
 
 // Two spots touch if they share a side or a corner.
 pub fn Spot.touches(self, other: Spot) -> Bool {
+  // The last place on the route is next to the first.
+  claim result == (@lane - other.lane is -1..=1 and (@along - other.along).abs() is 0 | 1 | 71)
+
   (@lane - other.lane).abs() <= 1 and min(@distance_to(other), other.distance_to(self)) <= 1
 }
 

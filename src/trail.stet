@@ -16,12 +16,19 @@ pub type Trail {
   pub readonly gathered: Size,
   rng: Rng,
 }
+  claim @crumbs[0] != @crumbs[1] and @crumbs[0] != @crumbs[2] and @crumbs[1] != @crumbs[2]
 
 pub fn Trail.new(take rng: Rng, strip: Strip, start: Spot) -> Trail {
-  first = choose_spot(edit rng, strip, start, [])
+  claim result.is_on_paper(strip) and result.due() != start and result.gathered == 0
+
+  first = choose_spot(edit rng, strip, start, [start])
   second = choose_spot(edit rng, strip, first, [first])
   third = choose_spot(edit rng, strip, second, [first, second])
   Trail { crumbs: [first, second, third], gathered: 0, rng }
+}
+
+pub spec fn Trail.is_on_paper(self, strip: Strip) -> Bool {
+  every crumb in @crumbs { not strip.has_hole(crumb) }
 }
 
 pub fn Trail.due(self) -> Spot { @crumbs[0] }
@@ -31,6 +38,15 @@ pub fn Trail.number_at(self, spot: Spot) -> Int? { @gathered + 1 + try @crumbs.f
 
 // Gathers the crumb at this spot if it's the one that's due, and lays another at the end.
 pub fn Trail.gather_at(edit self, spot: Spot, strip: Strip) {
+  claim if spot == (old self).due() {
+    @gathered == old @gathered + 1
+      and @crumbs[0] == (old @crumbs)[1]
+      and @crumbs[1] == (old @crumbs)[2]
+      and not strip.has_hole(@crumbs[2])
+  } else {
+    identical(self, old self)
+  }
+
   if spot != @due() { return }
   newest = choose_spot(edit @rng, strip, @crumbs[2], @crumbs)
   @crumbs = [@crumbs[1], @crumbs[2], newest]
@@ -39,6 +55,11 @@ pub fn Trail.gather_at(edit self, spot: Spot, strip: Strip) {
 
 // Moves any crumb that a new hole has opened under. It keeps its place in the order.
 pub fn Trail.move_off_holes(edit self, strip: Strip) {
+  claim @is_on_paper(strip) and @gathered == old @gathered
+  claim every at in 0..crumbs_in_view {
+    strip.has_hole((old @crumbs)[at]) or @crumbs[at] == (old @crumbs)[at]
+  }
+
   for at in 0..crumbs_in_view {
     if strip.has_hole(@crumbs[at]) {
       @crumbs[at] = choose_spot(edit @rng, strip, @crumbs[at], @crumbs)
@@ -48,6 +69,8 @@ pub fn Trail.move_off_holes(edit self, strip: Strip) {
 
 // Chooses clean paper a short way past `previous`, on either face, or else anywhere.
 fn choose_spot(edit rng: Rng, strip: Strip, previous: Spot, taken: [Spot]) -> Spot {
+  claim not strip.has_hole(result) and not strip.has_ink(result) and not taken.has(result)
+
   clean = track.all_spots.filter(spot => {
     not strip.has_hole(spot) and not strip.has_ink(spot) and not taken.has(spot)
   })
