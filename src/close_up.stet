@@ -40,8 +40,11 @@ type Tile { sprite: Sprite, color: Color, background: Color, is_fatal: Bool = fa
 const flip_ticks = 6
 
 pub fn draw(edit frame: Frame, race: Race) {
-  var flat = Frame.new((frame.columns, rows))
+  // `runs` drops the blanks at the end of a row, and their color with them. So each row ends in a
+  // mark that's just out of sight.
+  var flat = Frame.new((frame.columns + 1, rows))
   draw_flat(edit flat, race)
+  for row in 0..rows { flat.put(frame.columns, row, "|", palette.plain) }
 
   // While it swings, the paper is squeezed toward its middle row.
   lines = flat.runs()

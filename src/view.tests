@@ -1,4 +1,5 @@
 // A Session runs the view with no terminal.
+import ./palette
 import ./track
 
 const up = "\x1b[A"
@@ -194,4 +195,20 @@ test "the paper swings over after a drop, and is flat again before the ant runs 
   expect player.screen().lines()[1].is_blank()
   player.wait(5)
   expect player.screen().lines()[1] == "▄".repeat(80) and player.state.race.activity is :landing
+}
+
+test "every cell of a race is painted, out to the right edge" {
+  var player = Player.new(), frame = tui.Frame.new((80, 24))
+  if each(false, true) { player.chew_through() }
+  scenes.draw(edit frame, player.state)
+
+  // `runs` drops the blanks at the end of a row, so this puts a mark after them.
+  var marked = tui.Frame.new((81, 24))
+  marked.put_frame(0, 0, frame)
+  for row in 0..24 { marked.put(80, row, "|", palette.plain) }
+  expect marked.runs().all(line => line.all(run => run.style.background != :usual))
+
+  // The middle row is paper all the way, even while it swings over.
+  line = marked.runs()[9]
+  expect line.size > 1 and line[line.size - 1].text == "|"
 }
