@@ -73,8 +73,8 @@ fn draw_results(edit frame: Frame, state: App) {
   var lines: List<Text> = [
     "You gathered {crumbs.with_noun("crumb", "crumbs")}.",
     "",
-    "You chewed {state.race.strip.hole_count().with_noun("hole", "holes")},",
-    "and reached lap {state.race.lap()} of strip {state.seed}.",
+    "You chewed {state.race.strip.hole_count().with_noun("hole", "holes")} by lap {state.race.lap()}.",
+    "This was strip {state.seed}.",
   ]
 
   if state.earlier_best is some(best) {

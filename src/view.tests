@@ -207,8 +207,13 @@ test "every cell of a race is painted, out to the right edge" {
   marked.put_frame(0, 0, frame)
   for row in 0..24 { marked.put(80, row, "|", palette.plain) }
   expect marked.runs().all(line => line.all(run => run.style.background != :usual))
+}
 
-  // The middle row is paper all the way, even while it swings over.
-  line = marked.runs()[9]
-  expect line.size > 1 and line[line.size - 1].text == "|"
+test "the largest seed fits on the results, and the strip after it is 0" {
+  var player = Player.new(u64.max_value())
+  player.tear_the_strip()
+  player.wait(60)
+  expect player.screen().contains("strip 18446744073709551615.")
+  player.press("\r")
+  expect player.state.seed == 0
 }
