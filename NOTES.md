@@ -18,3 +18,18 @@
 4. No crumb is ever over a hole.
 5. Crumbs count only in order, and only when the ant is on them.
 6. The race ends when time runs out or the strip tears, and nothing changes after that.
+
+## Other rules that a player would notice
+- The route is 72 spots long and 5 lanes wide, and the ant runs 6 spots a second.
+- A shortcut or a fall counts as half a lap. The ant comes out on the hole's rim, where it can't
+  chew, and takes 0.4 seconds to climb out of a hole that it chewed.
+- An ant that's stuck, dazed or climbing out can change lanes, but can't chew or run on any sooner.
+- Ink is on one face. Chewing up into a blot holds the ant as running into it does, and a hole
+  removes the ink from both faces.
+- Three crumbs are out at a time, never on ink. Each is 7 to 20 spots past the one before, on either
+  face, unless there's no clean paper there.
+- Crumbs add no time, and a tear costs only the time that was left. A tear on the last tick counts
+  as a tear, and a chew that tears the strip still gathers a due crumb that it comes up under.
+- The clock counts ticks, 30 to a second, so a terminal that can't keep up slows the whole game.
+- A terminal that gets too small pauses the race.
+- A new strip has the next seed. The best score covers all strips, and lasts until the program quits.
