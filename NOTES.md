@@ -30,6 +30,8 @@
   face, unless there's no clean paper there. One that a hole displaces goes that far past the hole.
 - Crumbs add no time, and a tear costs only the time that was left. A tear on the last tick counts
   as a tear, and a chew that tears the strip still gathers a due crumb that it comes up under.
-- The clock counts ticks, 30 to a second, so a terminal that can't keep up slows the whole game.
+- The clock counts ticks, 30 to a second, and a tick waits for the frame before it. So a terminal
+  that can't keep up slows the whole game, and one that takes no output stops it. Frames that fit in
+  a buffer on the way, the system's or ssh's, count as taken.
 - A terminal that gets too small pauses the race.
 - A new strip has the next seed. The best score covers all strips, and lasts until the program quits.

@@ -7,6 +7,7 @@ import screen_io { ScreenIo }
 import terminal
 import extra/term_ui as ui
 import ./app { App }
+import ./backlog { Backlog }
 import ./view
 
 // Races an ant around a paper loop with a half twist.
@@ -26,9 +27,11 @@ const time_to_stop = 5s
 fn run_on_screen(edit app: App) -> ui.Ending {
   options = ui.Options { uses_mouse: false }
   (ending, received) = terminal.full_screen(time_to_stop, screen => with ScreenIo = screen.io() {
-    ui.run(edit app, options, (edit draft, edit provider) => with ui.View = edit provider {
-      view.show(edit draft)
-    })
+    with Backlog = backlog.Frames.new(), ScreenIo = backlog.CountedScreen {} {
+      ui.run(edit app, options, (edit draft, edit provider) => with ui.View = edit provider {
+        view.show(edit draft)
+      })
+    }
   })
 
   // If a signal stopped the program, it exits by that signal once main has returned.

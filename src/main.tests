@@ -1,6 +1,7 @@
 // These tests run the real main on a fake terminal. Time is simulated, so waiting takes no time.
 import sockets { FakeSignals }
 import system { FakeEnv, FakeLog, FakeStdin, FakeStdout }
+import tasks
 import unix { FakeTerminal }
 import extra/tui
 
@@ -54,4 +55,44 @@ test "a race that's left alone runs out of time, and shows its results" {
   Stdin.after(1s, "\r")
   Stdin.after(125s, "q")
   expect main() == 0 and last_screen().contains("Time's up!") and last_screen().contains("strip 7.")
+}
+
+// For a while, this terminal needs `frame_time` to take each frame.
+data SlowTerminal { from: MonotonicTime, lasts: Duration, frame_time: Duration }
+
+SlowTerminal is Stdout {
+  forward write, flush
+
+  fn write_unbuffered(self, data: [u8], more_ms: Int) -> Stdout.write_unbuffered {
+    if @from <= Clock.monotonic() < @from + @lasts { _ = tasks.sleep(@frame_time) }
+    Stdout.write_unbuffered(data, more_ms)
+  }
+}
+
+test "the race waits while the terminal takes no output, and goes on when it does" {
+  run_as_written()
+  Stdin.after(1s, "\r")
+  Stdin.after(14.5s, "q")
+  with Stdout = SlowTerminal { from: Clock.monotonic() + 2.2s, lasts: 10s, frame_time: 10s } {
+    expect main() == 0
+  }
+
+  // It was seen for 1.2 seconds before the jam, and 2.3 after.
+  expect last_screen().contains("Time 1:57")
+}
+
+test "a slow terminal slows the whole game, to a tick for each frame" {
+  run_as_written()
+  frame_time = each(100ms, 700ms, 3s)
+  Env.arguments = ["--seed", "7"]
+  Stdin.after(1s, "\r")
+
+  // Unlike a real terminal, the fake has no keys for a program that's too busy to wait for them.
+  Signals.after(1.1s + frame_time * 35, :term)
+  with Stdout = SlowTerminal { from: Clock.monotonic() + 1.1s, lasts: 1h, frame_time } {
+    _ = main()
+  }
+
+  // 3 quick frames and 35 slow ones are a little over a second of the race.
+  expect last_screen().contains("Time 1:59")
 }

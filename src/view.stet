@@ -2,6 +2,7 @@
 import extra/term_ui as ui
 import extra/tui { Key }
 import ./app { App }
+import ./backlog { Backlog }
 import ./race { ticks_per_second }
 import ./scenes
 
@@ -18,7 +19,8 @@ pub fn show(edit state: App) {
         "Make the terminal at least {scenes.min_columns} by {scenes.rows}, or press q to quit."
       )
     } else {
-      if ui.every("tick", tick) { state.tick() }
+      // The game waits for a terminal that's behind, so that the ant doesn't run on unseen.
+      if ui.every("tick", tick) and Backlog.is_empty() { state.tick() }
       handle_keys(edit state)
       ui.canvas((edit frame) => scenes.draw(edit frame, state))
     }

@@ -2,6 +2,8 @@
 import ./palette
 import ./track
 
+with Backlog = backlog.Frames.new()
+
 const up = "\x1b[A"
 const down = "\x1b[B"
 

@@ -13,6 +13,25 @@ fn wait_for(terminal: net.Conn, edit screen: tui.Pane, text: Str) {
   }
 }
 
+// Returns the seconds that are left on the clock.
+fn clock(screen: tui.Pane) -> Int {
+  (_, time) = screen.frame(0).text().cut_text("Time 1:")
+  60
+    + ((time else panic("there's no clock")).first_bytes(2).to_int()
+      else panic("it has no seconds"))
+}
+
+// While nobody reads the terminal, the race only gets as far as the frames that fit in its buffer.
+// That's usually a few ticks, but can be seconds if the ant is stuck, since little is redrawn then.
+fn check_that_the_race_waits(terminal: net.Conn, edit screen: tui.Pane) {
+  before = clock(screen)
+  _ = tasks.sleep(10s)
+  terminal.add("p".bytes)
+  wait_for(terminal, edit screen, "Paused")
+  lost = before - clock(screen)
+  if lost > 5 { panic("{lost} seconds of the race went by unseen") }
+}
+
 fn main() {
   program = settings.program("PROGRAM") else panic("PROGRAM isn't set")
   options = exec.Start {
@@ -31,6 +50,7 @@ fn main() {
   wait_for(terminal, edit screen, "Holes 0")
   terminal.add(" ".bytes)
   wait_for(terminal, edit screen, "Holes 1")
+  check_that_the_race_waits(terminal, edit screen)
   terminal.add("q".bytes)
 
   // Read to the end, since it can't end while the terminal's buffer is full.
