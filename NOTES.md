@@ -21,6 +21,7 @@
 
 ## Other rules that a player would notice
 - The route is 72 spots long and 5 lanes wide, and the ant runs 6 spots a second.
+- An ant that gives up a chew runs on from exactly where it began it.
 - A shortcut or a fall counts as half a lap. The ant comes out on the hole's rim, where it can't
   chew, and takes 0.4 seconds to climb out of a hole that it chewed.
 - An ant that's stuck, dazed or climbing out can change lanes, but can't chew or run on any sooner.

@@ -70,7 +70,7 @@ fn flip_progress(race: Race) -> Int {
 
 fn draw_flat(edit frame: Frame, race: Race) {
   // The frame's first column is this many steps into the ant's spot.
-  first_step = race.step - ant_column
+  first_step = shown_step(race) - ant_column
   for distance in first_step.floor_div(steps_per_spot)
       ..=(first_step + frame.columns) / steps_per_spot {
     along = race.ant.ahead(distance).along
@@ -83,6 +83,11 @@ fn draw_flat(edit frame: Frame, race: Race) {
 
   draw_ant(edit frame, race)
   if not race.is_over() { draw_remark(edit frame, race) }
+}
+
+// A chewing ant is drawn squarely on the spot that it's chewing.
+fn shown_step(race: Race) -> Int {
+  if race.activity is :chewing { middle_step } else { race.step }
 }
 
 fn top_row(lane: Lane) -> Int { 1 + lane * lane_rows }
@@ -174,7 +179,7 @@ fn draw_ant(edit frame: Frame, race: Race) {
 
       // The ant may be astride two spots, and each shows between its legs.
       offset = across - middle_step
-      below = race.ant.ahead((race.step + offset).floor_div(steps_per_spot))
+      below = race.ant.ahead((shown_step(race) + offset).floor_div(steps_per_spot))
       color = if race.strip.has_hole(below) { palette.ant_in_hole } else { palette.ant }
       style = Style { color, background: tile_at(race, below).background, bold: true }
       frame.put(ant_column + offset, top_row(race.ant.lane) + down, "{char}", style)

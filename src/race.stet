@@ -141,7 +141,11 @@ pub fn Race.chew(edit self) {
   claim @ant == old @ant and @ticks_left == old @ticks_left
 
   if @is_over() { return }
-  if @activity is :running and not @strip.has_hole(@ant) { @stop_for(:chewing, @ticks_to_chew()) }
+  if @activity is not :running or @strip.has_hole(@ant) { return }
+
+  // `step` stays as it is, or giving up the chew could leave the ant further on.
+  @busy_ticks = @ticks_to_chew()
+  @activity = :chewing
 }
 
 fn Race.carry_on(edit self) {
@@ -193,6 +197,7 @@ fn Race.break_through(edit self) {
   if @strip.is_torn() { @ending = :torn }
   @activity = if comes_up_in_ink { :stuck } else { :landing }
   @busy_ticks = if comes_up_in_ink { ink_ticks } else { landing_ticks }
+  @step = middle_step
   @drop_through()
 }
 
@@ -206,7 +211,7 @@ fn Race.drop_through(edit self) {
 }
 
 fn Race.stop_for(edit self, activity: Activity, ticks: Size) {
-  proved require if activity is :chewing { not @strip.has_hole(@ant) }
+  proved require activity is :stuck | :dazed
 
   @activity = activity
   @busy_ticks = ticks

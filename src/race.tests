@@ -59,6 +59,21 @@ test "steering gives up a chew, and leaves no hole" {
   expect race.strip.hole_count() == 0 and race.ant == Spot { along: 9, lane: 3 }
 }
 
+test "starting a chew and giving it up neither gains ground nor loses it" {
+  step = each(0..steps_per_spot)
+  var race = on_clean_paper()
+  for _ in 0..30 {
+    if race.step == step {
+      race.chew()
+      race.steer(if race.ant.lane == 2 { :left } else { :right })
+    }
+
+    race.tick()
+  }
+
+  expect race.ant.along == 6 and race.step == middle_step
+}
+
 test "frayed paper is quicker to chew" {
   var race = with_holes([Spot { along: 1, lane: 1 }])
   race.chew()

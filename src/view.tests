@@ -70,6 +70,15 @@ test "space chews, with a bar that fills, and the hole is drawn" {
   expect player.screen().contains("▛▘ ▝▜")
 }
 
+test "a chewing ant is drawn in the middle of its spot, wherever on it the chew began" {
+  var player = Player.new(), from_the_middle = Player.new()
+  player.wait(each(3..8))
+  from_the_middle.wait(5)
+  player.press(" ")
+  from_the_middle.press(" ")
+  expect player.screen() == from_the_middle.screen()
+}
+
 fn Player.chew_through(edit self) {
   @press(" ")
   while @state.race.activity is :chewing and not @state.race.is_over() { @wait(1) }
