@@ -57,6 +57,16 @@ pub type Race {
   claim @ant != @trail.due()
   claim if @activity is :chewing { not @strip.has_hole(@ant) }
 
+  // Every stop has an end, which is at most 3 seconds away.
+  claim (@activity is :running) == (@busy_ticks == 0) and @busy_ticks <= 90
+
+  // No move closes a hole, or changes a race that's over. The private `drop_through` is left out,
+  // since it finishes the very tick that tears the strip.
+  claim every method except [drop_through] {
+    (if (old self).is_over() { identical(self, old self) })
+      and every spot in (old @strip).openings { @strip.has_hole(spot) }
+  }
+
 // The score goes up just when the ant gets to the crumb that's due, and the next in line is then
 // due. No crumb jumps the line, and the one that's due only moves if a hole opens under it.
 spec fn gathers_in_order(before: Race, after: Race) -> Bool {
@@ -86,7 +96,56 @@ spec fn is_one_tick(before: Race, after: Race) -> Bool {
   }
 }
 
+// The rules below give their times as numbers of ticks, so that a slip in a constant breaks them.
+
+spec fn Race.is_doing(self, activity: Activity, ticks: Int) -> Bool {
+  @activity == activity and @busy_ticks == ticks
+}
+
+spec fn Race.is_held(self) -> Bool { @activity is :landing | :stuck | :dazed }
+
+// A hole dazes the ant for 3 seconds, and ink holds it for 1.2 unless it already has longer to
+// wait. On clean paper it carries on with `activity`, for the `ticks` that are left of it.
+spec fn meets(strip: Strip, spot: Spot, activity: Activity, ticks: Int, after: Race) -> Bool {
+  if strip.has_hole(spot) {
+    after.is_doing(:dazed, 90)
+  } else if strip.has_ink(spot) and ticks < 36 {
+    after.is_doing(:stuck, 36)
+  } else {
+    after.is_doing(activity, ticks)
+  }
+}
+
+// A running ant takes a step, and any other counts down. One that has chewed through takes 0.4
+// seconds to climb out, or 1.2 if it comes up in ink.
+spec fn keeps_time(before: Race, after: Race) -> Bool {
+  if before.activity is :running {
+    if before.step < 4 {
+      after.is_doing(:running, 0) and after.step == before.step + 1
+    } else {
+      meets(before.strip, before.ant.ahead(1), :running, 0, after)
+        and (after.is_held() or after.step == 0)
+    }
+  } else if before.busy_ticks > 1 {
+    after.is_doing(before.activity, before.busy_ticks - 1) and after.step == before.step
+  } else if before.activity is not :chewing {
+    after.is_doing(:running, 0) and after.step == before.step
+  } else if before.strip.has_ink(before.ant.back()) {
+    after.is_doing(:stuck, 36)
+  } else {
+    after.is_doing(:landing, 12)
+  }
+}
+
+// An old hole is a hazard, since falling through it takes longer than the slowest way to chew a new
+// one. And even that is a shortcut.
+pub proof fn falling_is_slower_than_chewing() {
+  claim max(chew_ticks, frayed_chew_ticks) + max(landing_ticks, ink_ticks) < daze_ticks
+  claim daze_ticks < track.paper_length * steps_per_spot
+}
+
 pub fn Race.new(seed: u64) -> Race {
+  claim result.ticks_left == 3600 and result.activity is :running
   claim not result.is_over() and result.strip.openings.is_empty() and result.trail.gathered == 0
 
   var rng = random.new(seed)
@@ -110,6 +169,7 @@ pub fn Race.tick(edit self) {
     @ticks_left == old @ticks_left - 1 and is_one_tick(old self, self)
   }
 
+  claim (old self).is_over() or keeps_time(old self, self)
   claim gathers_in_order(old self, self)
 
   if @is_over() { return }
@@ -120,14 +180,23 @@ pub fn Race.tick(edit self) {
 
 // Changes lanes, which gives up a chew.
 pub fn Race.steer(edit self, direction: Direction) {
-  claim if (old self).is_over() { identical(self, old self) }
   claim identical(@strip, old @strip) and @ticks_left == old @ticks_left
   claim gathers_in_order(old self, self)
   claim if not @is_over() and Lane.of((old @ant).lane + direction.lanes) is some(lane) {
-    @ant == @destination(Spot { ..old @ant, lane })
+    spot = Spot { ..old @ant, lane }
+    @ant == @destination(spot)
+      and if (old self).is_held() {
+        meets(@strip, spot, old @activity, old @busy_ticks, self)
+      } else {
+        meets(@strip, spot, :running, 0, self)
+      }
   } else {
-    @ant == old @ant
+    identical(self, old self)
   }
+
+  // Steering never gets the ant on any sooner.
+  claim if (old self).is_held() { @is_held() and @busy_ticks >= old @busy_ticks }
+  claim @is_held() or @step == old @step
 
   if @is_over() { return }
   lane = Lane.of(@ant.lane + direction.lanes) else return
@@ -136,9 +205,15 @@ pub fn Race.steer(edit self, direction: Direction) {
 }
 
 pub fn Race.chew(edit self) {
-  claim if (old self).is_over() { identical(self, old self) }
-  claim identical(@strip, old @strip) and identical(@trail, old @trail)
-  claim @ant == old @ant and @ticks_left == old @ticks_left
+  // Only a running ant that has paper under it starts a chew, which takes 1.5 seconds, or 0.4 if
+  // the paper is frayed. Nothing else changes.
+  claim if not @is_over() and old @activity is :running and not @strip.has_hole(@ant) {
+    @is_doing(:chewing, if @strip.is_frayed(@ant) { 12 } else { 45 })
+  } else {
+    identical(self, old self)
+  }
+
+  claim identical(self, Race { ..old self, activity: @activity, busy_ticks: @busy_ticks })
 
   if @is_over() { return }
   if @activity is not :running or @strip.has_hole(@ant) { return }
@@ -163,7 +238,7 @@ fn Race.carry_on(edit self) {
 }
 
 fn Race.run(edit self) {
-  proved require @activity is :running
+  proved require not @is_over() and @activity is :running
 
   @step = (@step + 1) % steps_per_spot
   if @step == 0 {
@@ -173,7 +248,7 @@ fn Race.run(edit self) {
 }
 
 fn Race.enter(edit self, spot: Spot) {
-  proved require @activity is not :chewing
+  proved require not @is_over() and @activity is not :chewing
 
   @ant = spot
   @trail.gather_at(spot, @strip)
@@ -211,7 +286,7 @@ fn Race.drop_through(edit self) {
 }
 
 fn Race.stop_for(edit self, activity: Activity, ticks: Size) {
-  proved require activity is :stuck | :dazed
+  proved require not @is_over() and activity is :stuck | :dazed and 0 < ticks <= daze_ticks
 
   @activity = activity
   @busy_ticks = ticks
@@ -219,6 +294,8 @@ fn Race.stop_for(edit self, activity: Activity, ticks: Size) {
 }
 
 fn Race.set_off(edit self) {
+  proved require not @is_over()
+
   @activity = :running
   @busy_ticks = 0
 }

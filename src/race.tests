@@ -89,6 +89,35 @@ test "a hole is still there half a lap later, and the ant falls through it" {
   expect race.strip.hole_count() == 1
 }
 
+fn held_up(activity: Activity) -> Race {
+  var race = with_ink([Spot { along: 0, lane: 3 }])
+  race.strip.punch(Spot { along: 0, lane: 1 })
+  match activity {
+    :stuck => race.steer(:right)
+    :dazed => race.steer(:left)
+    else => {
+      race.chew()
+      race.wait(race.busy_ticks)
+    }
+  }
+
+  race
+}
+
+test "an ant that's held up can't chew, even on paper, and runs on just when its time is up" {
+  (activity, ticks) = each((Activity.stuck, 36), (Activity.dazed, 90), (Activity.landing, 12))
+  var race = held_up(activity)
+  race.steer(if activity is :landing { :left } else { :right })
+  expect race.is_clear(race.ant)
+  for _ in 0..ticks {
+    race.chew()
+    expect race.activity == activity
+    race.tick()
+  }
+
+  expect race.activity is :running
+}
+
 test "steering into a hole is a fall too, and a daze can't be steered off" {
   var race = with_holes([Spot { along: 0, lane: 1 }])
   race.steer(:left)

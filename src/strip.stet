@@ -22,6 +22,9 @@ pub fn Strip.has_ink(self, spot: Spot) -> Bool { @inked.has(spot) and not @has_h
 
 // Paper that touches a hole is frayed.
 pub fn Strip.is_frayed(self, spot: Spot) -> Bool {
+  claim result
+    == (not @has_hole(spot) and any other: Spot { @has_hole(other) and other.touches(spot) })
+
   not @has_hole(spot) and @openings.any(opening => opening.touches(spot))
 }
 
@@ -29,6 +32,11 @@ pub fn Strip.punch(edit self, spot: Spot) {
   // The hole opens at these two spots, and no other spot changes.
   claim every other: Spot {
     @has_hole(other) == ((old self).has_hole(other) or other == spot or other == spot.back())
+  }
+
+  // It takes away the ink on both faces, and no other.
+  claim every other: Spot {
+    @has_ink(other) == ((old self).has_ink(other) and other != spot and other != spot.back())
   }
 
   @openings.add(spot)

@@ -28,11 +28,15 @@ pub fn Spot.back(self) -> Spot {
 
 // Returns the spot that's this much further on in the same lane. A negative distance goes back.
 pub fn Spot.ahead(self, distance: Int) -> Spot {
+  claim result.lane == @lane and (result.along - @along - distance) % route_length == 0
+
   Spot { along: (@along + distance.floor_mod(route_length)) % route_length, lane: @lane }
 }
 
 // Returns how far an ant has to run from this spot to draw level with `other`.
 pub fn Spot.distance_to(self, other: Spot) -> Along {
+  claim @ahead(result).along == other.along
+
   if other.along >= @along { other.along - @along } else { other.along + route_length - @along }
 }
 
