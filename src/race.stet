@@ -46,8 +46,8 @@ pub type Race {
   pub readonly last_drop: Size? = none,  // `ticks_left` when the ant last went through a hole
   pub readonly ending: Ending? = none,
 }
-  // No crumb is ever over a hole.
-  claim @trail.is_on_paper(@strip)
+  // No crumb is ever over a hole, or on ink.
+  claim @trail.is_on_paper(@strip) and @trail.is_off_ink(@strip)
 
   // The race ends when the strip tears or time runs out, and for no other reason.
   claim (@ending is :torn) == @strip.is_torn()

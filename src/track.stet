@@ -48,6 +48,10 @@ pub fn Spot.touches(self, other: Spot) -> Bool {
   (@lane - other.lane).abs() <= 1 and min(@distance_to(other), other.distance_to(self)) <= 1
 }
 
+test "`all_spots` has every spot once" {
+  expect all_spots.size == 72 * 5 and Set.of(all_spots).size == 72 * 5
+}
+
 test "the back of the back is where you started" (spot: Spot) {
   expect spot.back() != spot and spot.back().back() == spot
 }

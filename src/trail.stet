@@ -20,6 +20,7 @@ pub type Trail {
 
 pub fn Trail.new(take rng: Rng, strip: Strip, start: Spot) -> Trail {
   claim result.is_on_paper(strip) and result.due() != start and result.gathered == 0
+  claim result.is_off_ink(strip)
 
   first = choose_spot(edit rng, strip, start, [start])
   second = choose_spot(edit rng, strip, first, [first])
@@ -29,6 +30,27 @@ pub fn Trail.new(take rng: Rng, strip: Strip, start: Spot) -> Trail {
 
 pub spec fn Trail.is_on_paper(self, strip: Strip) -> Bool {
   every crumb in @crumbs { not strip.has_hole(crumb) }
+}
+
+pub spec fn Trail.is_off_ink(self, strip: Strip) -> Bool {
+  every crumb in @crumbs { not strip.has_ink(crumb) }
+}
+
+spec fn is_free(spot: Spot, strip: Strip, taken: [Spot]) -> Bool {
+  not strip.has_hole(spot) and not strip.has_ink(spot) and not taken.has(spot)
+}
+
+// `crumb` is 7 to 20 spots past `from`, or there was no room for it there.
+spec fn is_just_past(crumb: Spot, from: Spot, strip: Strip, taken: [Spot]) -> Bool {
+  7 <= from.distance_to(crumb) <= 20 or every spot in track.all_spots {
+    if 7 <= from.distance_to(spot) <= 20 { not is_free(spot, strip, taken) }
+  }
+}
+
+// It may be on either face.
+spec fn follows(crumb: Spot, previous: Spot, strip: Strip, taken: [Spot]) -> Bool {
+  is_just_past(crumb, previous, strip, taken)
+    or is_just_past(crumb, previous.ahead(36), strip, taken)
 }
 
 pub fn Trail.due(self) -> Spot { @crumbs[0] }
@@ -42,7 +64,8 @@ pub fn Trail.gather_at(edit self, spot: Spot, strip: Strip) {
     @gathered == old @gathered + 1
       and @crumbs[0] == (old @crumbs)[1]
       and @crumbs[1] == (old @crumbs)[2]
-      and not strip.has_hole(@crumbs[2])
+      and is_free(@crumbs[2], strip, old @crumbs)
+      and follows(@crumbs[2], (old @crumbs)[2], strip, old @crumbs)
   } else {
     identical(self, old self)
   }
@@ -56,6 +79,7 @@ pub fn Trail.gather_at(edit self, spot: Spot, strip: Strip) {
 // Moves any crumb that a new hole has opened under. It keeps its place in the order.
 pub fn Trail.move_off_holes(edit self, strip: Strip) {
   claim @is_on_paper(strip) and @gathered == old @gathered
+  claim if (old self).is_off_ink(strip) { @is_off_ink(strip) }
   claim every at in 0..crumbs_in_view {
     strip.has_hole((old @crumbs)[at]) or @crumbs[at] == (old @crumbs)[at]
   }
@@ -69,7 +93,7 @@ pub fn Trail.move_off_holes(edit self, strip: Strip) {
 
 // Chooses clean paper a short way past `previous`, on either face, or else anywhere.
 fn choose_spot(edit rng: Rng, strip: Strip, previous: Spot, taken: [Spot]) -> Spot {
-  claim not strip.has_hole(result) and not strip.has_ink(result) and not taken.has(result)
+  claim is_free(result, strip, taken) and follows(result, previous, strip, taken)
 
   clean = track.all_spots.filter(spot => {
     not strip.has_hole(spot) and not strip.has_ink(spot) and not taken.has(spot)

@@ -26,6 +26,24 @@ test "crumbs keep off the ink and each other, and each is a short way past the l
   }
 }
 
+test "the first crumbs, and one that a hole displaces, are a short way on too" (seed: u64) {
+  var paper = Strip.new()
+  var trail = Trail.new(random.new(seed), paper, start)
+  [first, second, third] = trail.crumbs
+  displaced = each(0..3)
+  hole = trail.crumbs[displaced]
+  paper.punch(hole)
+  trail.move_off_holes(paper)
+  for (from, to) in [
+    (start, first),
+    (first, second),
+    (second, third),
+    (hole, trail.crumbs[displaced]),
+  ] {
+    expect 7 <= (to.along - from.along).floor_mod(36) <= 20
+  }
+}
+
 test "a crumb finds the last clean paper on a strip that's all holes and ink" (seed: u64) {
   var paper = Strip.new(Set.of([start.ahead(36), start.ahead(37), start.ahead(38)]))
   var trail = Trail.new(random.new(seed), paper, start)
