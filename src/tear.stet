@@ -23,6 +23,9 @@ pub fn find(openings: Set<Spot>) -> List<Spot>? {
     every path: List<Spot> { not is_tear(path, openings) }
   }
 
+  claim terminates
+  claim never panics
+
   // This has a chain to each opening that's been reached, in the order of a breadth-first search.
   var chains = Map<Spot, List<Spot>>()
   for opening in openings {
@@ -39,6 +42,10 @@ pub fn find(openings: Set<Spot>) -> List<Spot>? {
     invariant 0 <= explored <= chains.size
     invariant has_only_chains(chains, openings) and has_left_edge(chains, openings)
     invariant every at in 0..explored { is_dead_end(chains.key_at(at), chains, openings) }
+    decreases openings.size - explored
+
+    // Each opening is reached at most once, so the search runs dry.
+    proof pigeonhole(chains.keys(), spot => spot, openings.keys())
 
     tip = copy chains.key_at(explored)
     if tip.lane == last_lane { return chains[tip] }
