@@ -2,6 +2,7 @@
 import extra/tui { Color, Frame, Style }
 import ./palette
 import ./race { Race, middle_step, steps_per_spot }
+import ./strip
 import ./track { Lane, Spot }
 
 // A spot is as many columns wide as the ant has steps across it, so a step scrolls one column.
@@ -93,12 +94,20 @@ fn shown_step(race: Race) -> Int {
 fn top_row(lane: Lane) -> Int { 1 + lane * lane_rows }
 
 fn tile_at(race: Race, spot: Spot) -> Tile {
+  // A spot has a warning just when chewing it would end the race.
+  claim result.is_fatal
+    == (not race.is_over() and not race.strip.has_hole(spot) and race.strip.is_weak_at(spot))
+
   if race.strip.has_hole(spot) {
     rim = if is_on_tear(race, spot) { palette.danger } else { palette.frayed_paper }
     return Tile { sprite: hole, color: rim, background: palette.desk }
   }
 
   is_frayed = race.strip.is_frayed(spot)
+  proof if not is_frayed and not race.is_over() {
+    strip.only_frayed_paper_is_weak(race.strip, spot)
+  }
+
   is_fatal = is_frayed and not race.is_over() and race.strip.would_tear_at(spot)
   background = if is_fatal {
     palette.fatal_paper

@@ -50,8 +50,8 @@ pub type Race {
   claim @trail.is_on_paper(@strip) and @trail.is_off_ink(@strip)
 
   // The race ends when the strip tears or time runs out, and for no other reason.
-  claim (@ending is :torn) == @strip.is_torn()
-  claim @is_over() == (@strip.is_torn() or @ticks_left == 0)
+  claim (@ending is :torn) == @strip.has_tear()
+  claim @is_over() == (@strip.has_tear() or @ticks_left == 0)
 
   // The ant never stands on the crumb that's due without gathering it, and never chews thin air.
   claim @ant != @trail.due()
@@ -171,6 +171,11 @@ pub fn Race.tick(edit self) {
 
   claim (old self).is_over() or keeps_time(old self, self)
   claim gathers_in_order(old self, self)
+
+  // No tear comes without warning, and no warning is a false alarm.
+  claim if not (old self).is_over() {
+    (@ending is :torn) == ((old self).is_doing(:chewing, 1) and (old @strip).is_weak_at(old @ant))
+  }
 
   if @is_over() { return }
   @carry_on()

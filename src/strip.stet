@@ -1,6 +1,6 @@
 // The paper, with its ink and the holes that have been chewed in it.
 import ./tear
-import ./track { Spot }
+import ./track { Spot, last_lane }
 
 // `openings` has both mouths of each hole.
 pub type Strip { pub readonly openings: Set<Spot> = Set(), inked: Set<Spot> }
@@ -46,17 +46,70 @@ pub fn Strip.punch(edit self, spot: Spot) {
 // Returns the holes that the strip has torn along, or none if it holds.
 pub fn Strip.tear_line(self) -> List<Spot>? { tear.find(@openings) }
 
+pub spec fn Strip.has_tear(self) -> Bool {
+  any path: List<Spot> { tear.is_tear(path, @openings) }
+}
+
 pub fn Strip.is_torn(self) -> Bool {
-  claim result == any path: List<Spot> { tear.is_tear(path, @openings) }
+  claim result == @has_tear()
 
   @tear_line() is not none
 }
 
+// Touching spots, each of which would be a hole once `spot` had been chewed.
+spec fn Strip.is_chain_with(self, spot: Spot, path: [Spot]) -> Bool {
+  path.size > 0
+    and (every other in path { @has_hole(other) or other == spot or other == spot.back() })
+    and (every at in 1..path.size { path[at - 1].touches(path[at]) })
+}
+
+spec fn Strip.is_tear_with(self, spot: Spot, path: [Spot]) -> Bool {
+  @is_chain_with(spot, path) and path[0].lane == 0 and path[path.size - 1].lane == last_lane
+}
+
+// One more hole, at this spot, would complete a path from edge to edge.
+pub spec fn Strip.is_weak_at(self, spot: Spot) -> Bool {
+  any path: List<Spot> { @is_tear_with(spot, path) }
+}
+
 // Returns whether one more hole, at this spot, would tear the strip.
 pub fn Strip.would_tear_at(self, spot: Spot) -> Bool {
+  claim result == @is_weak_at(spot)
+
   var weakened = copy self
   weakened.punch(spot)
+  prove every path: List<Spot> {
+    tear.is_tear(path, weakened.openings) == @is_tear_with(spot, path)
+  }
+
   weakened.is_torn()
+}
+
+// Only frayed paper can tear a strip that still holds, so there's no need to search from the rest.
+pub proof fn only_frayed_paper_is_weak(strip: Strip, spot: Spot) {
+  require not strip.has_tear() and not strip.has_hole(spot) and not strip.is_frayed(spot)
+  claim not strip.is_weak_at(spot)
+
+  prove every path: List<Spot> { not strip.is_tear_with(spot, path) } by {
+    lone_hole_joins_nothing(strip, spot, path)
+    prove not tear.is_tear(path, strip.openings)
+  }
+}
+
+// If a new hole touches no other, a chain either keeps to the old holes or never leaves its start.
+proof fn lone_hole_joins_nothing(strip: Strip, spot: Spot, path: [Spot]) {
+  require not strip.has_hole(spot) and not strip.is_frayed(spot)
+  claim if strip.is_chain_with(spot, path) {
+    every other in path {
+      if strip.has_hole(path[0]) { strip.has_hole(other) } else { other == path[0] }
+    }
+  }
+
+  if path.size > 1 {
+    lone_hole_joins_nothing(strip, spot, path[..path.size - 1])
+    spec (a, b) = (path[path.size - 2], path[path.size - 1])
+    prove a.touches(b) == b.touches(a) and a.touches(b) == a.back().touches(b.back())
+  }
 }
 
 test "a hole opens half the route away, mirrored" {

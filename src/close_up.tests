@@ -1,0 +1,75 @@
+import random
+
+// A frame that's wide enough to show every spot once, from 3 ahead of the ant.
+type Picture { cells: List<List<Char>>, ant: Spot, step: Int }
+
+fn Picture.of(race: Race) -> Picture {
+  var frame = Frame.new((400, rows))
+  draw(edit frame, race)
+  cells = frame.text().split('\n').map(line => line.pad_end(400).char_list())
+  Picture { cells, ant: race.ant, step: race.step }
+}
+
+// Returns the spot's three rows of five cells.
+fn Picture.at(self, spot: Spot) -> List<Text> {
+  ahead = 3 + (spot.along - @ant.along - 3).floor_mod(72)
+  left = 12 + 5 * ahead - @step
+  @cells[1 + 3 * spot.lane..4 + 3 * spot.lane].map(row => {
+    row[left..left + 5].map(cell => "{cell}").join("")
+  })
+}
+
+// Chews one hole near the last, and waits until the ant can run on.
+fn chew_nearby(edit race: Race, edit rng: random.Rng) {
+  race.steer(if rng.chance(0.5) { :left } else { :right })
+  while not race.is_over() and race.activity is not :chewing {
+    race.tick()
+    race.chew()
+  }
+
+  while not race.is_over() and race.activity is not :running { race.tick() }
+}
+
+// Finds out by trying it, so that this shares no test of danger with the drawing.
+fn tears_if_chewed(race: Race, spot: Spot) -> Bool {
+  var paper = copy race.strip
+  paper.punch(spot)
+  paper.is_torn()
+}
+
+test "as a strip is chewed to pieces, each spot shows what's there, and ! just where it would tear" {
+  var warnings = 0, safe_frays = 0
+  for seed in 0..8 {
+    var race = Race.new(u64(seed)), rng = random.new(seed)
+    while not race.is_over() {
+      picture = Picture.of(race)
+      for spot in track.all_spots {
+        tile = picture.at(spot)
+        is_hole = race.strip.has_hole(spot)
+        is_fatal = not is_hole and tears_if_chewed(race, spot)
+        expect tile.sum(row => row.count("!")) == if is_fatal { 4 } else { 0 }
+        expect (tile[1] == "     " and tile[0] == "▛▘ ▝▜") == is_hole
+        if is_fatal { warnings += 1 }
+
+        is_bare = [spot, spot.back()].all(face => {
+          not race.strip.has_ink(face) and not race.trail.crumbs.has(face)
+        })
+
+        expect tile[1].contains("~") == (is_bare and race.strip.is_frayed(spot))
+        if tile[1].contains("~") and not is_fatal { safe_frays += 1 }
+        if race.trail.number_at(spot) is some(number) { expect tile[1].contains("{number}") }
+      }
+
+      chew_nearby(edit race, edit rng)
+    }
+  }
+
+  expect warnings >= 100 and safe_frays >= 100
+}
+
+test "only the crumb that's due is bright" {
+  race = Race.new(1)
+  tiles = race.trail.crumbs.map(crumb => tile_at(race, crumb))
+  expect tiles.map(tile => tile.color == palette.crumb) == [true, false, false]
+  expect tiles.map(tile => tile.sprite == due_crumb) == [true, false, false]
+}
