@@ -3,13 +3,22 @@ import extra/term_ui as ui
 import extra/tui { Key }
 import ./app { App }
 import ./backlog { Backlog }
-import ./race { ticks_per_second }
+import ./race { Race, ticks_per_second }
 import ./scenes
 
 const tick = 1s / ticks_per_second
 
 // This runs again after every key or timer, so the state only changes inside a handler.
 pub fn show(edit state: App) {
+  // No key, timer or resize changes a race that's waiting or over, except to start a fresh one.
+  claim match old state.scene {
+    :title | :paused => identical(state.race, old state.race)
+    :racing =>
+      state.seed == old state.seed and old state.race.ticks_left - state.race.ticks_left is 0 | 1
+    :finish | :results =>
+      identical(state.race, old state.race) or identical(state.race, Race.new(state.seed))
+  }
+
   if is_letter_pressed('q') { ui.quit() }
   ui.with_size((columns, rows) => {
     if columns < scenes.min_columns or rows < scenes.rows {
