@@ -48,6 +48,40 @@ test "it says so if there's no terminal" {
   expect main() == 1 and Log.lines.any(line => line.contains("can't use the terminal"))
 }
 
+test "the clock keeps real time, whatever keys are pressed" {
+  run_as_written()
+  (quits_at, time) = each((3.95s, "Time 1:58"), (4.05s, "Time 1:57"))
+  Stdin.after(1s, "\r")
+  for tenth in 11..39 { Stdin.after(100ms * tenth, "ws") }
+  Stdin.after(quits_at, "q")
+  expect main() == 0 and last_screen().contains(time)
+}
+
+// Returns the first moment of a race.
+fn opening_screen(take arguments: List<Text>) -> Text {
+  Env.arguments = arguments
+  Stdout.out = []
+  Stdin.after(100ms, "\rp")
+  Stdin.after(200ms, "q")
+  expect main() == 0
+  last_screen()
+}
+
+test "--seed gives the same strip every time, and without it each is different" {
+  run_as_written()
+  expect opening_screen(["--seed", "7"]) == opening_screen(["--seed", "7"])
+  expect opening_screen(["--seed", "7"]) != opening_screen(["--seed", "8"])
+  expect opening_screen([]) != opening_screen([])
+}
+
+test "Esc pauses" {
+  run_as_written()
+  Stdin.after(1s, "\r")
+  Stdin.after(1.5s, "\x1b")
+  Stdin.after(3s, "q")
+  expect main() == 0 and last_screen().contains("Paused") and last_screen().contains("Time 2:00")
+}
+
 test "a race that's left alone runs out of time, and shows its results" {
   run_as_written()
   set_time_limit(180s)  // It draws every frame of a whole race.

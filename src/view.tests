@@ -228,3 +228,129 @@ test "the largest seed fits on the results, and the strip after it is 0" {
   player.press("\r")
   expect player.state.seed == 0
 }
+
+// Plays out a race without drawing it, and gathers just this many crumbs on foot.
+fn Player.finish_with(edit self, crumbs: Int) {
+  while @state.scene is :racing {
+    (lane, trail) = (@state.race.ant.lane, copy @state.race.trail)
+    wanted = if trail.gathered < crumbs { trail.due().lane } else { (trail.due().lane + 1) % 5 }
+    if lane != wanted {
+      @state.steer(if wanted < lane { :left } else { :right })
+    }
+
+    @state.tick()
+  }
+
+  expect @state.race.trail.gathered == crumbs
+}
+
+fn Player.skip_to_results(edit self) {
+  while @state.scene is :finish { @state.tick() }
+  _ = @screen()
+}
+
+fn Player.in_scene(scene: app.Scene) -> Player {
+  var player = Player.at_title()
+  if scene is not :title { player.state.play() }
+  if scene is :paused { player.state.pause() }
+  if scene is :finish | :results { player.finish_with(1) }
+  if scene is :results { player.skip_to_results() }
+  _ = player.screen()
+  player
+}
+
+type Effect =
+  | nothing
+  | goes_left
+  | goes_right
+  | chews
+  | pauses
+  | plays
+  | same_strip
+  | next_strip
+  | quits
+
+// This is README.md's table of keys, with NOTES.md's additions.
+table effect_of(scene: app.Scene, key: Str) -> Effect {
+  _        | "q"                          => :quits
+  :title   | "\r" or " "                  => :plays
+  :racing  | "\x1b[A" or "w" or "k"       => :goes_left
+  :racing  | "\x1b[B" or "s" or "j"       => :goes_right
+  :racing  | " "                          => :chews
+  :racing  | "\x1b" or "p"                => :pauses
+  :paused  | "\x1b" or "p" or "\r" or " " => :plays
+  :results | "r"                          => :same_strip
+  :results | "\r"                         => :next_strip
+  _        | _                            => :nothing
+}
+
+// Returns the scene, the strip's number, the ant's lane and activity, and whether the player quit.
+fn Player.status(self) -> (app.Scene, u64, Int, race.Activity, Bool) {
+  (@state.scene, @state.seed, @state.race.ant.lane, @state.race.activity, @session.has_quit())
+}
+
+test "every key does its one job in every scene, and otherwise nothing" {
+  set_time_limit(120s)
+  scene = each(app.Scene.all)
+  before = Player.in_scene(scene)
+  (_, seed, lane, activity, _) = before.status()
+  letters = "wksjprqxWKSJPRQ".chars.map(letter => "{letter}")
+  for key in letters + ["\r", " ", "\x1b", "\t", "{up}", "{down}", "\x1b[C", "\x1b[D"] {
+    var player = copy before
+    player.press(key)
+    expect player.status()
+      == match effect_of(scene, if key.size == 1 { key.lower_ascii() } else { key }) {
+        :nothing => (scene, seed, lane, activity, false)
+        :goes_left => (:racing, seed, lane - 1, :running, false)
+        :goes_right => (:racing, seed, lane + 1, :running, false)
+        :chews => (:racing, seed, lane, :chewing, false)
+        :pauses => (:paused, seed, lane, activity, false)
+        :plays => (:racing, seed, lane, activity, false)
+        :same_strip => (:racing, seed, 2, :running, false)
+        :next_strip => (:racing, seed + 1, 2, :running, false)
+        :quits => (scene, seed, lane, activity, true)
+      }
+  }
+}
+
+test "a race from the results looks just like a first race on the strip with that number" {
+  (key, seed) = each(("r", 1), ("\r", 2))
+  var player = Player.in_scene(:results)
+  var fresh = Player.new(u64(seed))
+  var other = Player.new(u64(3 - seed))
+  player.press(key)
+  expect player.screen() == fresh.screen() and player.screen() != other.screen()
+}
+
+test "the results show the best of all the earlier races, on any strip" {
+  var player = Player.new()
+  player.finish_with(2)
+  player.skip_to_results()
+  expect player.screen().contains("You gathered 2 crumbs.") and not player.screen().contains("best")
+  races: List<(Text, Int, Text)> = [
+    ("r", 1, "Your best is 2."),
+    ("\r", 0, "Your best is 2."),
+    ("r", 2, "Your best is 2."),
+    ("\r", 3, "That beats your best of 2!"),
+    ("\r", 1, "Your best is 3."),
+  ]
+
+  for (key, crumbs, remark) in races {
+    player.press(key)
+    player.finish_with(crumbs)
+    expect player.screen().contains("Crumbs {crumbs} ")
+    player.skip_to_results()
+    expect player.screen().contains("You gathered {crumbs} crumb")
+      and player.screen().contains(remark)
+  }
+}
+
+test "the screen says why the ant has stopped" {
+  activity = each(race.Activity.running, :stuck, :dazed)
+  var player = Player.new()
+  player.press(" ")
+  while player.state.race.activity != activity { player.state.tick() }
+  player.wait(6)  // After a drop, the paper swings over first.
+  expect player.screen().contains("inked!") == (activity is :stuck)
+  expect player.screen().contains("dazed!") == (activity is :dazed)
+}
