@@ -1,4 +1,5 @@
 import random
+import ./tear
 
 // A frame that's wide enough to show every spot once, from 3 ahead of the ant.
 type Picture { cells: List<List<Char>>, ant: Spot, step: Int }
@@ -57,7 +58,10 @@ test "as a strip is chewed to pieces, each spot shows what's there, and ! just w
 
         expect tile[1].contains("~") == (is_bare and race.strip.is_frayed(spot))
         if tile[1].contains("~") and not is_fatal { safe_frays += 1 }
-        if race.trail.number_at(spot) is some(number) { expect tile[1].contains("{number}") }
+
+        // Of a crumb and its shadow, this face's shows.
+        number = race.trail.number_at(spot) else race.trail.number_at(spot.back())
+        expect tile[1].bytes.filter(byte => byte.is_digit()).to_int() == number
       }
 
       chew_nearby(edit race, edit rng)
@@ -72,4 +76,13 @@ test "only the crumb that's due is bright" {
   tiles = race.trail.crumbs.map(crumb => tile_at(race, crumb))
   expect tiles.map(tile => tile.color == palette.crumb) == [true, false, false]
   expect tiles.map(tile => tile.sprite == due_crumb) == [true, false, false]
+}
+
+test "a tear is outlined in red on both faces, and no other hole is" {
+  var race = Race.new(1), rng = random.new(1)
+  while not race.is_over() { chew_nearby(edit race, edit rng) }
+  outlined = race.strip.openings.keys().filter(spot => tile_at(race, spot).color == palette.danger)
+  expect race.ending is :torn and tear.find(Set.of(outlined)) is not none
+  expect outlined.all(spot => outlined.has(spot.back()))
+    and outlined.size < race.strip.openings.size
 }

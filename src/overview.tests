@@ -34,3 +34,42 @@ test "the hint advises chewing just when the crumb is nearer through the paper" 
 
   expect hints.has("Crumb 1 is 5 ahead") and hints.has("Crumb 1 is 5 ahead on the back: chew!")
 }
+
+// Steers for the crumb that's due, and takes a tick.
+fn chase_crumb(edit race: Race) {
+  lanes = race.trail.due().lane - race.ant.lane
+  if lanes != 0 {
+    race.steer(if lanes < 0 { :left } else { :right })
+  }
+
+  race.tick()
+}
+
+test "the map shows ink on its own face only" {
+  race = Race.new(u64(each(0..5)))
+  map = marks(race)
+  expect track.all_spots.all(
+    spot => (map[spot.lane][spot.along] == '▪') == race.strip.has_ink(spot)
+  )
+}
+
+test "the hint and the map count on as crumbs are gathered" {
+  var race = Race.new(1)
+  while race.trail.gathered < 8 and not race.is_over() { chase_crumb(edit race) }
+  map = marks(race)
+  expect hint(race).starts_with("Crumb 9 ")
+  expect race.trail.crumbs.map(crumb => map[crumb.lane][crumb.along]) == ['9', '0', '1']
+}
+
+test "the hint says when the crumb is beside the ant, or under it" {
+  var race = Race.new(1), hints = Map<Int, Text>()
+  if race.trail.due().lane == race.ant.lane { race.steer(:left) }
+  while race.lap() == 1 {
+    hints[(race.trail.due().along - race.ant.along).floor_mod(72)] = hint(race)
+    race.tick()
+  }
+
+  expect hints[0] == "Crumb 1 is beside you" and hints[1] == "Crumb 1 is 1 ahead"
+  expect hints[35] == "Crumb 1 is 35 ahead" and hints[36] == "Crumb 1 is below you: chew!"
+  expect hints[37] == "Crumb 1 is 1 ahead on the back: chew!"
+}

@@ -354,3 +354,12 @@ test "the screen says why the ant has stopped" {
   expect player.screen().contains("inked!") == (activity is :stuck)
   expect player.screen().contains("dazed!") == (activity is :dazed)
 }
+
+test "a race that runs out of time says so for 2 seconds, and then shows its results" {
+  var player = Player.in_scene(:finish)
+  player.wait(59)
+  expect player.screen().contains("Time's up!") and player.screen().contains("Time 0:00")
+  player.wait(1)
+  expect player.screen().contains("Time's up!")
+    and player.screen().contains("You gathered 1 crumb.")
+}
