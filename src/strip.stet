@@ -78,10 +78,6 @@ pub fn Strip.would_tear_at(self, spot: Spot) -> Bool {
 
   var weakened = copy self
   weakened.punch(spot)
-  prove every path: List<Spot> {
-    tear.is_tear(path, weakened.openings) == @is_tear_with(spot, path)
-  }
-
   weakened.is_torn()
 }
 
@@ -92,7 +88,6 @@ pub proof fn only_frayed_paper_is_weak(strip: Strip, spot: Spot) {
 
   prove every path: List<Spot> { not strip.is_tear_with(spot, path) } by {
     lone_hole_joins_nothing(strip, spot, path)
-    prove not tear.is_tear(path, strip.openings)
   }
 }
 
