@@ -29,21 +29,46 @@ The ant runs by itself.
 - **The map** shows the whole route: you are `@`, a hole is `o`, and `+` is where you'd come out.
 
 ## What's proved
-These hold for every strip and any keys, whenever a move finishes without a panic.
+These hold for every strip and any keys, whenever a move finishes without a panic. Times are proved
+as numbers of ticks.
+
+In a race:
 - A hole opens at exactly two spots, half the route apart and mirrored across the width. An ant that
   chews it or steps into it comes out at the other one.
 - Holes never close, and only the last tick of a chew makes one.
-- The strip is torn exactly when touching holes form a path from edge to edge.
-- No crumb is ever over a hole.
+- The strip is torn exactly when touching holes form a path from edge to edge. The search for that
+  path always ends, and never panics.
+- A spot is chosen for a warning exactly when chewing it through would tear the strip.
+- No crumb is ever over a hole or on ink. The one that's laid when another is gathered is 7 to 20
+  spots past the last, on one face or the other, unless the chosen face has no room there.
 - The score goes up by one exactly when the ant reaches the crumb that's due, and the next in line
   is then due.
+- A chew starts exactly when it's asked of a running ant that has paper under it. Starting one or
+  giving it up doesn't move the ant along the route.
+- Chews, ink and dazes last as long as is said above, and no move cuts ink, a daze or a climb short.
+  Falling through an old hole always takes longer than chewing a new one.
 - Each tick takes one off the clock. The race is over exactly when that reaches zero or the strip
   is torn, and then no tick or move changes it.
 
+Around it:
+- While a race is being played, it gets each tick and move that the app is given. At the title, in
+  a pause and after its end, no key, timer or resize changes it, except to start a fresh one.
+- Only a race that's over has results, and only the results lead to another race. The same strip
+  starts just as it did before, and a new one has the next number.
+- The best score is the highest of the earlier races.
+
+The proofs stop at the game's state, so they don't cover which key asks for which move, when ticks
+come, or what reaches the screen. They share with the code the one-line tests for a hole, for ink,
+for the crumb that's due and for a race that's over.
+
 ## What's only tested
-- That Space starts a chew, how long chews and delays last, ink, and how crumbs are spaced.
+- What each key does in each scene, and that a small terminal pauses the race.
+- That there are 30 ticks to a second, and that they wait for a slow or jammed terminal.
+- What's drawn: the `!` of a warning, holes, frays, shadows, numbers, the map, the hint and the
+  results.
+- Where ink is spilled, how laps are counted, and the spacing of the first three crumbs and of one
+  that a hole displaces.
 - That the path of holes is what really makes paper fall open, against a model of a glued sheet.
-- The keys, the pause, the pace of the ticks, and what's drawn, including shadows and warnings.
 - The balance: simple computer players score more by chewing, and can tear the strip if careless.
 
 That there's clean paper for a new crumb is checked each time one is laid.
@@ -51,4 +76,4 @@ That there's clean paper for a new crumb is checked each time one is laid.
 ## The code
 The rules are in src/track, strip, tear, ink, trail and race, and know nothing of the screen.
 src/app has the sequence of scenes, and src/view the keys. src/scenes draws them, with the help of
-close_up, overview and portrait.
+close_up, overview and portrait. src/backlog tells the view when the terminal is behind.
