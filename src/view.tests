@@ -1,4 +1,5 @@
 // A Session runs the view with no terminal.
+import colors { ColorSupport }
 import ./palette
 import ./track
 
@@ -362,4 +363,30 @@ test "a race that runs out of time says so for 2 seconds, and then shows its res
   player.wait(1)
   expect player.screen().contains("Time's up!")
     and player.screen().contains("You gathered 1 crumb.")
+}
+
+// Returns the marks that can't be seen on a terminal with these colors, because it shows them in
+// the color of their background.
+fn Player.invisible_marks(edit self, support: ColorSupport) -> List<Text> {
+  frame = @session.render((edit provider) => with ui.View = edit provider { show(edit @state) })
+  var display = tui.Display.new(tui.Modes { palette: support })
+  var terminal_screen = tui.Pane.new(frame.columns, frame.rows, 0)
+  _ = terminal_screen.push(display.draw(frame))
+  terminal_screen.frame(0).runs().flat_map(line => {
+    line
+      .filter(run => run.style.color == run.style.background and not run.text.is_blank())
+      .map(run => copy run.text)
+  })
+}
+
+test "with 16 colors, the shadow of the crumb that's due can be seen" {
+  var player = Player.new(7)
+  player.wait(ticks_per_second)
+  expect player.screen().contains("░ 1 ░") and player.invisible_marks(:ansi16) == []
+}
+
+test "with 16 colors, a warning can be seen" {
+  var player = Player.new()
+  player.chew_four_lanes()
+  expect player.screen().contains("!~  !") and not player.invisible_marks(:ansi16).has("!")
 }
