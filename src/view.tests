@@ -1,5 +1,6 @@
 // A Session runs the view with no terminal.
 import colors { ColorSupport }
+import random
 import ./palette
 import ./track
 
@@ -389,4 +390,28 @@ test "with 16 colors, a warning can be seen" {
   var player = Player.new()
   player.chew_four_lanes()
   expect player.screen().contains("!~  !") and not player.invisible_marks(:ansi16).has("!")
+}
+
+// Steers or chews at random, and then plays on for up to 2 seconds without drawing.
+fn Player.blunder(edit self, edit rng: random.Rng) {
+  if rng.chance(0.5) {
+    @state.steer(if rng.chance(0.5) { :left } else { :right })
+  }
+
+  if rng.chance(0.5) { @state.chew() }
+  for _ in 0..rng.between(1, 60) {
+    if @state.scene is :racing { @state.tick() }
+  }
+}
+
+test "whatever meets whatever in a race, no mark has the color of its background" {
+  set_time_limit(120s)
+  support = each(ColorSupport.ansi16, :ansi256)
+  seed = each(0..12)
+  var player = Player.new(u64(seed)), rng = random.new(seed)
+  player.session.resize((400, 24))  // This is wide enough to show every spot.
+  while player.state.scene is :racing {
+    player.blunder(edit rng)
+    expect player.invisible_marks(support) == []
+  }
 }
