@@ -165,7 +165,7 @@ fn draw_spot(edit frame: Frame, column: Int, race: Race, spot: Spot) {
   }
 
   if tile.is_fatal {
-    warning = Style { color: palette.danger, background: tile.background, bold: true }
+    warning = Style { color: palette.desk, background: palette.danger, bold: true }
     for (across, down) in [(0, 0), (4, 0), (0, 2), (4, 2)] {
       frame.put(column + across, row + down, "!", warning)
     }

@@ -1,4 +1,5 @@
 // The game's colors. Everything that matters has a shape of its own too, for terminals with none.
+// A terminal with 16 colors rounds the paper to yellow, cyan or magenta, so marks keep off those.
 import extra/tui { Color, Style }
 import ./track { Along }
 
@@ -8,10 +9,10 @@ pub const ant_in_hole = Color.numbered(209)
 pub const danger = Color.numbered(196)
 pub const ink = Color.numbered(18)
 pub const ink_shadow = Color.numbered(103)
-pub const crumb = Color.numbered(208)
+pub const crumb = Color.numbered(202)
 pub const later_crumb = Color.numbered(138)
 pub const frayed_paper = Color.numbered(187)
-pub const fatal_paper = Color.numbered(217)
+pub const fatal_paper = Color.numbered(225)
 pub const fray = Color.numbered(137)
 pub const ruling = Color.numbered(251)
 

@@ -54,7 +54,7 @@ pub fn draw(edit frame: Frame, race: Race, ant: Spot, spin: F64) {
 
 fn pigment_at(race: Race, ant: Spot, spot: Spot) -> (u8, u8, u8) {
   if spot == ant or spot == ant.ahead(-1) { return (220, 30, 20) }
-  if race.trail.crumbs.has(spot) { return (255, 135, 0) }
+  if race.trail.crumbs.has(spot) { return (255, 95, 0) }
   if race.strip.has_ink(spot) { return (50, 70, 190) }
   if spot.along < paper_length { (255, 255, 215) } else { (190, 240, 255) }
 }
