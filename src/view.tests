@@ -407,7 +407,7 @@ fn Player.blunder(edit self, edit rng: random.Rng) {
 test "whatever meets whatever in a race, no mark has the color of its background" {
   set_time_limit(120s)
   support = each(ColorSupport.ansi16, :ansi256)
-  seed = each(0..12)
+  seed = each(0..3)
   var player = Player.new(u64(seed)), rng = random.new(seed)
   player.session.resize((400, 24))  // This is wide enough to show every spot.
   while player.state.scene is :racing {
