@@ -82,6 +82,15 @@ test "Esc pauses" {
   expect main() == 0 and last_screen().contains("Paused") and last_screen().contains("Time 2:00")
 }
 
+test "Esc pauses even if the player is still steering" {
+  run_as_written()
+  Stdin.after(1s, "\r")
+  Stdin.after(1.5s, "\x1b")
+  Stdin.after(1.53s, "w")
+  Stdin.after(3s, "q")
+  expect main() == 0 and last_screen().contains("Paused") and last_screen().contains("Time 2:00")
+}
+
 test "a race that's left alone runs out of time, and shows its results" {
   run_as_written()
   set_time_limit(180s)  // It draws every frame of a whole race.
