@@ -91,6 +91,46 @@ test "Esc pauses even if the player is still steering" {
   expect main() == 0 and last_screen().contains("Paused") and last_screen().contains("Time 2:00")
 }
 
+// What a few keys have done, in the first second of a race.
+data Outcome { is_paused: Bool = false, lane: Int = 2, is_chewing: Bool = false }
+
+// This follows README.md's keys, with NOTES.md's additions.
+fn Outcome.after(self, key: Str) -> Outcome {
+  match (@is_paused, key) {
+    (_, "\x1b" | "p" | "P") => Outcome { ..self, is_paused: not @is_paused }
+    (true, " " | "\r") => Outcome { ..self, is_paused: false }
+    (false, " ") => Outcome { ..self, is_chewing: true }
+    (false, "w" | "\x1b[A") => Outcome { lane: @lane - 1 }
+    (false, "S" | "\x1b[B") => Outcome { lane: @lane + 1 }
+    else => self
+  }
+}
+
+fn Outcome.on(screen: Str) -> Outcome {
+  lines = screen.lines()
+  row = lines.find_where(line => line.contains("██━●█")) else panic("the ant is in sight")
+  Outcome {
+    is_paused: screen.contains("Paused"),
+    lane: row / 3 - 1,
+    is_chewing: lines[row].replace("█", "░").contains(" ░░░░░░ "),
+  }
+}
+
+test "any two keys both count, however close together they arrive" {
+  run_as_written()
+  set_time_limit(120s)
+  keys = ["\x1b", "p", "P", " ", "\r", "w", "S", "\x1b[A", "\x1b[B"]
+  (first, second, gap) = (each(keys), each(keys), each(0ms, 30ms))
+  Env.arguments = ["--seed", "7"]
+  Stdin.after(10ms, "\r")
+  Stdin.after(20ms, first)
+  Stdin.after(20ms + gap, second)
+  Stdin.after(200ms, "q")
+  Signals.after(1s, :term)  // in case the q is lost
+  expect main() == 0
+  expect Outcome.on(last_screen()) == Outcome {}.after(first).after(second)
+}
+
 test "a race that's left alone runs out of time, and shows its results" {
   run_as_written()
   set_time_limit(180s)  // It draws every frame of a whole race.
