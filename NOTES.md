@@ -35,7 +35,7 @@
   that can't keep up slows the whole game, and one that takes no output stops it. Frames that fit in
   a buffer on the way, the system's or ssh's, count as taken.
 - Space also starts the first race. Enter, Space, `p` and Esc all end a pause. Caps Lock makes no
-  difference.
+  difference. Alt and a letter count as Esc and then that letter, since that's what a terminal sends.
 - The last moment of a race stays up for 2 seconds before its results, and only quitting works then.
 - A terminal that gets too small pauses the race.
 - A new strip has the next seed. The best score covers all strips, and lasts until the program quits.

@@ -25,7 +25,8 @@ const time_to_stop = 5s
 
 // Takes over the terminal, runs the view until it ends, and then puts the terminal back.
 fn run_on_screen(edit app: App) -> ui.Ending {
-  options = ui.Options { uses_mouse: false }
+  // With `uses_alt`, Esc and a quick second key would be read as one Alt key, and both be lost.
+  options = ui.Options { uses_mouse: false, uses_alt: false }
   (ending, received) = terminal.full_screen(time_to_stop, screen => with ScreenIo = screen.io() {
     with Backlog = backlog.Frames.new(), ScreenIo = backlog.CountedScreen {} {
       ui.run(edit app, options, (edit draft, edit provider) => with ui.View = edit provider {
