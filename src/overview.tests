@@ -73,3 +73,9 @@ test "the hint says when the crumb is beside the ant, or under it" {
   expect hints[35] == "Crumb 1 is 35 ahead" and hints[36] == "Crumb 1 is below you: chew!"
   expect hints[37] == "Crumb 1 is 1 ahead on the back: chew!"
 }
+
+test "a crumb that's level with the ant on the back, but in another lane, isn't below it" {
+  var race = Race.new(7)
+  while race.ant.back().along != race.trail.due().along { race.tick() }
+  expect race.ant.back() != race.trail.due() and not hint(race).contains("below you")
+}
