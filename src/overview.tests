@@ -79,3 +79,27 @@ test "a crumb that's level with the ant on the back, but in another lane, isn't 
   while race.ant.back().along != race.trail.due().along { race.tick() }
   expect race.ant.back() != race.trail.due() and not hint(race).contains("below you")
 }
+
+// Returns whether a player who takes these words literally would look for the crumb at `spot`.
+fn points_to(words: Str, ant: Spot, spot: Spot) -> Bool {
+  (_, some(place)) = words.cut_text(" is ") else panic("a hint says where the crumb is")
+  if place.starts_with("below you") { return spot == ant.back() }
+
+  from = if place.contains("below") or place.contains("on the back") { ant.back() } else { ant }
+  if place.contains("side") { return spot.along == from.along and spot.lane != from.lane }
+  distance = place.cut(' ').0.to_int() else panic("any other hint has a distance")
+  distance > 0 and spot.along == from.ahead(distance).along
+}
+
+test "wherever the ant is, the hint is true" {
+  var race = Race.new(u64(each(0..5)))
+  lane = each(0..track.lane_count)
+  while race.ant.lane != lane {
+    race.steer(if lane < race.ant.lane { :left } else { :right })
+  }
+
+  while race.lap() <= 2 {
+    expect points_to(hint(race), race.ant, race.trail.due())
+    race.tick()
+  }
+}
