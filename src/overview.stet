@@ -39,6 +39,7 @@ pub fn hint(race: Race) -> Text {
   distance = race.ant.distance_to(race.trail.due())
   if distance == 0 { return "{crumb} is beside you" }
   if distance < paper_length { return "{crumb} is {distance} ahead" }
-  if distance == paper_length { return "{crumb} is below you: chew!" }
+  if race.ant.back() == race.trail.due() { return "{crumb} is below you: chew!" }
+  if distance == paper_length { return "{crumb} is below, to one side: chew!" }
   "{crumb} is {distance - paper_length} ahead on the back: chew!"
 }

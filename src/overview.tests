@@ -61,7 +61,7 @@ test "the hint and the map count on as crumbs are gathered" {
   expect race.trail.crumbs.map(crumb => map[crumb.lane][crumb.along]) == ['9', '0', '1']
 }
 
-test "the hint says when the crumb is beside the ant, or under it" {
+test "the hint says when the crumb is beside the ant, on either face" {
   var race = Race.new(1), hints = Map<Int, Text>()
   if race.trail.due().lane == race.ant.lane { race.steer(:left) }
   while race.lap() == 1 {
@@ -70,14 +70,16 @@ test "the hint says when the crumb is beside the ant, or under it" {
   }
 
   expect hints[0] == "Crumb 1 is beside you" and hints[1] == "Crumb 1 is 1 ahead"
-  expect hints[35] == "Crumb 1 is 35 ahead" and hints[36] == "Crumb 1 is below you: chew!"
+  expect hints[35] == "Crumb 1 is 35 ahead" and hints[36] == "Crumb 1 is below, to one side: chew!"
   expect hints[37] == "Crumb 1 is 1 ahead on the back: chew!"
 }
 
-test "a crumb that's level with the ant on the back, but in another lane, isn't below it" {
+test "a crumb is only below the ant in the lane that mirrors its own" {
   var race = Race.new(7)
   while race.ant.back().along != race.trail.due().along { race.tick() }
   expect race.ant.back() != race.trail.due() and not hint(race).contains("below you")
+  for _ in 0..2 { race.steer(:right) }
+  expect race.ant.back() == race.trail.due() and hint(race) == "Crumb 1 is below you: chew!"
 }
 
 // Returns whether a player who takes these words literally would look for the crumb at `spot`.
