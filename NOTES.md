@@ -28,7 +28,7 @@
 - Ink is on one face. Chewing up into a blot holds the ant as running into it does, and a hole
   removes the ink from both faces.
 - Three crumbs are out at a time, never on ink. Each is 7 to 20 spots past the one before, on either
-  face, unless there's no clean paper there. One that a hole displaces goes that far past the hole.
+  face. One that a hole displaces goes that far past the hole.
 - Crumbs add no time, and a tear costs only the time that was left. A tear on the last tick counts
   as a tear, and a chew that tears the strip still gathers a due crumb that it comes up under.
 - The clock counts ticks, 30 to a second, and a tick waits for the frame before it. So a terminal

@@ -40,7 +40,7 @@ In a race:
   path always ends, and never panics.
 - A spot is chosen for a warning exactly when chewing it through would tear the strip.
 - No crumb is ever over a hole or on ink. The one that's laid when another is gathered is 7 to 20
-  spots past the last, on one face or the other, unless the chosen face has no room there.
+  spots past the last, on one face or the other.
 - The score goes up by one exactly when the ant reaches the crumb that's due, and the next in line
   is then due.
 - A chew starts exactly when it's asked of a running ant that has paper under it. Starting one or
@@ -71,7 +71,7 @@ for the crumb that's due and for a race that's over.
 - That the path of holes is what really makes paper fall open, against a model of a glued sheet.
 - The balance: simple computer players score more by chewing, and can tear the strip if careless.
 
-That there's clean paper for a new crumb is checked each time one is laid.
+That there's clean paper where a new crumb has to go is checked each time one is laid.
 
 ## The code
 The rules are in src/track, strip, tear, ink, trail and race, and know nothing of the screen.

@@ -40,17 +40,9 @@ spec fn is_free(spot: Spot, strip: Strip, taken: [Spot]) -> Bool {
   not strip.has_hole(spot) and not strip.has_ink(spot) and not taken.has(spot)
 }
 
-// `crumb` is 7 to 20 spots past `from`, or there was no room for it there.
-spec fn is_just_past(crumb: Spot, from: Spot, strip: Strip, taken: [Spot]) -> Bool {
-  7 <= from.distance_to(crumb) <= 20 or every spot in track.all_spots {
-    if 7 <= from.distance_to(spot) <= 20 { not is_free(spot, strip, taken) }
-  }
-}
-
-// It may be on either face.
-spec fn follows(crumb: Spot, previous: Spot, strip: Strip, taken: [Spot]) -> Bool {
-  is_just_past(crumb, previous, strip, taken)
-    or is_just_past(crumb, previous.ahead(36), strip, taken)
+// `crumb` is 7 to 20 spots past `previous`, on either face.
+spec fn follows(crumb: Spot, previous: Spot) -> Bool {
+  7 <= previous.distance_to(crumb) <= 20 or 7 <= previous.ahead(36).distance_to(crumb) <= 20
 }
 
 pub fn Trail.due(self) -> Spot { @crumbs[0] }
@@ -72,7 +64,7 @@ pub fn Trail.gather_at(edit self, spot: Spot, strip: Strip) {
       and @crumbs[0] == (old @crumbs)[1]
       and @crumbs[1] == (old @crumbs)[2]
       and is_free(@crumbs[2], strip, old @crumbs)
-      and follows(@crumbs[2], (old @crumbs)[2], strip, old @crumbs)
+      and follows(@crumbs[2], (old @crumbs)[2])
   } else {
     identical(self, old self)
   }
@@ -98,9 +90,9 @@ pub fn Trail.move_off_holes(edit self, strip: Strip) {
   }
 }
 
-// Chooses clean paper a short way past `previous`, on either face, or else anywhere.
+// Chooses clean paper a short way past `previous`, on either face.
 fn choose_spot(edit rng: Rng, strip: Strip, previous: Spot, taken: [Spot]) -> Spot {
-  claim is_free(result, strip, taken) and follows(result, previous, strip, taken)
+  claim is_free(result, strip, taken) and follows(result, previous)
 
   clean = track.all_spots.filter(spot => {
     not strip.has_hole(spot) and not strip.has_ink(spot) and not taken.has(spot)
@@ -109,7 +101,7 @@ fn choose_spot(edit rng: Rng, strip: Strip, previous: Spot, taken: [Spot]) -> Sp
   from = if rng.chance(chance_of_the_back) { previous.ahead(paper_length) } else { previous }
   near = clean.filter(spot => min_gap <= from.distance_to(spot) <= max_gap)
 
-  // Until the last hole of a race, all 72 places along the route have paper in some lane, and
-  // there's ink at only 21 of them.
-  rng.choice(if near.is_empty() { clean } else { near }) else panic("a strip has clean paper")
+  // A race's holes cut right across at most one of those 14 places, since that ends it. Ink is at 5
+  // at most, and `taken` at 3.
+  rng.choice(near) else panic("there's clean paper a short way past any spot")
 }

@@ -44,13 +44,16 @@ test "the first crumbs, and one that a hole displaces, are a short way on too" (
   }
 }
 
-test "a crumb finds the last clean paper on a strip that's all holes and ink" (seed: u64) {
-  var paper = Strip.new(Set.of([start.ahead(36), start.ahead(37), start.ahead(38)]))
+test "crumbs find room on the least paper that a race can leave" (seed: u64) {
+  // Only the middle lane is left, with ink wherever it can be spilled, and then that's cut too.
+  var paper = Strip.new(Set.of(track.all_spots.filter(spot => spot.along % 3 == 0)))
+  for spot in track.all_spots.filter(spot => spot.lane != 2) { paper.punch(spot) }
   var trail = Trail.new(random.new(seed), paper, start)
-  for spot in track.all_spots {
-    if spot.lane != 2 or spot.along % 36 > 2 { paper.punch(spot) }
-  }
-
+  paper.punch(trail.crumbs[each(0..3)])
   trail.move_off_holes(paper)
-  expect Set.of(trail.crumbs) == Set.of([start, start.ahead(1), start.ahead(2)])
+  for _ in 0..20 {
+    trail.gather_at(trail.due(), paper)
+    expect trail.crumbs.all(crumb => not paper.has_hole(crumb) and not paper.has_ink(crumb))
+    expect 7 <= trail.crumbs[1].distance_to(trail.crumbs[2]) % 36 <= 20
+  }
 }
