@@ -44,7 +44,8 @@ In a race:
 - The score goes up by one exactly when the ant reaches the crumb that's due, and the next in line
   is then due.
 - A chew starts exactly when it's asked of a running ant that has paper under it. Starting one or
-  giving it up doesn't move the ant along the route.
+  giving it up doesn't move the ant along the route, unless it steers into ink or a hole.
+- An ant that's stuck, dazed or climbing out waits in the middle of its spot.
 - Chews, ink and dazes last as long as is said above, and no move cuts ink, a daze or a climb short.
   Falling through an old hole always takes longer than chewing a new one.
 - Each tick takes one off the clock. The race is over exactly when that reaches zero or the strip

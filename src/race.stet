@@ -60,6 +60,9 @@ pub type Race {
   // Every stop has an end, which is at most 3 seconds away.
   claim (@activity is :running) == (@busy_ticks == 0) and @busy_ticks <= 90
 
+  // Ink, a fall or a climb leaves the ant in the middle of its spot, and no further on.
+  claim if @is_held() { @step == 2 }
+
   // No move closes a hole, or changes a race that's over. The private `drop_through` is left out,
   // since it finishes the very tick that tears the strip.
   claim every method except [drop_through] {
