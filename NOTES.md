@@ -8,6 +8,17 @@
   for longer than chewing a new one would have taken.
 - **What if a hole is chewed under a crumb?** If the ant comes out at the crumb that's due, it
   gathers it. Any other crumb moves to clean paper, and keeps its number.
+- **Must every shadow show?** Here a crumb or a blot hides the shadow under it, except that a
+  crumb's number shows through ink. So the due crumb has no shadow if a later one is right over it,
+  as on strip 118, and in about one race in 12. The map still shows both. The alternative is to draw
+  both on the one spot, or never to lay crumbs back to back.
+- **Should the hint advise a chew that would tear the strip?** Here it says "chew!" whenever the
+  crumb is nearer through the paper, even on a `!`. It could hold its tongue there.
+- **Should Ctrl-Z pause?** Here the clock stops, but the ant runs on the moment that the program is
+  resumed. It could come back paused.
+- **How much of a race may go unseen on a stalled link?** Here, as much as the link will buffer. A
+  race sends about 100 KB a second, so that's 10 seconds for each megabyte. To stop it, the game
+  would have to ask the terminal to confirm its frames.
 
 ## Rules that must always hold
 1. Every hole opens at exactly two places, half the route apart and mirrored across the width, and
@@ -21,7 +32,8 @@
 
 ## Other rules that a player would notice
 - The route is 72 spots long and 5 lanes wide, and the ant runs 6 spots a second.
-- An ant that gives up a chew runs on from exactly where it began it.
+- An ant that gives up a chew runs on from exactly where it began it, unless it steers into ink or a
+  hole.
 - A shortcut or a fall counts as half a lap. The ant comes out on the hole's rim, where it can't
   chew, and takes 0.4 seconds to climb out of a hole that it chewed.
 - An ant that's stuck, dazed or climbing out can change lanes, but can't chew or run on any sooner.

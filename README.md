@@ -6,7 +6,8 @@ lap covers both faces of the paper. Gather as many numbered crumbs as you can in
     tmp/main              # a random strip
     tmp/main --seed 7     # the same strip every time
 
-It needs a UTF-8 terminal of at least 80 by 24. It looks best in color, and can be played without.
+It needs a UTF-8 terminal of at least 80 by 24. It looks best in 256 colors, and can be played in 16
+or none.
 
 ## How to play
 The ant runs by itself.
@@ -63,10 +64,11 @@ come, or what reaches the screen. They share with the code the one-line tests fo
 for the crumb that's due and for a race that's over.
 
 ## What's only tested
-- What each key does in each scene, and that a small terminal pauses the race.
+- What each key does in each scene, that two quick keys both count, and that a small terminal pauses
+  the race.
 - That there are 30 ticks to a second, and that they wait for a slow or jammed terminal.
 - What's drawn: the `!` of a warning, holes, frays, shadows, numbers, the map, the hint and the
-  results.
+  results. Also that no mark in a race is lost against its background, with 16 colors or 256.
 - Where ink is spilled, how laps are counted, and the spacing of the first three crumbs and of one
   that a hole displaces.
 - That the path of holes is what really makes paper fall open, against a model of a glued sheet.
