@@ -13,7 +13,7 @@
   as on strip 118, and in about one race in 12. The map still shows both. The alternative is to draw
   both on the one spot, or never to lay crumbs back to back.
 - **Should the hint advise a chew that would tear the strip?** Here it says "chew!" whenever the
-  crumb is nearer through the paper, even on a `!`. It could hold its tongue there.
+  crumb is nearer through the paper, even on a `!`. It could leave that word out there.
 - **Should Ctrl-Z pause?** Here the clock stops, but the ant runs on the moment that the program is
   resumed. It could come back paused.
 - **How much of a race may go unseen on a stalled link?** Here, as much as the link will buffer. A
