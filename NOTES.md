@@ -1,25 +1,5 @@
 # Notes
 
-## Open questions about the spec
-- **Do holes that meet only at a corner touch?** Here they do, since no paper is left between them.
-- **What is "edge to edge" on a strip with one edge?** Here it means across the width, from the
-  ant's left to its right. A line of holes along one side, or down the middle, doesn't tear it.
-- **What makes an old hole a hazard?** Here the ant falls through it, wanted or not, and is dazed
-  for longer than chewing a new one would have taken.
-- **What if a hole is chewed under a crumb?** If the ant comes out at the crumb that's due, it
-  gathers it. Any other crumb moves to clean paper, and keeps its number.
-- **Must every shadow show?** Here a crumb or a blot hides the shadow under it, except that a
-  crumb's number shows through ink. So the due crumb has no shadow if a later one is right over it,
-  as on strip 118, and in about one race in 12. The map still shows both. The alternative is to draw
-  both on the one spot, or never to lay crumbs back to back.
-- **Should the hint advise a chew that would tear the strip?** Here it says "chew!" whenever the
-  crumb is nearer through the paper, even on a `!`. It could leave that word out there.
-- **Should Ctrl-Z pause?** Here the clock stops, but the ant runs on the moment that the program is
-  resumed. It could come back paused.
-- **How much of a race may go unseen on a stalled link?** Here, as much as the link will buffer. A
-  race sends about 100 KB a second, so that's 10 seconds for each megabyte. To stop it, the game
-  would have to ask the terminal to confirm its frames.
-
 ## Rules that must always hold
 1. Every hole opens at exactly two places, half the route apart and mirrored across the width, and
    an ant that goes in at one comes out at the other.
@@ -29,9 +9,25 @@
 4. No crumb is ever over a hole.
 5. Crumbs count only in order, and only when the ant is on them.
 6. The race ends when time runs out or the strip tears, and nothing changes after that.
+7. While a race is on, the close view, the map and the hint warn of the same spots, which are
+   exactly those where a finished chew would tear the strip.
+8. No crumb or blot ever hides the shadow of what's on the back of the paper.
 
 ## Other rules that a player would notice
 - The route is 72 spots long and 5 lanes wide, and the ant runs 6 spots a second.
+- Holes that meet only at a corner touch, and the close view joins them with a crack, which hides no
+  `!` and no number. Holes that don't touch keep paper between them.
+- "Edge to edge" means across the width, from the ant's left to its right. A line of holes along one
+  side, or down the middle, doesn't tear the strip.
+- The ant falls through an old hole, wanted or not, and is dazed for longer than chewing a new one
+  would have taken.
+- If a chew comes out at the crumb that's due, the ant gathers it. Any other crumb at a new hole
+  moves to clean paper, and keeps its number.
+- On a spot that has a `!`, the whole hint is "Chewing here tears the strip!", wherever the crumb
+  is, and during the chew too. The chew is still allowed. A race that's over has no warnings.
+- On the map, the ant and a crumb go over a `!`, and a `!` goes over ink and `+`.
+- Crumbs may lie back to back. A crumb's shadow has its number, and it's plain which face each thing
+  is on, even without color. Only the ant and the game's messages may cover a shadow.
 - An ant that gives up a chew runs on from exactly where it began it, unless it steers into ink or a
   hole.
 - A shortcut or a fall counts as half a lap. The ant comes out on the hole's rim, where it can't
@@ -50,4 +46,7 @@
   difference. Alt and a letter count as Esc and then that letter, since that's what a terminal sends.
 - The last moment of a race stays up for 2 seconds before its results, and only quitting works then.
 - A terminal that gets too small pauses the race.
+- A race that's suspended by Ctrl-Z comes back paused, with the clock and the ant as they were.
+  Every other scene comes back as it was.
+- The title says how long a race lasts, and what `@`, `o`, `+` and `!` mean on the map.
 - A new strip has the next seed. The best score covers all strips, and lasts until the program quits.

@@ -7,7 +7,8 @@ lap covers both faces of the paper. Gather as many numbered crumbs as you can in
     tmp/main --seed 7     # the same strip every time
 
 It needs a UTF-8 terminal of at least 80 by 24. It looks best in 256 colors, and can be played in 16
-or none.
+or none. If a link such as ssh stalls, the race runs on unseen until the link's buffer is full, which
+takes about 10 seconds for each megabyte that it holds.
 
 ## How to play
 The ant runs by itself.
