@@ -415,3 +415,51 @@ test "whatever meets whatever in a race, no mark has the color of its background
     expect player.invisible_marks(support) == []
   }
 }
+
+// Strip 7, with holes at spot 0 in lanes 0 to 3, and the ant on the last lane.
+fn Player.at_the_last_lane() -> Player {
+  var player = Player.new(7)
+  player.chew_four_lanes()
+  expect player.state.race.ant == track.Spot { along: 0, lane: 4 }
+  player
+}
+
+fn Player.hint(edit self) -> Text { @screen().lines()[0][40..].trim() }
+
+// Returns the spots that have this mark on the map, each as (along, lane).
+fn Player.on_map(edit self, mark: Char) -> List<(Int, Int)> {
+  map = @screen().lines()[18..23].map(line => line.pad_end(80).char_list())
+  track.all_spots
+    .filter(spot => map[spot.lane][4 + spot.along] == mark)
+    .map(spot => (spot.along, spot.lane))
+}
+
+test "the hint warns of a chew that would tear the strip, before it and all through it" {
+  var player = Player.at_the_last_lane()
+  expect player.hint() == "Chewing here tears the strip!"
+  player.press(" ")
+  while not player.state.race.is_over() {
+    expect player.state.race.activity is :chewing
+    expect player.hint() == "Chewing here tears the strip!"
+    player.wait(1)
+  }
+
+  expect player.state.race.ending is :torn and player.hint().starts_with("Crumb 1 ")
+}
+
+test "the map marks the spots that would tear the strip, over ink and +, until it's torn" {
+  var player = Player.at_the_last_lane()
+  expect player.on_map('!') == [(1, 4), (35, 0), (36, 0), (37, 0), (71, 4)]
+  expect player.state.race.strip.has_ink(track.Spot { along: 36, lane: 0 })
+  expect player.on_map('@') == [(0, 4)] and player.on_map('+') == []
+  player.chew_through()
+  expect player.state.race.ending is :torn and player.on_map('!') == []
+}
+
+test "past the danger, the hint is about the crumb again, and the map keeps its warnings" {
+  var player = Player.at_the_last_lane()
+  while player.state.race.ant.along < 2 { player.wait(1) }
+  expect player.hint() == "Crumb 1 is 13 ahead on the back: chew!"
+  expect player.on_map('!') == [(0, 4), (1, 4), (35, 0), (36, 0), (37, 0), (71, 4)]
+  expect player.on_map('+') == [(38, 0)]
+}
