@@ -95,8 +95,7 @@ fn top_row(lane: Lane) -> Int { 1 + lane * lane_rows }
 
 fn tile_at(race: Race, spot: Spot) -> Tile {
   // A spot has a warning just when chewing it would end the race.
-  claim result.is_fatal
-    == (not race.is_over() and not race.strip.has_hole(spot) and race.strip.is_weak_at(spot))
+  claim result.is_fatal == race.is_fatal_at(spot)
 
   if race.strip.has_hole(spot) {
     rim = if is_on_tear(race, spot) { palette.danger } else { palette.frayed_paper }

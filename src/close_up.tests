@@ -1,4 +1,5 @@
 import random
+import ./helpers { chew_nearby, tears_if_chewed }
 import ./tear
 
 // A frame that's wide enough to show every spot once, from 3 ahead of the ant.
@@ -18,24 +19,6 @@ fn Picture.at(self, spot: Spot) -> List<Text> {
   @cells[1 + 3 * spot.lane..4 + 3 * spot.lane].map(row => {
     row[left..left + 5].map(cell => "{cell}").join("")
   })
-}
-
-// Chews one hole near the last, and waits until the ant can run on.
-fn chew_nearby(edit race: Race, edit rng: random.Rng) {
-  race.steer(if rng.chance(0.5) { :left } else { :right })
-  while not race.is_over() and race.activity is not :chewing {
-    race.tick()
-    race.chew()
-  }
-
-  while not race.is_over() and race.activity is not :running { race.tick() }
-}
-
-// Finds out by trying it, so that this shares no test of danger with the drawing.
-fn tears_if_chewed(race: Race, spot: Spot) -> Bool {
-  var paper = copy race.strip
-  paper.punch(spot)
-  paper.is_torn()
 }
 
 test "as a strip is chewed to pieces, each spot shows what's there, and ! just where it would tear" {

@@ -16,6 +16,10 @@ pub fn draw(edit frame: Frame, race: Race) {
 }
 
 fn mark_at(race: Race, spot: Spot) -> (Text, Style) {
+  // The map warns of each spot where a chew would end the race, unless the ant or a crumb is there.
+  claim (result.0 == "!")
+    == (race.is_fatal_at(spot) and spot != race.ant and not race.trail.crumbs.has(spot))
+
   paper = Style { background: palette.paper(spot.along), bold: true }
   if spot == race.ant {
     return ("@", Style { ..paper, color: palette.paper(spot.along), background: palette.ant })
@@ -35,6 +39,9 @@ fn mark_at(race: Race, spot: Spot) -> (Text, Style) {
 }
 
 pub fn hint(race: Race) -> Text {
+  // Wherever the crumb is, the hint is a warning just when a chew would end the race.
+  claim (result == "Chewing here tears the strip!") == race.is_fatal_at(race.ant)
+
   crumb = "Crumb {race.trail.gathered + 1}"
   distance = race.ant.distance_to(race.trail.due())
   if distance == 0 { return "{crumb} is beside you" }

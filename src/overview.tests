@@ -1,3 +1,6 @@
+import random
+import ./helpers { chew_nearby, tears_if_chewed }
+
 // Returns the marks on the map, by lane and then by distance from the start line.
 fn marks(race: Race) -> List<List<Char>> {
   var frame = Frame.new((columns, rows))
@@ -104,4 +107,47 @@ test "wherever the ant is, the hint is true" {
     expect points_to(hint(race), race.ant, race.trail.due())
     race.tick()
   }
+}
+
+fn needs_warning(race: Race, spot: Spot) -> Bool {
+  not race.is_over() and not race.strip.has_hole(spot) and tears_if_chewed(race, spot)
+}
+
+test "as a strip is chewed to pieces, the map has a ! just where it would tear" {
+  var warnings = 0
+  for seed in 0..8 {
+    var race = Race.new(u64(seed)), rng = random.new(seed)
+    while not race.is_over() {
+      chew_nearby(edit race, edit rng)
+      map = marks(race)
+      for spot in track.all_spots {
+        is_covered = spot == race.ant or race.trail.crumbs.has(spot)
+        is_marked = map[spot.lane][spot.along] == '!'
+        expect is_marked == (needs_warning(race, spot) and not is_covered)
+        if is_marked { warnings += 1 }
+      }
+    }
+  }
+
+  expect warnings >= 100
+}
+
+test "whatever the ant is doing, the hint warns just where a chew would tear the strip" {
+  var warned_while = Set<race.Activity>()
+  for seed in 0..20 {
+    var race = Race.new(u64(seed)), rng = random.new(seed)
+    while not race.is_over() {
+      if race.activity is not :chewing and rng.chance(0.2) {
+        race.steer(if rng.chance(0.5) { :left } else { :right })
+      }
+
+      if rng.chance(0.2) { race.chew() }
+      race.tick()
+      is_warning = hint(race) == "Chewing here tears the strip!"
+      expect is_warning == needs_warning(race, race.ant)
+      if is_warning { warned_while.add(race.activity) }
+    }
+  }
+
+  expect warned_while == Set.of(race.Activity.all)
 }

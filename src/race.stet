@@ -160,6 +160,11 @@ pub fn Race.is_over(self) -> Bool { @ending is not none }
 
 pub fn Race.lap(self) -> Int { @distance / track.route_length + 1 }
 
+// The race is on, and a finished chew at this spot would tear the strip.
+pub spec fn Race.is_fatal_at(self, spot: Spot) -> Bool {
+  not @is_over() and not @strip.has_hole(spot) and @strip.is_weak_at(spot)
+}
+
 // Returns how long it takes to chew through the spot that the ant is on.
 pub fn Race.ticks_to_chew(self) -> Size {
   if @strip.is_frayed(@ant) { frayed_chew_ticks } else { chew_ticks }

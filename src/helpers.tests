@@ -1,0 +1,22 @@
+// For the tests of the close view and the map.
+import random
+import ./race { Race }
+import ./track { Spot }
+
+// Chews one hole near the last, and waits until the ant can run on.
+pub fn chew_nearby(edit race: Race, edit rng: random.Rng) {
+  race.steer(if rng.chance(0.5) { :left } else { :right })
+  while not race.is_over() and race.activity is not :chewing {
+    race.tick()
+    race.chew()
+  }
+
+  while not race.is_over() and race.activity is not :running { race.tick() }
+}
+
+// Finds out by trying it, so that this shares no test of danger with the drawing.
+pub fn tears_if_chewed(race: Race, spot: Spot) -> Bool {
+  var paper = copy race.strip
+  paper.punch(spot)
+  paper.is_torn()
+}
