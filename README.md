@@ -27,8 +27,10 @@ The ant runs by itself.
 - **Chewing** takes 1.5 seconds, and drops you through to the back, which is 6 seconds away on foot.
 - **Holes** stay. Run into one and you fall through, dazed for 3 seconds.
 - **Frayed paper** (`~`) beside a hole takes only 0.4 seconds to chew. But when touching holes reach
-  from edge to edge, the strip tears and the race is over. A `!` marks each spot that would do it.
-- **The map** shows the whole route: you are `@`, a hole is `o`, and `+` is where you'd come out.
+  from edge to edge, the strip tears and the race is over. A `!` marks each spot that would do it,
+  and the hint at the top warns you while you're on one.
+- **The map** shows the whole route: you are `@`, a hole is `o`, `+` is where you'd come out, and
+  `!` is where a chew would tear the strip.
 
 ## What's proved
 These hold for every strip and any keys, whenever a move finishes without a panic. Times are proved
@@ -40,7 +42,9 @@ In a race:
 - Holes never close, and only the last tick of a chew makes one.
 - The strip is torn exactly when touching holes form a path from edge to edge. The search for that
   path always ends, and never panics.
-- A spot is chosen for a warning exactly when chewing it through would tear the strip.
+- Until the race is over, the close view, the map and the hint each choose to warn of a spot exactly
+  when chewing it through would tear the strip. The hint does so for the ant's spot, and the map
+  for every spot but the ant's and the crumbs'.
 - No crumb is ever over a hole or on ink. The one that's laid when another is gathered is 7 to 20
   spots past the last, on one face or the other.
 - The score goes up by one exactly when the ant reaches the crumb that's due, and the next in line

@@ -2,7 +2,6 @@
 import extra/tui { Color, Frame, Style }
 import ./palette
 import ./race { Race, middle_step, steps_per_spot }
-import ./strip
 import ./track { Lane, Spot }
 
 // A spot is as many columns wide as the ant has steps across it, so a step scrolls one column.
@@ -102,15 +101,10 @@ fn tile_at(race: Race, spot: Spot) -> Tile {
     return Tile { sprite: hole, color: rim, background: palette.desk }
   }
 
-  is_frayed = race.strip.is_frayed(spot)
-  proof if not is_frayed and not race.is_over() {
-    strip.only_frayed_paper_is_weak(race.strip, spot)
-  }
-
-  is_fatal = is_frayed and not race.is_over() and race.strip.would_tear_at(spot)
+  is_fatal = race.warns_of(spot)
   background = if is_fatal {
     palette.fatal_paper
-  } else if is_frayed {
+  } else if race.strip.is_frayed(spot) {
     palette.frayed_paper
   } else {
     palette.paper(spot.along)
@@ -164,9 +158,8 @@ fn draw_spot(edit frame: Frame, column: Int, race: Race, spot: Spot) {
   }
 
   if tile.is_fatal {
-    warning = Style { color: palette.desk, background: palette.danger, bold: true }
     for (across, down) in [(0, 0), (4, 0), (0, 2), (4, 2)] {
-      frame.put(column + across, row + down, "!", warning)
+      frame.put(column + across, row + down, "!", palette.warning)
     }
   }
 }

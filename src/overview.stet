@@ -31,6 +31,7 @@ fn mark_at(race: Race, spot: Spot) -> (Text, Style) {
   }
 
   if race.strip.has_hole(spot) { return ("o", palette.quiet) }
+  if race.warns_of(spot) { return ("!", palette.warning) }
   if race.strip.has_ink(spot) { return ("▪", Style { ..paper, color: palette.ink }) }
 
   // This is where the ant would come out if it chewed now.
@@ -42,6 +43,7 @@ pub fn hint(race: Race) -> Text {
   // Wherever the crumb is, the hint is a warning just when a chew would end the race.
   claim (result == "Chewing here tears the strip!") == race.is_fatal_at(race.ant)
 
+  if race.warns_of(race.ant) { return "Chewing here tears the strip!" }
   crumb = "Crumb {race.trail.gathered + 1}"
   distance = race.ant.distance_to(race.trail.due())
   if distance == 0 { return "{crumb} is beside you" }

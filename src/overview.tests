@@ -137,11 +137,11 @@ test "whatever the ant is doing, the hint warns just where a chew would tear the
   for seed in 0..20 {
     var race = Race.new(u64(seed)), rng = random.new(seed)
     while not race.is_over() {
-      if race.activity is not :chewing and rng.chance(0.2) {
+      if race.activity is not :chewing and rng.chance(0.04) {
         race.steer(if rng.chance(0.5) { :left } else { :right })
       }
 
-      if rng.chance(0.2) { race.chew() }
+      if rng.chance(0.5) { race.chew() }
       race.tick()
       is_warning = hint(race) == "Chewing here tears the strip!"
       expect is_warning == needs_warning(race, race.ant)

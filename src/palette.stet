@@ -19,6 +19,7 @@ pub const ruling = Color.numbered(251)
 pub const plain = Style { color: :numbered(253), background: desk }
 pub const strong = Style { color: :numbered(231), background: desk, bold: true }
 pub const alarm = Style { color: :numbered(203), background: desk, bold: true }
+pub const warning = Style { color: desk, background: danger, bold: true }
 pub const hint = Style { color: :numbered(214), background: desk, bold: true }
 pub const quiet = Style { color: :numbered(244), background: desk }
 pub const remark = Style { color: :numbered(231), background: :numbered(94), bold: true }

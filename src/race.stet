@@ -45,7 +45,10 @@ pub type Race {
   pub readonly ticks_left: Size = race_ticks,
   pub readonly last_drop: Size? = none,  // `ticks_left` when the ant last went through a hole
   pub readonly ending: Ending? = none,
+  weak_spots: Set<Spot>,  // kept from one hole to the next, as they're slow to find for each frame
 }
+  claim @is_over() or @strip.is_weak_just_at(@weak_spots)
+
   // No crumb is ever over a hole, or on ink.
   claim @trail.is_on_paper(@strip) and @trail.is_off_ink(@strip)
 
@@ -153,7 +156,7 @@ pub fn Race.new(seed: u64) -> Race {
 
   var rng = random.new(seed)
   paper = Strip.new(ink.spill(edit rng))
-  Race { trail: Trail.new(rng, paper, start), strip: paper }
+  Race { trail: Trail.new(rng, paper, start), weak_spots: paper.weak_spots(), strip: paper }
 }
 
 pub fn Race.is_over(self) -> Bool { @ending is not none }
@@ -163,6 +166,13 @@ pub fn Race.lap(self) -> Int { @distance / track.route_length + 1 }
 // The race is on, and a finished chew at this spot would tear the strip.
 pub spec fn Race.is_fatal_at(self, spot: Spot) -> Bool {
   not @is_over() and not @strip.has_hole(spot) and @strip.is_weak_at(spot)
+}
+
+// The close view, the map and the hint all ask this, so that they can't disagree.
+pub fn Race.warns_of(self, spot: Spot) -> Bool {
+  claim result == @is_fatal_at(spot)
+
+  not @is_over() and @weak_spots.has(spot)
 }
 
 // Returns how long it takes to chew through the spot that the ant is on.
@@ -278,6 +288,7 @@ fn Race.break_through(edit self) {
 
   comes_up_in_ink = @strip.has_ink(@ant.back())
   @strip.punch(@ant)
+  @weak_spots = @strip.weak_spots()
 
   // An ant that chews up under the crumb that's due gets it before it can roll away.
   @trail.gather_at(@ant.back(), @strip)

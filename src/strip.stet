@@ -81,8 +81,30 @@ pub fn Strip.would_tear_at(self, spot: Spot) -> Bool {
   weakened.is_torn()
 }
 
+pub spec fn Strip.is_weak_just_at(self, spots: Set<Spot>) -> Bool {
+  every spot: Spot {
+    spots.has(spot) == (not @has_hole(spot) and @is_weak_at(spot))
+  }
+}
+
+// Returns all the paper where one more hole would tear a strip that still holds.
+pub fn Strip.weak_spots(self) -> Set<Spot> {
+  claim @has_tear() or @is_weak_just_at(result)
+
+  prove every spot: Spot {
+    @has_tear() or @has_hole(spot) or @is_frayed(spot) or not @is_weak_at(spot)
+  } by {
+    if not @has_tear() and not @has_hole(spot) and not @is_frayed(spot) {
+      only_frayed_paper_is_weak(self, spot)
+    }
+  }
+
+  proof track.lists_every_spot()
+  Set.of(track.all_spots.filter(spot => @is_frayed(spot) and @would_tear_at(spot)))
+}
+
 // Only frayed paper can tear a strip that still holds, so there's no need to search from the rest.
-pub proof fn only_frayed_paper_is_weak(strip: Strip, spot: Spot) {
+proof fn only_frayed_paper_is_weak(strip: Strip, spot: Spot) {
   require not strip.has_tear() and not strip.has_hole(spot) and not strip.is_frayed(spot)
   claim not strip.is_weak_at(spot)
 

@@ -17,6 +17,14 @@ pub const all_spots: List<Spot> = List.filled_by(route_length * lane_count, inde
   Spot { along: index / lane_count, lane: index % lane_count }
 })
 
+pub proof fn lists_every_spot() {
+  claim every spot: Spot { all_spots.has(spot) }
+
+  prove every along in 0..route_length {
+    every lane in 0..lane_count { all_spots.has(Spot { along, lane }) }
+  }
+}
+
 // Returns the spot on the other face of the same piece of paper.
 pub fn Spot.back(self) -> Spot {
   // It's half the route away, and as far from one edge as this spot is from the other.
