@@ -463,3 +463,40 @@ test "past the danger, the hint is about the crumb again, and the map keeps its 
   expect player.on_map('!') == [(0, 4), (1, 4), (35, 0), (36, 0), (37, 0), (71, 4)]
   expect player.on_map('+') == [(38, 0)]
 }
+
+// Returns the three rows of a spot that's in the close view, once the paper is flat.
+fn Player.tile(edit self, along: Int, lane: Int) -> List<Text> {
+  left = 12 + 5 * (along - @state.race.ant.along) - @state.race.step
+  @screen().lines()[2 + 3 * lane..5 + 3 * lane].map(line => {
+    line.pad_end(80).char_list()[left..left + 5].map(cell => "{cell}").join("")
+  })
+}
+
+// Plays on, without drawing, until this place on the route is well in view.
+fn Player.run_up_to(edit self, along: Int) {
+  while @state.race.ant.along < along - 5 { @state.tick() }
+}
+
+test "crumbs that lie back to back each show the other's shadow, with its number" {
+  var player = Player.new(118)
+  expect player.tile(10, 1) == [" ▄▄▄ ", "▐ 3 ▌", "░ 1 ░"]
+  player.run_up_to(46)
+  expect player.tile(46, 3) == ["▗▟█▙▖", "█ 1 █", "░ 3 ░"]
+}
+
+test "a crumb shows the shadow of a blot behind it" {
+  var player = Player.new(30)
+  expect player.state.race.strip.has_ink(track.Spot { along: 48, lane: 3 })
+  expect player.tile(12, 1) == ["▗▟█▙▖", "█ 1 █", "░░░░░"]
+
+  // From the other face, the number is in the shadow, so that the blot can't pass for the crumb.
+  player.run_up_to(48)
+  expect player.tile(48, 3) == ["▘▄█▙▖", "▟███▌", "░ 1 ░"]
+}
+
+test "a blot shows a shadow just if there's ink behind it" {
+  var player = Player.new(118)
+  expect player.tile(12, 2) == ["▗▟█▄▝", "▐███▙", "▖▜█▀▘"]
+  player.run_up_to(18)
+  expect player.tile(18, 0) == ["▗▟█▄▝", "▐███▙", "░░░░░"]
+}
