@@ -69,3 +69,45 @@ test "a tear is outlined in red on both faces, and no other hole is" {
   expect outlined.all(spot => outlined.has(spot.back()))
     and outlined.size < race.strip.openings.size
 }
+
+type Sight = bare | blot | crumb(Int)
+
+fn sight_at(race: Race, spot: Spot) -> Sight {
+  if race.trail.number_at(spot) is some(number) { return :crumb(number) }
+  if race.strip.has_ink(spot) { :blot } else { :bare }
+}
+
+// Returns what a player with no colors sees on this face, and on the back. A row with shading in it
+// is a shadow, and any other is on this face.
+fn sights_in(tile: [Text]) -> (Sight, Sight) {
+  front = tile.filter(row => not row.contains("░")).join("|")
+  back = tile.filter(row => row.contains("░")).join("|")
+  (sight_in(front, "█"), sight_in(back, "░"))
+}
+
+fn sight_in(rows: Str, ink: Str) -> Sight {
+  if rows.bytes.filter(byte => byte.is_digit()).to_int() is some(number) { return :crumb(number) }
+  if rows.contains(ink) { :blot } else { :bare }
+}
+
+test "whatever lies back to back, both show, and it's plain which is on which face" {
+  var pairs = Set<(Text, Text)>()
+  for seed in 0..30 {
+    var race = Race.new(u64(seed)), rng = random.new(seed)
+    for _ in 0..20 {
+      picture = Picture.of(race)
+      for spot in track.all_spots {
+        (front, back) = (sight_at(race, spot), sight_at(race, spot.back()))
+        expect sights_in(picture.at(spot)) == (front, back)
+        pairs.add((kind(front), kind(back)))
+      }
+
+      chew_nearby(edit race, edit rng)
+      if race.is_over() { break }
+    }
+  }
+
+  expect pairs.size == 3 * 3
+}
+
+fn kind(sight: Sight) -> Text { "{sight}".cut('(').0 }
