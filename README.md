@@ -23,7 +23,8 @@ The ant runs by itself.
 
 - **Crumbs** count only in order. The bright one is due.
 - **Ink** holds you for 1.2 seconds.
-- **Shadows** are ink and crumbs on the back of the paper, half a lap away.
+- **Shadows** are ink and crumbs on the back of the paper, half a lap away. They're always shaded
+  (`░`), and what's on your face is solid. Where a spot has both, the shadow is its bottom row.
 - **Chewing** takes 1.5 seconds, and drops you through to the back, which is 6 seconds away on foot.
 - **Holes** stay. Run into one and you fall through, dazed for 3 seconds.
 - **Frayed paper** (`~`) beside a hole takes only 0.4 seconds to chew. But when touching holes reach
@@ -45,6 +46,8 @@ In a race:
 - Until the race is over, the close view, the map and the hint each choose to warn of a spot exactly
   when chewing it through would tear the strip. The hint does so for the ant's spot, and the map
   for every spot but the ant's and the crumbs'.
+- A spot is chosen for a shadow exactly when there's a crumb or a blot on its back, whatever is on
+  its front, and a crumb's shadow is given that crumb's number. Drawing it is only tested.
 - No crumb is ever over a hole or on ink. The one that's laid when another is gathered is 7 to 20
   spots past the last, on one face or the other.
 - The score goes up by one exactly when the ant reaches the crumb that's due, and the next in line

@@ -34,7 +34,17 @@ const blots: [Sprite; 3] = [
 const running_ant: [Sprite; 2] = [[` \|/╭`, "██━●█", ` /|\╰`], [` /|\╭`, "██━●█", ` \|/╰`]]
 
 // How one spot looks.
-type Tile { sprite: Sprite, color: Color, background: Color, is_fatal: Bool = false }
+type Tile {
+  sprite: Sprite,
+  color: Color,
+  background: Color,
+  number: Int? = none,  // of a crumb on this face
+  behind: Shadow? = none,
+  is_fatal: Bool = false,
+}
+
+// What shows of a crumb or a blot on the back. Only a crumb has a number.
+type Shadow { color: Color, number: Int? = none }
 
 // After a drop, the new face swings into view over this many ticks.
 const flip_ticks = 6
@@ -78,7 +88,9 @@ fn draw_flat(edit frame: Frame, race: Race) {
     edge = Style { color: palette.paper(along), background: palette.desk }
     frame.put(column, 0, "▄".repeat(steps_per_spot), edge)
     frame.put(column, rows - 1, "▀".repeat(steps_per_spot), edge)
-    for lane in 0..track.lane_count { draw_spot(edit frame, column, race, Spot { along, lane }) }
+    for lane in 0..track.lane_count {
+      draw_tile(edit frame, column, top_row(lane), tile_at(race, Spot { along, lane }))
+    }
   }
 
   draw_ant(edit frame, race)
@@ -96,6 +108,14 @@ fn tile_at(race: Race, spot: Spot) -> Tile {
   // A spot has a warning just when chewing it would end the race.
   claim result.is_fatal == race.is_fatal_at(spot)
 
+  // Whatever is on this face, a crumb or a blot on the back has a shadow, and nothing else does.
+  claim (result.behind is not none)
+    == (race.trail.crumbs.has(spot.back()) or race.strip.has_ink(spot.back()))
+
+  // Each crumb's number goes with its own face.
+  claim result.number == race.trail.number_at(spot)
+  claim if result.behind is some(behind) { behind.number == race.trail.number_at(spot.back()) }
+
   if race.strip.has_hole(spot) {
     rim = if is_on_tear(race, spot) { palette.danger } else { palette.frayed_paper }
     return Tile { sprite: hole, color: rim, background: palette.desk }
@@ -111,7 +131,16 @@ fn tile_at(race: Race, spot: Spot) -> Tile {
   }
 
   (sprite, color) = marks_at(race, spot)
-  Tile { sprite, color, background, is_fatal }
+  number = race.trail.number_at(spot)
+  Tile { sprite, color, background, number, behind: shadow_at(race, spot), is_fatal }
+}
+
+fn shadow_at(race: Race, spot: Spot) -> Shadow? {
+  if race.trail.number_at(spot.back()) is some(number) {
+    return Shadow { color: crumb_color(race, spot.back()), number }
+  }
+
+  if race.strip.has_ink(spot.back()) { Shadow { color: palette.ink_shadow } } else { none }
 }
 
 fn is_on_tear(race: Race, spot: Spot) -> Bool {
@@ -120,7 +149,7 @@ fn is_on_tear(race: Race, spot: Spot) -> Bool {
     and (line.has(spot) or line.has(spot.back()))
 }
 
-// Returns what's on a spot that has no hole. Where there are several things, the first here shows.
+// Returns what fills a spot that has no hole. Where there are several things, it's the first here.
 fn marks_at(race: Race, spot: Spot) -> (Sprite, Color) {
   if race.trail.crumbs.has(spot) {
     return (if spot == race.trail.due() { due_crumb } else { later_crumb }, crumb_color(race, spot))
@@ -130,8 +159,7 @@ fn marks_at(race: Race, spot: Spot) -> (Sprite, Color) {
     return (blots[(spot.along / 3 + spot.lane) % blots.size], palette.ink)
   }
 
-  if race.trail.crumbs.has(spot.back()) { return (shadow, crumb_color(race, spot.back())) }
-  if race.strip.has_ink(spot.back()) { return (shadow, palette.ink_shadow) }
+  if shadow_at(race, spot) is some(behind) { return (shadow, behind.color) }
   if race.strip.is_frayed(spot) { return (frayed, palette.fray) }
   if spot.along == 0 { return (start_line, palette.ruling) }
   if spot.along == track.paper_length { return (seam, palette.ruling) }
@@ -142,23 +170,30 @@ fn crumb_color(race: Race, crumb: Spot) -> Color {
   if crumb == race.trail.due() { palette.crumb } else { palette.later_crumb }
 }
 
-fn draw_spot(edit frame: Frame, column: Int, race: Race, spot: Spot) {
-  tile = tile_at(race, spot)
-  row = top_row(spot.lane)
+fn draw_tile(edit frame: Frame, column: Int, row: Int, tile: Tile) {
   style = Style { color: tile.color, background: tile.background }
   for down, line in tile.sprite { frame.put(column, row + down, line, style) }
 
-  // Numbers and warnings go on top, so that nothing else on the spot can hide them.
-  if race.trail.number_at(spot) is some(number) {
-    label = Style { color: palette.desk, background: crumb_color(race, spot), bold: true }
-    frame.put(column + 1, row + 1, centered(number), label)
-  } else if race.trail.number_at(spot.back()) is some(number) {
-    label = Style { color: crumb_color(race, spot.back()), background: tile.background, bold: true }
+  // Numbers, shadows and warnings go on top, each in cells of its own, so that none is ever hidden.
+  if tile.number is some(number) {
+    label = Style { color: palette.desk, background: tile.color, bold: true }
     frame.put(column + 1, row + 1, centered(number), label)
   }
 
+  // A crumb or a blot gives up its bottom row to the middle of the shadow behind it.
+  is_shared = tile.behind is not none and tile.sprite != shadow
+  if tile.behind is some(behind) {
+    shadow_row = row + if is_shared { 2 } else { 1 }
+    shade = Style { color: behind.color, background: tile.background }
+    frame.put(column, shadow_row, shadow[1], shade)
+    if behind.number is some(number) {
+      frame.put(column + 1, shadow_row, centered(number), Style { ..shade, bold: true })
+    }
+  }
+
   if tile.is_fatal {
-    for (across, down) in [(0, 0), (4, 0), (0, 2), (4, 2)] {
+    bottom = if is_shared { 1 } else { 2 }
+    for (across, down) in [(0, 0), (4, 0), (0, bottom), (4, bottom)] {
       frame.put(column + across, row + down, "!", palette.warning)
     }
   }

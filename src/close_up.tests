@@ -1,5 +1,5 @@
 import random
-import ./helpers { chew_nearby, tears_if_chewed }
+import ./helpers { chase_crumb, chew_nearby, tears_if_chewed }
 import ./tear
 
 // A frame that's wide enough to show every spot once, from 3 ahead of the ant.
@@ -42,9 +42,7 @@ test "as a strip is chewed to pieces, each spot shows what's there, and ! just w
         expect tile[1].contains("~") == (is_bare and race.strip.is_frayed(spot))
         if tile[1].contains("~") and not is_fatal { safe_frays += 1 }
 
-        // Of a crumb and its shadow, this face's shows.
-        number = race.trail.number_at(spot) else race.trail.number_at(spot.back())
-        expect tile[1].bytes.filter(byte => byte.is_digit()).to_int() == number
+        expect sights_in(tile) == (sight_at(race, spot), sight_at(race, spot.back()))
       }
 
       chew_nearby(edit race, edit rng)
@@ -92,7 +90,7 @@ fn sight_in(rows: Str, ink: Str) -> Sight {
 
 test "whatever lies back to back, both show, and it's plain which is on which face" {
   var pairs = Set<(Text, Text)>()
-  for seed in 0..30 {
+  for seed in 100..130 {  // Strip 118 has crumbs back to back.
     var race = Race.new(u64(seed)), rng = random.new(seed)
     for _ in 0..20 {
       picture = Picture.of(race)
@@ -111,3 +109,47 @@ test "whatever lies back to back, both show, and it's plain which is on which fa
 }
 
 fn kind(sight: Sight) -> Text { "{sight}".cut('(').0 }
+
+test "crumbs 10 and 12, back to back, show both numbers whole" {
+  var race = Race.new(9)
+  while race.trail.gathered < 9 { chase_crumb(edit race) }
+  picture = Picture.of(race)
+  expect picture.at(race.trail.due()) == ["▗▟█▙▖", "█10 █", "░12 ░"]
+  expect picture.at(race.trail.due().back()) == [" ▄▄▄ ", "▐12 ▌", "░10 ░"]
+}
+
+// Random races seldom put a warning on a spot that has something on both faces.
+test "a warning hides no number and none of a shadow, whatever else is on its spot" {
+  (sprite, front) = each(
+    (shadow, Sight.bare),
+    (blots[0], Sight.blot),
+    (blots[1], Sight.blot),
+    (blots[2], Sight.blot),
+    (due_crumb, Sight.crumb(1)),
+    (later_crumb, Sight.crumb(102)),
+  )
+
+  back = each(Sight.blot, :crumb(3), :crumb(12), :crumb(100))
+  tiles = [false, true].map(is_fatal => {
+    behind = Shadow { color: palette.ink_shadow, number: number_of(back) }
+    tile = Tile {
+      sprite,
+      color: palette.ink,
+      background: palette.fatal_paper,
+      number: number_of(front),
+      behind,
+      is_fatal,
+    }
+
+    var frame = Frame.new((5, 3))
+    draw_tile(edit frame, 0, 0, tile)
+    frame.text()
+  })
+
+  expect tiles.all(tile => sights_in(tile.lines().map(row => "{row}")) == (front, back))
+  expect tiles[1].count("!") == 4 and tiles[1].count("░") == tiles[0].count("░")
+}
+
+fn number_of(sight: Sight) -> Int? {
+  if sight is :crumb(number) { number } else { none }
+}

@@ -20,3 +20,13 @@ pub fn tears_if_chewed(race: Race, spot: Spot) -> Bool {
   paper.punch(spot)
   paper.is_torn()
 }
+
+// Steers for the crumb that's due, and takes a tick.
+pub fn chase_crumb(edit race: Race) {
+  lanes = race.trail.due().lane - race.ant.lane
+  if lanes != 0 {
+    race.steer(if lanes < 0 { :left } else { :right })
+  }
+
+  race.tick()
+}

@@ -1,5 +1,5 @@
 import random
-import ./helpers { chew_nearby, tears_if_chewed }
+import ./helpers { chase_crumb, chew_nearby, tears_if_chewed }
 
 // Returns the marks on the map, by lane and then by distance from the start line.
 fn marks(race: Race) -> List<List<Char>> {
@@ -36,16 +36,6 @@ test "the hint advises chewing just when the crumb is nearer through the paper" 
   }
 
   expect hints.has("Crumb 1 is 5 ahead") and hints.has("Crumb 1 is 5 ahead on the back: chew!")
-}
-
-// Steers for the crumb that's due, and takes a tick.
-fn chase_crumb(edit race: Race) {
-  lanes = race.trail.due().lane - race.ant.lane
-  if lanes != 0 {
-    race.steer(if lanes < 0 { :left } else { :right })
-  }
-
-  race.tick()
 }
 
 test "the map shows ink on its own face only" {
