@@ -26,7 +26,8 @@ The ant runs by itself.
 - **Shadows** are ink and crumbs on the back of the paper, half a lap away. They're always shaded
   (`░`), and what's on your face is solid. Where a spot has both, the shadow is its bottom row.
 - **Chewing** takes 1.5 seconds, and drops you through to the back, which is 6 seconds away on foot.
-- **Holes** stay. Run into one and you fall through, dazed for 3 seconds.
+- **Holes** stay. Run into one and you fall through, dazed for 3 seconds. Two that meet at a corner
+  touch, and a crack joins them.
 - **Frayed paper** (`~`) beside a hole takes only 0.4 seconds to chew. But when touching holes reach
   from edge to edge, the strip tears and the race is over. A `!` marks each spot that would do it,
   and the hint at the top warns you while you're on one.
@@ -75,7 +76,7 @@ for the crumb that's due and for a race that's over.
 - What each key does in each scene, that two quick keys both count, and that a small terminal pauses
   the race.
 - That there are 30 ticks to a second, and that they wait for a slow or jammed terminal.
-- What's drawn: the `!` of a warning, holes, frays, shadows, numbers, the map, the hint and the
+- What's drawn: the `!` of a warning, holes, cracks, frays, shadows, numbers, the map, the hint and the
   results. Also that no mark in a race is lost against its background, with 16 colors or 256.
 - Where ink is spilled, how laps are counted, and the spacing of the first three crumbs and of one
   that a hole displaces.

@@ -33,6 +33,15 @@ const blots: [Sprite; 3] = [
 
 const running_ant: [Sprite; 2] = [[` \|/╭`, "██━●█", ` /|\╰`], [` /|\╭`, "██━●█", ` \|/╰`]]
 
+// Where another hole touches a corner, a slanting crack takes the place of the rim's two cells
+// there. It keeps to the holes' own cells, so that it hides nothing on the paper beside them.
+table Corner   | ahead: Int | lanes: Int | column: Int | crack: Str {
+  top_left     | -1         | -1         | 0           | "\u{2572} "
+  top_right    | 1          | -1         | 3           | " \u{2571}"
+  bottom_left  | -1         | 1          | 0           | "\u{2571} "
+  bottom_right | 1          | 1          | 3           | " \u{2572}"
+}
+
 // How one spot looks.
 type Tile {
   sprite: Sprite,
@@ -41,6 +50,8 @@ type Tile {
   number: Int? = none,  // of a crumb on this face
   behind: Shadow? = none,
   is_fatal: Bool = false,
+  cracks: List<Corner> = [],
+  crack_color: Color = palette.fray,
 }
 
 // What shows of a crumb or a blot on the back. Only a crumb has a number.
@@ -117,8 +128,14 @@ fn tile_at(race: Race, spot: Spot) -> Tile {
   claim if result.behind is some(behind) { behind.number == race.trail.number_at(spot.back()) }
 
   if race.strip.has_hole(spot) {
-    rim = if is_on_tear(race, spot) { palette.danger } else { palette.frayed_paper }
-    return Tile { sprite: hole, color: rim, background: palette.desk }
+    (rim, crack_color) = if is_on_tear(race, spot) {
+      (palette.danger, palette.danger)
+    } else {
+      (palette.frayed_paper, palette.fray)
+    }
+
+    cracks = Corner.all.filter(corner => has_hole_past(race, spot, corner))
+    return Tile { sprite: hole, color: rim, background: palette.desk, cracks, crack_color }
   }
 
   is_fatal = race.warns_of(spot)
@@ -141,6 +158,11 @@ fn shadow_at(race: Race, spot: Spot) -> Shadow? {
   }
 
   if race.strip.has_ink(spot.back()) { Shadow { color: palette.ink_shadow } } else { none }
+}
+
+fn has_hole_past(race: Race, spot: Spot, corner: Corner) -> Bool {
+  Lane.of(spot.lane + corner.lanes) is some(lane)
+    and race.strip.has_hole(Spot { ..spot.ahead(corner.ahead), lane })
 }
 
 fn is_on_tear(race: Race, spot: Spot) -> Bool {
@@ -173,6 +195,10 @@ fn crumb_color(race: Race, crumb: Spot) -> Color {
 fn draw_tile(edit frame: Frame, column: Int, row: Int, tile: Tile) {
   style = Style { color: tile.color, background: tile.background }
   for down, line in tile.sprite { frame.put(column, row + down, line, style) }
+  for corner in tile.cracks {
+    crack = Style { ..style, color: tile.crack_color }
+    frame.put(column + corner.column, row + 1 + corner.lanes, corner.crack, crack)
+  }
 
   // Numbers, shadows and warnings go on top, each in cells of its own, so that none is ever hidden.
   if tile.number is some(number) {

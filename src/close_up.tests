@@ -8,7 +8,10 @@ type Picture { cells: List<List<Char>>, ant: Spot, step: Int }
 fn Picture.of(race: Race) -> Picture {
   var frame = Frame.new((400, rows))
   draw(edit frame, race)
-  cells = frame.text().split('\n').map(line => line.pad_end(400).char_list())
+
+  // Source code can't have the cracks' own characters, so slashes stand in for them.
+  text = frame.text().replace("\u{2571}", "/").replace("\u{2572}", `\`)
+  cells = text.split('\n').map(line => line.pad_end(400).char_list())
   Picture { cells, ant: race.ant, step: race.step }
 }
 
@@ -19,6 +22,20 @@ fn Picture.at(self, spot: Spot) -> List<Text> {
   @cells[1 + 3 * spot.lane..4 + 3 * spot.lane].map(row => {
     row[left..left + 5].map(cell => "{cell}").join("")
   })
+}
+
+// Returns how a hole at this spot should look: cracked toward each hole that it touches by a
+// corner, and with its rim at the other corners.
+fn hole_picture(race: Race, spot: Spot) -> List<Text> {
+  var corners = ["▛▘", "▝▜", "▙▖", "▗▟"]
+  for other in race.strip.openings {
+    if not other.touches(spot) or other.along == spot.along or other.lane == spot.lane { continue }
+    first_in_row = if other.lane < spot.lane { 0 } else { 2 }
+    corner = first_in_row + if spot.distance_to(other) == 1 { 1 } else { 0 }
+    corners[corner] = [`\ `, ` /`, `/ `, ` \`][corner]
+  }
+
+  ["{corners[0]} {corners[1]}", "     ", "{corners[2]} {corners[3]}"]
 }
 
 test "as a strip is chewed to pieces, each spot shows what's there, and ! just where it would tear" {
@@ -32,7 +49,7 @@ test "as a strip is chewed to pieces, each spot shows what's there, and ! just w
         is_hole = race.strip.has_hole(spot)
         is_fatal = not is_hole and tears_if_chewed(race, spot)
         expect tile.sum(row => row.count("!")) == if is_fatal { 4 } else { 0 }
-        expect (tile[1] == "     " and tile[0] == "▛▘ ▝▜") == is_hole
+        expect (tile == hole_picture(race, spot)) == is_hole
         if is_fatal { warnings += 1 }
 
         is_bare = [spot, spot.back()].all(face => {
@@ -152,4 +169,68 @@ test "a warning hides no number and none of a shadow, whatever else is on its sp
 
 fn number_of(sight: Sight) -> Int? {
   if sight is :crumb(number) { number } else { none }
+}
+
+// Runs to each of these spots in turn, and chews it.
+fn with_holes(holes: [(Int, Int)]) -> Race {
+  var race = Race.new(7)
+  for (along, lane) in holes {
+    spot = Spot { along, lane }
+    while not race.strip.has_hole(spot) {
+      expect not race.is_over()
+      if race.activity is :running and race.ant.lane != lane {
+        race.steer(if lane < race.ant.lane { :left } else { :right })
+      }
+
+      if race.ant == spot { race.chew() }
+      race.tick()
+    }
+  }
+
+  while race.activity is not :running { race.tick() }
+  race
+}
+
+// Returns two lanes of two spots, from this one at the top left.
+fn Picture.square(self, along: Int, lane: Int) -> List<Text> {
+  [lane, lane + 1].flat_map(row => {
+    left = Spot { along, lane: row }
+    [0, 1, 2].map(down => @at(left)[down] + @at(left.ahead(1))[down])
+  })
+}
+
+const crack_down: List<Text> = [
+  `▛▘ ▝▜ ~  ~`,
+  `     ~  ~ `,
+  `▙▖  \  ~ ·`,
+  ` ~  ~\  ▝▜`,
+  `~  ~      `,
+  `  ~ ·▙▖ ▗▟`,
+]
+
+const crack_up: List<Text> = [
+  ` ~  ~▛▘ ▝▜`,
+  `~  ~      `,
+  `  ~ ·/  ▗▟`,
+  `▛▘  / ~  ~`,
+  `     ~  ~ `,
+  `▙▖ ▗▟  ~ ·`,
+]
+
+test "holes that meet at a corner are joined by a crack, on both faces" {
+  picture = Picture.of(with_holes([(5, 2), (6, 3)]))
+  expect picture.square(5, 2) == crack_down and picture.square(41, 1) == crack_up
+}
+
+test "a crack crosses the start line, and the seam" {
+  picture = Picture.of(with_holes([(71, 1), (0, 2)]))
+  expect picture.square(71, 1) == crack_down and picture.square(35, 2) == crack_up
+}
+
+test "holes that don't touch keep their rims, and the paper between them" {
+  race = with_holes([(5, 2), (7, 3)])
+  picture = Picture.of(race)
+  expect race.strip.openings.all(spot => picture.at(spot) == ["▛▘ ▝▜", "     ", "▙▖ ▗▟"])
+  expect picture.at(Spot { along: 6, lane: 2 }) == [" ~  ~", "~  ~ ", "  ~ ·"]
+  expect picture.at(Spot { along: 6, lane: 3 }) == [" ░░░ ", "░░░░░", " ░░░ "]  // Ink is behind it.
 }
