@@ -47,6 +47,6 @@
 - The last moment of a race stays up for 2 seconds before its results, and only quitting works then.
 - A terminal that gets too small pauses the race.
 - A race that's suspended by Ctrl-Z comes back paused, with the clock and the ant as they were.
-  Every other scene comes back as it was.
+  Every other scene comes back as it was. Keys that arrive right behind the Ctrl-Z are dropped.
 - The title says how long a race lasts, and what `@`, `o`, `+` and `!` mean on the map.
 - A new strip has the next seed. The best score covers all strips, and lasts until the program quits.

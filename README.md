@@ -19,6 +19,7 @@ The ant runs by itself.
 | ↑ ↓, `w` `s` or `k` `j` | Changes lanes, which also gives up a chew |
 | Space | Chews a hole |
 | `p` or Esc | Pauses |
+| Ctrl-Z | Suspends the program. After `fg`, a race is paused |
 | `q` | Quits |
 
 - **Crumbs** count only in order. The bright one is due.
@@ -73,8 +74,8 @@ come, or what reaches the screen. They share with the code the one-line tests fo
 for the crumb that's due and for a race that's over.
 
 ## What's only tested
-- What each key does in each scene, that two quick keys both count, and that a small terminal pauses
-  the race.
+- What each key does in each scene, that two quick keys both count, and that Ctrl-Z or a small
+  terminal pauses the race.
 - That there are 30 ticks to a second, and that they wait for a slow or jammed terminal.
 - What's drawn: the `!` of a warning, holes, cracks, frays, shadows, numbers, the map, the hint and the
   results. Also that no mark in a race is lost against its background, with 16 colors or 256.

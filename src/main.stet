@@ -29,9 +29,12 @@ fn run_on_screen(edit app: App) -> ui.Ending {
   options = ui.Options { uses_mouse: false, uses_alt: false }
   (ending, received) = terminal.full_screen(time_to_stop, screen => with ScreenIo = screen.io() {
     with Backlog = backlog.Frames.new(), ScreenIo = backlog.CountedScreen {} {
-      ui.run(edit app, options, (edit draft, edit provider) => with ui.View = edit provider {
-        view.show(edit draft)
-      })
+      ui.run_with_hand_over(
+        edit app,
+        options,
+        (edit draft, edit provider) => with ui.View = edit provider { view.show(edit draft) },
+        on_hand_over: (edit _app) => { _ = ScreenIo.suspend() },
+      )
     }
   })
 

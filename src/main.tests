@@ -179,3 +179,51 @@ test "a slow terminal slows the whole game, to a tick for each frame" {
   // 3 quick frames and 35 slow ones are a little over a second of the race.
   expect last_screen().contains("Time 1:59")
 }
+
+// Returns the last screen of a run on strip 7, which gets each of these keys at its time.
+fn screen_after(keys: [(Duration, Str)], quits_at: Duration) -> Text {
+  Env.arguments = ["--seed", "7"]
+  Stdout.out = []
+  for (time, key) in keys {
+    Stdin.after(time, key)
+    if key.starts_with(ctrl_z) { Signals.after(time + 100ms, :cont) }  // as `fg` sends
+  }
+
+  Stdin.after(quits_at, "q")
+  expect main() == 0
+
+  // Each suspension gives the screen back too, so this drops what was drawn before the last.
+  Stdout.out = copy Stdout.out.split_bytes("\x1b[?1049h").last() else panic("it drew a screen")
+  last_screen()
+}
+
+fn suspensions() -> Int {
+  Terminal.set_input_mode.calls.count(call => call.args.mode is :stopped)
+}
+
+const ctrl_z = "\x1a"
+
+// The fake terminal can't really stop the program, so the five seconds pass after it has resumed.
+test "Ctrl-Z suspends a race, which comes back just as p would leave it, and goes on from there" {
+  run_as_written()
+  set_time_limit(120s)
+  resumed = screen_after([(10ms, "\r"), (10.05s, ctrl_z)], 15.05s)
+  expect suspensions() == 1 and resumed.contains("Paused") and resumed.contains("Time 1:50")
+  expect resumed == screen_after([(10ms, "\r"), (10.05s, "p")], 10.1s)
+
+  later = screen_after([(10ms, "\r"), (10.05s, ctrl_z), (15.05s, "p")], 16.05s)
+  expect not later.contains("Paused") and later.contains("Time 1:49")
+}
+
+test "a key that arrives right behind Ctrl-Z doesn't end its pause" {
+  run_as_written()
+  keys = ctrl_z + each(" ", "p", "\r", "\x1b")
+  expect screen_after([(10ms, "\r"), (100ms, keys)], 400ms).contains("Paused")
+    and suspensions() == 1
+}
+
+test "Ctrl-Z comes back to the title, or to a pause" {
+  run_as_written()
+  (keys, words) = each(("x", "ANT ON A TWISTED LOOP"), ("\rp", "Paused"))
+  expect screen_after([(10ms, keys), (100ms, ctrl_z)], 400ms).contains(words) and suspensions() == 1
+}

@@ -20,6 +20,14 @@ pub fn show(edit state: App) {
   }
 
   if is_letter_pressed('q') { ui.quit() }
+
+  // A hand-over has main suspend the program. If term_ui did that itself, an Esc that came right
+  // behind the key would be read after `fg`, and end the pause.
+  if ui.is_pressed(:char('z'), mods: :ctrl) {
+    state.pause()
+    ui.hand_over()
+  }
+
   ui.with_size((columns, rows) => {
     if columns < scenes.min_columns or rows < scenes.rows {
       // The player can't see the race, so it waits for them.

@@ -279,7 +279,7 @@ table effect_of(scene: app.Scene, key: Str) -> Effect {
   :racing  | "\x1b[A" or "w" or "k"       => :goes_left
   :racing  | "\x1b[B" or "s" or "j"       => :goes_right
   :racing  | " "                          => :chews
-  :racing  | "\x1b" or "p"                => :pauses
+  :racing  | "\x1b" or "p" or "\x1a"      => :pauses
   :paused  | "\x1b" or "p" or "\r" or " " => :plays
   :results | "r"                          => :same_strip
   :results | "\r"                         => :next_strip
@@ -297,7 +297,7 @@ test "every key does its one job in every scene, and otherwise nothing" {
   before = Player.in_scene(scene)
   (_, seed, lane, activity, _) = before.status()
   letters = "wksjprqxWKSJPRQ".chars.map(letter => "{letter}")
-  for key in letters + ["\r", " ", "\x1b", "\t", "{up}", "{down}", "\x1b[C", "\x1b[D"] {
+  for key in letters + ["\r", " ", "\x1b", "\x1a", "\t", "{up}", "{down}", "\x1b[C", "\x1b[D"] {
     var player = copy before
     player.press(key)
     expect player.status()
