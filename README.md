@@ -7,8 +7,8 @@ lap covers both faces of the paper. Gather as many numbered crumbs as you can in
     tmp/main --seed 7     # the same strip every time
 
 It needs a UTF-8 terminal of at least 80 by 24. It looks best in 256 colors, and can be played in 16
-or none. If a link such as ssh stalls, the race runs on unseen until the link's buffer is full, which
-takes about 10 seconds for each megabyte that it holds.
+or none. If a link such as ssh stalls, the race runs on unseen until the link's buffer is full,
+which takes about 10 seconds for each megabyte that it holds.
 
 ## How to play
 The ant runs by itself.
@@ -77,8 +77,9 @@ for the crumb that's due and for a race that's over.
 - What each key does in each scene, that two quick keys both count, and that Ctrl-Z or a small
   terminal pauses the race.
 - That there are 30 ticks to a second, and that they wait for a slow or jammed terminal.
-- What's drawn: the `!` of a warning, holes, cracks, frays, shadows, numbers, the map, the hint and the
-  results. Also that no mark in a race is lost against its background, with 16 colors or 256.
+- What's drawn: the `!` of a warning, holes, cracks, frays, shadows, numbers, the map, the hint, the
+  title and the results. Also that no mark in a race is lost against its background, with 16
+  colors or 256.
 - Where ink is spilled, how laps are counted, and the spacing of the first three crumbs and of one
   that a hole displaces.
 - That the path of holes is what really makes paper fall open, against a model of a glued sheet.

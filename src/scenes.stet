@@ -19,9 +19,10 @@ const instructions = [
   "This paper loop has a half twist, so it",
   "has one side, and you must run it all.",
   "",
-  "Gather the numbered crumbs in order,",
-  "and keep out of the ink. Shadows show",
-  "what's on the back of the paper.",
+  "A race lasts two minutes. Gather the",
+  "numbered crumbs in order, and keep out",
+  "of the ink. Shadows show what's on the",
+  "back of the paper.",
   "",
   "Chew a hole to drop through, half a lap",
   "away. Mind it on the next lap!",
@@ -29,6 +30,10 @@ const instructions = [
   "Paper beside a hole is quick to chew,",
   "but holes that join from edge to edge",
   "tear the strip. A ! marks the danger.",
+  "",
+  "On the map, @ is you, o is a hole,",
+  "+ is where you'd come out of a chew,",
+  "and ! is where a chew tears the strip.",
 ]
 
 table headline(ending: Ending) -> Str {

@@ -144,6 +144,21 @@ test "a crumb shows its number, and so does its shadow" {
   expect faces_seen.size == 2
 }
 
+test "at 80 by 24, the title gives the length of a race and the map's marks, and nothing is cut" {
+  var player = Player.at_title()
+  lines = player.screen().lines().map(line => line.pad_end(80).char_list())
+  beside_picture = lines[..23].flat_map(line => line[39..].map(cell => "{cell}")).join("")
+  text = beside_picture.words().list().join(" ")
+  expect text.starts_with("ANT ON A TWISTED LOOP")
+  expect text.contains("A race lasts two minutes.")
+  expect text.ends_with(
+    "On the map, @ is you, o is a hole, + is where you'd come out of a chew, "
+      + "and ! is where a chew tears the strip."
+  )
+
+  expect player.screen().lines()[23].trim() == "enter start   ↑↓ steer   space chew   q quit"
+}
+
 test "the race waits at the title, and while it's paused" {
   var player = Player.at_title()
   player.wait(10)
