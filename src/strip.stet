@@ -104,7 +104,7 @@ pub fn Strip.weak_spots(self) -> Set<Spot> {
 }
 
 // Only frayed paper can tear a strip that still holds, so there's no need to search from the rest.
-proof fn only_frayed_paper_is_weak(strip: Strip, spot: Spot) {
+pub proof fn only_frayed_paper_is_weak(strip: Strip, spot: Spot) {
   require not strip.has_tear() and not strip.has_hole(spot) and not strip.is_frayed(spot)
   claim not strip.is_weak_at(spot)
 
