@@ -1,5 +1,12 @@
 # Notes
 
+## Open questions
+- "If it tears the strip, the rival doesn't move": does the hole that tears it still act on the
+  other ant? For now it does, whoever chewed it. An ant over that hole falls through, and one on the
+  crumb that has just come due gathers it. That can change the score shown, but never who won.
+- Should the rival give up a chew when a `!` appears under it? For now it does, at its next chance
+  to move. So it only tears the strip if the `!` comes too late, which is likeliest for easy.
+
 ## Rules that must always hold
 1. Every hole opens at exactly two places, half the route apart and mirrored across the width, and
    an ant that goes in at one comes out at the other.
@@ -7,11 +14,13 @@
 3. The strip tears when touching holes form an unbroken path from edge to edge, and at no other
    time.
 4. No crumb is ever over a hole.
-5. Crumbs count only in order, and only when the ant is on them.
+5. Each crumb counts once, in order, for one ant that's on it.
 6. The race ends when time runs out or the strip tears, and nothing changes after that.
 7. While a race is on, the close view, the map and the hint warn of the same spots, which are
    exactly those where a finished chew would tear the strip.
 8. No crumb or blot ever hides the shadow of what's on the back of the paper.
+9. The rival never cheats: it runs, steers, chews, falls and waits by exactly the rules that the
+   player's ant does.
 
 ## Other rules that a player would notice
 - The route is 72 spots long and 5 lanes wide, and the ant runs 6 spots a second.
@@ -25,9 +34,10 @@
   moves to clean paper, and keeps its number.
 - On a spot that has a `!`, the whole hint is "Chewing here tears the strip!", wherever the crumb
   is, and during the chew too. The chew is still allowed. A race that's over has no warnings.
-- On the map, the ant and a crumb go over a `!`, and a `!` goes over ink and `+`.
+- On the map, `@` goes over `R`, and `R` over everything else. A crumb goes over a `!`, and a `!`
+  goes over ink and `+`.
 - Crumbs may lie back to back. A crumb's shadow has its number, and it's plain which face each thing
-  is on, even without color. Only the ant and the game's messages may cover a shadow.
+  is on, even without color. Only the player's ant and the game's messages may hide a shadow.
 - An ant that gives up a chew runs on from exactly where it began it, unless it steers into ink or a
   hole.
 - A shortcut or a fall counts as half a lap. The ant comes out on the hole's rim, where it can't
@@ -48,5 +58,29 @@
 - A terminal that gets too small pauses the race.
 - A race that's suspended by Ctrl-Z comes back paused, with the clock and the ant as they were.
   Every other scene comes back as it was. Keys that arrive right behind the Ctrl-Z are dropped.
-- The title says how long a race lasts, and what `@`, `o`, `+` and `!` mean on the map.
-- A new strip has the next seed. The best score covers all strips, and lasts until the program quits.
+- The title says how long a race lasts, how to win, and what `@`, `R`, `o`, `+` and `!` mean on the
+  map.
+- A new strip has the next seed. The best score covers the solo races on all strips, shows only
+  after a solo race, and lasts until the program quits.
+
+With a rival:
+- It starts at spot 0, lane 4. In each tick the player's ant moves first, and if that tears the
+  strip, the rival doesn't move. The rival steers or starts a chew at the end of a tick.
+- An ant that finds itself on the due crumb gathers it at once, whatever it's doing. If a hole drops
+  both ants onto it, it goes to the one that chewed.
+- A hole that opens under the other ant, on either face, ends its chew and dazes it for 3 seconds.
+  A rival that falls like that has had its turn in that tick, so its daze is as long as the player's.
+- A chew keeps the length that it began with, even if its paper frays meanwhile.
+- The rival leaves a tenth of a second or more between moves, knows only what the map shows, and
+  never starts a chew on a `!`. Every level takes shortcuts. The same strip, level and keys at the
+  same moments give the same race.
+- Over strips 0 to 99, with no key pressed, easy averages 9 to 13 crumbs, fair 15 to 19, and fierce
+  at least 22.
+- Whatever pauses the player's ant pauses the rival.
+- In the close view, a hole, blot, shadow, number or `!` that shares the rival's spot can still be
+  made out. The player's ant is drawn over the rival, but never hides that it's chewing.
+- The top line has both scores and everyone's holes, so the player's lap is on the bottom line. The
+  hint and `+` are the player's.
+- The last moment and the results say who won, and who tore the strip. The results also give both
+  scores, each ant's holes, and the wins, losses and draws against that level since the program
+  started. Tab there changes only the next race.
