@@ -1,5 +1,6 @@
 // A sitting at the game: the title, then one race after another.
-import ./race { Direction, Race, ticks_per_second }
+import ./ant { Direction }
+import ./race { Race, ticks_per_second }
 
 // The last moment of a race stays on the screen for this long, to show what ended it.
 const finish_ticks = 2 * ticks_per_second

@@ -1,7 +1,8 @@
 // Draws the paper around the ant, which stays near the left while the paper scrolls past.
 import extra/tui { Color, Frame, Style }
+import ./ant { middle_step, steps_per_spot }
 import ./palette
-import ./race { Race, middle_step, steps_per_spot }
+import ./race { Race }
 import ./track { Lane, Spot }
 
 // A spot is as many columns wide as the ant has steps across it, so a step scrolls one column.
@@ -82,7 +83,7 @@ pub fn draw(edit frame: Frame, race: Race) {
 
 // Returns a number from 1, for paper that's nearly edge on, to `flip_ticks`, for paper that's flat.
 fn flip_progress(race: Race) -> Int {
-  if race.last_drop is some(dropped) and not race.is_over() {
+  if race.ant.last_drop is some(dropped) and not race.is_over() {
     min(1 + dropped - race.ticks_left, flip_ticks)
   } else {
     flip_ticks
@@ -94,7 +95,7 @@ fn draw_flat(edit frame: Frame, race: Race) {
   first_step = shown_step(race) - ant_column
   for distance in first_step.floor_div(steps_per_spot)
       ..=(first_step + frame.columns) / steps_per_spot {
-    along = race.ant.ahead(distance).along
+    along = race.ant.spot.ahead(distance).along
     column = distance * steps_per_spot - first_step
     edge = Style { color: palette.paper(along), background: palette.desk }
     frame.put(column, 0, "▄".repeat(steps_per_spot), edge)
@@ -110,7 +111,7 @@ fn draw_flat(edit frame: Frame, race: Race) {
 
 // A chewing ant is drawn squarely on the spot that it's chewing.
 fn shown_step(race: Race) -> Int {
-  if race.activity is :chewing { middle_step } else { race.step }
+  if race.ant.activity is :chewing { middle_step } else { race.ant.step }
 }
 
 fn top_row(lane: Lane) -> Int { 1 + lane * lane_rows }
@@ -228,10 +229,10 @@ fn draw_tile(edit frame: Frame, column: Int, row: Int, tile: Tile) {
 fn centered(number: Int) -> Text { "{number}".pad_start(2).pad_end(3) }
 
 fn draw_ant(edit frame: Frame, race: Race) {
-  is_first_pose = if race.activity is :running {
-    race.step < middle_step
+  is_first_pose = if race.ant.activity is :running {
+    race.ant.step < middle_step
   } else {
-    race.busy_ticks % 8 < 4
+    race.ant.busy_ticks % 8 < 4
   }
 
   sprite = running_ant[if is_first_pose { 0 } else { 1 }]
@@ -241,28 +242,28 @@ fn draw_ant(edit frame: Frame, race: Race) {
 
       // The ant may be astride two spots, and each shows between its legs.
       offset = across - middle_step
-      below = race.ant.ahead((shown_step(race) + offset).floor_div(steps_per_spot))
+      below = race.ant.spot.ahead((shown_step(race) + offset).floor_div(steps_per_spot))
       color = if race.strip.has_hole(below) { palette.ant_in_hole } else { palette.ant }
       style = Style { color, background: tile_at(race, below).background, bold: true }
-      frame.put(ant_column + offset, top_row(race.ant.lane) + down, "{char}", style)
+      frame.put(ant_column + offset, top_row(race.ant.spot.lane) + down, "{char}", style)
     }
   }
 }
 
 // Says why the ant has stopped. It goes behind the ant, so as not to hide what's coming.
 fn draw_remark(edit frame: Frame, race: Race) {
-  remark: Text = match race.activity {
+  remark: Text = match race.ant.activity {
     :running | :landing => return
     :chewing => chewing_bar(race)
     :stuck => " inked! "
     :dazed => " dazed! "
   }
 
-  frame.put(1, top_row(race.ant.lane) + 1, remark, palette.remark)
+  frame.put(1, top_row(race.ant.spot.lane) + 1, remark, palette.remark)
 }
 
 fn chewing_bar(race: Race) -> Text {
   width = 6
-  left = (width * race.busy_ticks).ceil_div(race.ticks_to_chew())
+  left = (width * race.ant.busy_ticks).ceil_div(race.ant.ticks_to_chew(race.strip))
   " {"█".repeat(width - left)}{"░".repeat(left)} "
 }

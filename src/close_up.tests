@@ -12,7 +12,7 @@ fn Picture.of(race: Race) -> Picture {
   // Source code can't have the cracks' own characters, so slashes stand in for them.
   text = frame.text().replace("\u{2571}", "/").replace("\u{2572}", `\`)
   cells = text.split('\n').map(line => line.pad_end(400).char_list())
-  Picture { cells, ant: race.ant, step: race.step }
+  Picture { cells, ant: race.ant.spot, step: race.ant.step }
 }
 
 // Returns the spot's three rows of five cells.
@@ -178,16 +178,16 @@ fn with_holes(holes: [(Int, Int)]) -> Race {
     spot = Spot { along, lane }
     while not race.strip.has_hole(spot) {
       expect not race.is_over()
-      if race.activity is :running and race.ant.lane != lane {
-        race.steer(if lane < race.ant.lane { :left } else { :right })
+      if race.ant.activity is :running and race.ant.spot.lane != lane {
+        race.steer(if lane < race.ant.spot.lane { :left } else { :right })
       }
 
-      if race.ant == spot { race.chew() }
+      if race.ant.spot == spot { race.chew() }
       race.tick()
     }
   }
 
-  while race.activity is not :running { race.tick() }
+  while race.ant.activity is not :running { race.tick() }
   race
 }
 

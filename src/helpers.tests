@@ -6,12 +6,12 @@ import ./track { Spot }
 // Chews one hole near the last, and waits until the ant can run on.
 pub fn chew_nearby(edit race: Race, edit rng: random.Rng) {
   race.steer(if rng.chance(0.5) { :left } else { :right })
-  while not race.is_over() and race.activity is not :chewing {
+  while not race.is_over() and race.ant.activity is not :chewing {
     race.tick()
     race.chew()
   }
 
-  while not race.is_over() and race.activity is not :running { race.tick() }
+  while not race.is_over() and race.ant.activity is not :running { race.tick() }
 }
 
 // Finds out by trying it, so that this shares no test of danger with the drawing.
@@ -23,7 +23,7 @@ pub fn tears_if_chewed(race: Race, spot: Spot) -> Bool {
 
 // Steers for the crumb that's due, and takes a tick.
 pub fn chase_crumb(edit race: Race) {
-  lanes = race.trail.due().lane - race.ant.lane
+  lanes = race.trail.due().lane - race.ant.spot.lane
   if lanes != 0 {
     race.steer(if lanes < 0 { :left } else { :right })
   }

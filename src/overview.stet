@@ -18,10 +18,10 @@ pub fn draw(edit frame: Frame, race: Race) {
 fn mark_at(race: Race, spot: Spot) -> (Text, Style) {
   // The map warns of each spot where a chew would end the race, unless the ant or a crumb is there.
   claim (result.0 == "!")
-    == (race.is_fatal_at(spot) and spot != race.ant and not race.trail.crumbs.has(spot))
+    == (race.is_fatal_at(spot) and spot != race.ant.spot and not race.trail.crumbs.has(spot))
 
   paper = Style { background: palette.paper(spot.along), bold: true }
-  if spot == race.ant {
+  if spot == race.ant.spot {
     return ("@", Style { ..paper, color: palette.paper(spot.along), background: palette.ant })
   }
 
@@ -35,20 +35,20 @@ fn mark_at(race: Race, spot: Spot) -> (Text, Style) {
   if race.strip.has_ink(spot) { return ("▪", Style { ..paper, color: palette.ink }) }
 
   // This is where the ant would come out if it chewed now.
-  if spot == race.ant.back() { return ("+", Style { ..paper, color: palette.ant }) }
+  if spot == race.ant.spot.back() { return ("+", Style { ..paper, color: palette.ant }) }
   (" ", paper)
 }
 
 pub fn hint(race: Race) -> Text {
   // Wherever the crumb is, the hint is a warning just when a chew would end the race.
-  claim (result == "Chewing here tears the strip!") == race.is_fatal_at(race.ant)
+  claim (result == "Chewing here tears the strip!") == race.is_fatal_at(race.ant.spot)
 
-  if race.warns_of(race.ant) { return "Chewing here tears the strip!" }
+  if race.warns_of(race.ant.spot) { return "Chewing here tears the strip!" }
   crumb = "Crumb {race.trail.gathered + 1}"
-  distance = race.ant.distance_to(race.trail.due())
+  distance = race.ant.spot.distance_to(race.trail.due())
   if distance == 0 { return "{crumb} is beside you" }
   if distance < paper_length { return "{crumb} is {distance} ahead" }
-  if race.ant.back() == race.trail.due() { return "{crumb} is below you: chew!" }
+  if race.ant.spot.back() == race.trail.due() { return "{crumb} is below you: chew!" }
   if distance == paper_length { return "{crumb} is below, to one side: chew!" }
   "{crumb} is {distance - paper_length} ahead on the back: chew!"
 }

@@ -1,4 +1,5 @@
 import random
+import ./ant
 import ./helpers { chase_crumb, chew_nearby, tears_if_chewed }
 
 // Returns the marks on the map, by lane and then by distance from the start line.
@@ -28,8 +29,8 @@ test "the map shows both mouths of a hole" {
 
 test "the hint advises chewing just when the crumb is nearer through the paper" {
   var race = Race.new(1), hints = Set<Text>()
-  while race.lap() == 1 {
-    distance = (race.trail.due().along - race.ant.along).floor_mod(72)
+  while race.ant.lap() == 1 {
+    distance = (race.trail.due().along - race.ant.spot.along).floor_mod(72)
     expect hint(race).contains("chew") == (distance >= 36)
     hints.add(hint(race))
     race.tick()
@@ -56,9 +57,9 @@ test "the hint and the map count on as crumbs are gathered" {
 
 test "the hint says when the crumb is beside the ant, on either face" {
   var race = Race.new(1), hints = Map<Int, Text>()
-  if race.trail.due().lane == race.ant.lane { race.steer(:left) }
-  while race.lap() == 1 {
-    hints[(race.trail.due().along - race.ant.along).floor_mod(72)] = hint(race)
+  if race.trail.due().lane == race.ant.spot.lane { race.steer(:left) }
+  while race.ant.lap() == 1 {
+    hints[(race.trail.due().along - race.ant.spot.along).floor_mod(72)] = hint(race)
     race.tick()
   }
 
@@ -69,10 +70,10 @@ test "the hint says when the crumb is beside the ant, on either face" {
 
 test "a crumb is only below the ant in the lane that mirrors its own" {
   var race = Race.new(7)
-  while race.ant.back().along != race.trail.due().along { race.tick() }
-  expect race.ant.back() != race.trail.due() and not hint(race).contains("below you")
+  while race.ant.spot.back().along != race.trail.due().along { race.tick() }
+  expect race.ant.spot.back() != race.trail.due() and not hint(race).contains("below you")
   for _ in 0..2 { race.steer(:right) }
-  expect race.ant.back() == race.trail.due() and hint(race) == "Crumb 1 is below you: chew!"
+  expect race.ant.spot.back() == race.trail.due() and hint(race) == "Crumb 1 is below you: chew!"
 }
 
 // Returns whether a player who takes these words literally would look for the crumb at `spot`.
@@ -89,12 +90,12 @@ fn points_to(words: Str, ant: Spot, spot: Spot) -> Bool {
 test "wherever the ant is, the hint is true" {
   var race = Race.new(u64(each(0..5)))
   lane = each(0..track.lane_count)
-  while race.ant.lane != lane {
-    race.steer(if lane < race.ant.lane { :left } else { :right })
+  while race.ant.spot.lane != lane {
+    race.steer(if lane < race.ant.spot.lane { :left } else { :right })
   }
 
-  while race.lap() <= 2 {
-    expect points_to(hint(race), race.ant, race.trail.due())
+  while race.ant.lap() <= 2 {
+    expect points_to(hint(race), race.ant.spot, race.trail.due())
     race.tick()
   }
 }
@@ -111,7 +112,7 @@ test "as a strip is chewed to pieces, the map has a ! just where it would tear" 
       chew_nearby(edit race, edit rng)
       map = marks(race)
       for spot in track.all_spots {
-        is_covered = spot == race.ant or race.trail.crumbs.has(spot)
+        is_covered = spot == race.ant.spot or race.trail.crumbs.has(spot)
         is_marked = map[spot.lane][spot.along] == '!'
         expect is_marked == (needs_warning(race, spot) and not is_covered)
         if is_marked { warnings += 1 }
@@ -123,21 +124,21 @@ test "as a strip is chewed to pieces, the map has a ! just where it would tear" 
 }
 
 test "whatever the ant is doing, the hint warns just where a chew would tear the strip" {
-  var warned_while = Set<race.Activity>()
+  var warned_while = Set<ant.Activity>()
   for seed in 0..20 {
     var race = Race.new(u64(seed)), rng = random.new(seed)
     while not race.is_over() {
-      if race.activity is not :chewing and rng.chance(0.04) {
+      if race.ant.activity is not :chewing and rng.chance(0.04) {
         race.steer(if rng.chance(0.5) { :left } else { :right })
       }
 
       if rng.chance(0.5) { race.chew() }
       race.tick()
       is_warning = hint(race) == "Chewing here tears the strip!"
-      expect is_warning == needs_warning(race, race.ant)
-      if is_warning { warned_while.add(race.activity) }
+      expect is_warning == needs_warning(race, race.ant.spot)
+      if is_warning { warned_while.add(race.ant.activity) }
     }
   }
 
-  expect warned_while == Set.of(race.Activity.all)
+  expect warned_while == Set.of(ant.Activity.all)
 }

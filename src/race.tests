@@ -1,3 +1,9 @@
+import ./ant {
+  Activity, chew_ticks, daze_ticks, frayed_chew_ticks, ink_ticks, landing_ticks, middle_step,
+  steps_per_spot,
+}
+import ./track { Lane }
+
 fn Race.wait(edit self, ticks: Int) {
   for _ in 0..ticks { @tick() }
 }
@@ -9,17 +15,17 @@ fn on_clean_paper() -> Race { with_ink([]) }
 test "a lap covers both faces of the paper" {
   var race = on_clean_paper()
   race.wait(36 * steps_per_spot)
-  expect race.ant == Spot { along: 36, lane: 2 } and race.lap() == 1
+  expect race.ant.spot == Spot { along: 36, lane: 2 } and race.ant.lap() == 1
   race.wait(36 * steps_per_spot)
-  expect race.ant == start and race.lap() == 2
+  expect race.ant.spot == start and race.ant.lap() == 2
 }
 
 test "the ant can't steer off the paper" {
   var race = on_clean_paper()
   for _ in 0..9 { race.steer(:left) }
-  expect race.ant.lane == 0
+  expect race.ant.spot.lane == 0
   for _ in 0..9 { race.steer(:right) }
-  expect race.ant.lane == 4
+  expect race.ant.spot.lane == 4
 }
 
 fn with_holes(holes: [Spot]) -> Race {
@@ -33,11 +39,11 @@ test "chewing takes time, and then drops the ant half a lap away in the mirrored
   race.steer(:left)
   race.chew()
   race.wait(chew_ticks - 1)
-  expect race.ant == Spot { along: 0, lane: 1 } and race.strip.hole_count() == 0
+  expect race.ant.spot == Spot { along: 0, lane: 1 } and race.strip.hole_count() == 0
   race.wait(1)
-  expect race.ant == Spot { along: 36, lane: 3 } and race.strip.hole_count() == 1
+  expect race.ant.spot == Spot { along: 36, lane: 3 } and race.strip.hole_count() == 1
   race.wait(landing_ticks + steps_per_spot)
-  expect race.ant == Spot { along: 37, lane: 3 }
+  expect race.ant.spot == Spot { along: 37, lane: 3 }
 }
 
 test "a held space bar neither restarts a chew nor chews the new hole" {
@@ -47,7 +53,7 @@ test "a held space bar neither restarts a chew nor chews the new hole" {
     race.tick()
   }
 
-  expect race.strip.hole_count() == 1 and race.activity is :running
+  expect race.strip.hole_count() == 1 and race.ant.activity is :running
 }
 
 test "steering gives up a chew, and leaves no hole" {
@@ -56,22 +62,22 @@ test "steering gives up a chew, and leaves no hole" {
   race.wait(chew_ticks - 1)
   race.steer(:right)
   race.wait(chew_ticks)
-  expect race.strip.hole_count() == 0 and race.ant == Spot { along: 9, lane: 3 }
+  expect race.strip.hole_count() == 0 and race.ant.spot == Spot { along: 9, lane: 3 }
 }
 
 test "starting a chew and giving it up neither gains ground nor loses it" {
   step = each(0..steps_per_spot)
   var race = on_clean_paper()
   for _ in 0..30 {
-    if race.step == step {
+    if race.ant.step == step {
       race.chew()
-      race.steer(if race.ant.lane == 2 { :left } else { :right })
+      race.steer(if race.ant.spot.lane == 2 { :left } else { :right })
     }
 
     race.tick()
   }
 
-  expect race.ant.along == 6 and race.step == middle_step
+  expect race.ant.spot.along == 6 and race.ant.step == middle_step
 }
 
 test "frayed paper is quicker to chew" {
@@ -85,7 +91,9 @@ test "a hole is still there half a lap later, and the ant falls through it" {
   var race = on_clean_paper()
   race.chew()
   race.wait(chew_ticks + landing_ticks + 36 * steps_per_spot)
-  expect race.ant == Spot { along: 36, lane: 2 } and race.activity is :dazed and race.lap() == 2
+  expect race.ant.spot == Spot { along: 36, lane: 2 }
+    and race.ant.activity is :dazed
+    and race.ant.lap() == 2
   expect race.strip.hole_count() == 1
 }
 
@@ -97,7 +105,7 @@ fn held_up(activity: Activity) -> Race {
     :dazed => race.steer(:left)
     else => {
       race.chew()
-      race.wait(race.busy_ticks)
+      race.wait(race.ant.busy_ticks)
     }
   }
 
@@ -108,29 +116,29 @@ test "an ant that's held up can't chew, even on paper, and runs on just when its
   (activity, ticks) = each((Activity.stuck, 36), (Activity.dazed, 90), (Activity.landing, 12))
   var race = held_up(activity)
   race.steer(if activity is :landing { :left } else { :right })
-  expect race.is_clear(race.ant)
+  expect race.is_clear(race.ant.spot)
   for _ in 0..ticks {
     race.chew()
-    expect race.activity == activity
+    expect race.ant.activity == activity
     race.tick()
   }
 
-  expect race.activity is :running
+  expect race.ant.activity is :running
 }
 
 test "steering into a hole is a fall too, and a daze can't be steered off" {
   var race = with_holes([Spot { along: 0, lane: 1 }])
   race.steer(:left)
-  expect race.ant == Spot { along: 36, lane: 3 }
+  expect race.ant.spot == Spot { along: 36, lane: 3 }
   race.steer(:right)
   race.wait(daze_ticks - 1)
-  expect race.ant == Spot { along: 36, lane: 4 } and race.activity is :dazed
+  expect race.ant.spot == Spot { along: 36, lane: 4 } and race.ant.activity is :dazed
 }
 
 // A Race has no `==`, because its random generator has none.
 fn Race.summary(self) -> Text {
-  "{@strip.openings.keys()} {@trail.crumbs} {@trail.gathered} {@ant} {@step} {@distance} "
-    + "{@activity} {@busy_ticks} {@ticks_left} {@ending == :torn}"
+  "{@strip.openings.keys()} {@trail.crumbs} {@trail.gathered} {@ant.spot} {@ant.step} {@ant.distance} "
+    + "{@ant.activity} {@ant.busy_ticks} {@ticks_left} {@ending == :torn}"
 }
 
 fn nearly_torn() -> Race {
@@ -155,18 +163,18 @@ test "the hole that completes a path tears the strip, and the race stops there" 
 test "ink holds the ant up once, and then lets it run on" {
   var race = with_ink([start.ahead(1)])
   race.wait(3 + ink_ticks - 1)
-  expect race.ant == start.ahead(1) and race.activity is :stuck
+  expect race.ant.spot == start.ahead(1) and race.ant.activity is :stuck
   race.wait(1 + 3)
-  expect race.ant == start.ahead(2) and race.activity is :running
+  expect race.ant.spot == start.ahead(2) and race.ant.activity is :running
 }
 
 test "ink on the back only catches an ant that chews up into it" {
   var race = with_ink([start.ahead(1).back()])
   race.wait(3)
-  expect race.activity is :running
+  expect race.ant.activity is :running
   race.chew()
   race.wait(chew_ticks)
-  expect race.activity is :stuck and not race.strip.has_ink(race.ant)
+  expect race.ant.activity is :stuck and not race.strip.has_ink(race.ant.spot)
 }
 
 test "stepping into ink doesn't shorten a daze" {
@@ -174,10 +182,10 @@ test "stepping into ink doesn't shorten a daze" {
   race.strip.punch(Spot { along: 0, lane: 1 })
   race.steer(:left)
   race.steer(:right)
-  expect race.busy_ticks == daze_ticks
+  expect race.ant.busy_ticks == daze_ticks
 }
 
-fn standing_at(spot: Spot) -> Race { Race { ..on_clean_paper(), ant: spot } }
+fn standing_at(spot: Spot) -> Race { Race { ..on_clean_paper(), ant: Ant.new(spot) } }
 
 test "running over a crumb gathers it only if it's due" {
   crumbs = on_clean_paper().trail.crumbs
@@ -230,14 +238,18 @@ test "random keys never break a rule, from the start of a race to its end" {
       0 => race.steer(:left)
       1 => race.steer(:right)
       2 | 3 => race.chew()
-      else => if race.activity is :chewing { race.wait(race.busy_ticks) } else { race.tick() }
+      else => if race.ant.activity is :chewing {
+        race.wait(race.ant.busy_ticks)
+      } else {
+        race.tick()
+      }
     }
 
     expect race.strip.openings.has_all(before.strip.openings)
-    expect race.strip.hole_count() == before.strip.hole_count() or before.activity is :chewing
+    expect race.strip.hole_count() == before.strip.hole_count() or before.ant.activity is :chewing
     expect race.trail.crumbs.all(crumb => not race.strip.has_hole(crumb))
-    expect (race.trail.gathered > before.trail.gathered) == (race.ant == before.trail.due())
-    expect race.distance % track.route_length == race.ant.along
+    expect (race.trail.gathered > before.trail.gathered) == (race.ant.spot == before.trail.due())
+    expect race.ant.distance % track.route_length == race.ant.spot.along
   }
 
   expect race.ending == if race.strip.is_torn() { :torn } else { :out_of_time }
@@ -254,11 +266,11 @@ fn Race.is_clear(self, spot: Spot) -> Bool {
 fn Race.best_lane(self) -> Int {
   crumb = @trail.due()
   reachable = [0, -1, 1]
-    .filter_map(lanes => Lane.of(@ant.lane + lanes))
-    .map(lane => Spot { ..@ant, lane })
-    .filter(spot => spot == @ant or @is_clear(spot))
+    .filter_map(lanes => Lane.of(@ant.spot.lane + lanes))
+    .map(lane => Spot { ..@ant.spot, lane })
+    .filter(spot => spot == @ant.spot or @is_clear(spot))
   best = reachable.min_by(spot => {
-    is_due = @ant.distance_to(crumb) == 0 and spot == crumb
+    is_due = @ant.spot.distance_to(crumb) == 0 and spot == crumb
     (not is_due, not @is_clear(spot.ahead(1)), (spot.lane - crumb.lane).abs())
   })
 
@@ -266,26 +278,26 @@ fn Race.best_lane(self) -> Int {
 }
 
 fn Race.wants_to_chew(self, habits: Habits) -> Bool {
-  distance = @ant.distance_to(@trail.due())
+  distance = @ant.spot.distance_to(@trail.due())
   habits.chews
     and distance >= track.paper_length
-    and (@strip.is_frayed(@ant) or distance <= track.paper_length + 4)
-    and not @strip.has_ink(@ant.back())
-    and not (habits.heeds_warnings and @strip.would_tear_at(@ant))
+    and (@strip.is_frayed(@ant.spot) or distance <= track.paper_length + 4)
+    and not @strip.has_ink(@ant.spot.back())
+    and not (habits.heeds_warnings and @strip.would_tear_at(@ant.spot))
 }
 
 fn played(seed: Int, habits: Habits) -> Race {
   var race = Race.new(u64(seed))
   while not race.is_over() {
     // It presses a key at most ten times a second.
-    if race.activity is not :chewing and race.ticks_left % 3 == 0 {
+    if race.ant.activity is not :chewing and race.ticks_left % 3 == 0 {
       lane = race.best_lane()
-      if race.activity is :running
+      if race.ant.activity is :running
           and race.wants_to_chew(habits)
-          and not race.strip.has_hole(race.ant) {
+          and not race.strip.has_hole(race.ant.spot) {
         race.chew()
-      } else if lane != race.ant.lane {
-        race.steer(if lane < race.ant.lane { :left } else { :right })
+      } else if lane != race.ant.spot.lane {
+        race.steer(if lane < race.ant.spot.lane { :left } else { :right })
       }
     }
 

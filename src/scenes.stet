@@ -1,5 +1,6 @@
 // Draws each scene of the game.
 import extra/tui { Frame, Style }
+import ./ant { steps_per_spot }
 import ./app { App }
 import ./close_up
 import ./overview
@@ -78,7 +79,7 @@ fn draw_results(edit frame: Frame, state: App) {
   var lines: List<Text> = [
     "You gathered {crumbs.with_noun("crumb", "crumbs")}.",
     "",
-    "You chewed {state.race.strip.hole_count().with_noun("hole", "holes")} by lap {state.race.lap()}.",
+    "You chewed {state.race.strip.hole_count().with_noun("hole", "holes")} by lap {state.race.ant.lap()}.",
     "This was strip {state.seed}.",
   ]
 
@@ -96,7 +97,7 @@ fn draw_results(edit frame: Frame, state: App) {
 // Draws some text beside the turning loop, with an ant that strolls round it.
 fn draw_page(edit frame: Frame, state: App, heading: Str, lines: [Text]) {
   margin = (frame.columns - min_columns) / 2
-  ant = state.race.ant.ahead(state.scene_ticks / race.steps_per_spot)
+  ant = state.race.ant.spot.ahead(state.scene_ticks / steps_per_spot)
   var picture = Frame.new((portrait.columns, portrait.rows))
   portrait.draw(edit picture, state.race, ant, F64(state.scene_ticks) * spin_per_tick)
   frame.put_frame(margin, 2, picture)
@@ -127,7 +128,7 @@ fn draw_status(edit frame: Frame, race: Race) {
   clock_style = if seconds <= hurry_seconds { palette.alarm } else { palette.strong }
   frame.put(1, 0, "Time {seconds / 60}:{(seconds % 60).zero_pad(2)}", clock_style)
   frame.put(12, 0, "Crumbs {race.trail.gathered}", palette.strong)
-  frame.put(23, 0, "Lap {race.lap()}", palette.plain)
+  frame.put(23, 0, "Lap {race.ant.lap()}", palette.plain)
   frame.put(31, 0, "Holes {race.strip.hole_count()}", palette.plain)
   hint = overview.hint(race)
   frame.put(frame.columns - 1 - hint.size, 0, hint, palette.hint)

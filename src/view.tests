@@ -1,6 +1,7 @@
 // A Session runs the view with no terminal.
 import colors { ColorSupport }
 import random
+import ./ant
 import ./palette
 import ./track
 
@@ -58,7 +59,7 @@ test "the arrows, w and s, and k and j all steer" {
 test "the ant runs by itself, at six spots a second" {
   var player = Player.new()
   player.wait(ticks_per_second)
-  expect player.state.race.ant.along == 6 and player.screen().contains("Time 1:59")
+  expect player.state.race.ant.spot.along == 6 and player.screen().contains("Time 1:59")
 }
 
 test "space chews, with a bar that fills, and the hole is drawn" {
@@ -83,7 +84,7 @@ test "a chewing ant is drawn in the middle of its spot, wherever on it the chew 
 
 fn Player.chew_through(edit self) {
   @press(" ")
-  while @state.race.activity is :chewing and not @state.race.is_over() { @wait(1) }
+  while @state.race.ant.activity is :chewing and not @state.race.is_over() { @wait(1) }
 }
 
 // Chews straight across the start line, and stops on the last lane. Each hole mirrors the lanes.
@@ -92,7 +93,7 @@ fn Player.chew_four_lanes(edit self) {
   for hole in 0..4 {
     @chew_through()
     @press(if hole % 2 == 0 { up } else { down })
-    while @state.race.activity is not :running { @wait(1) }
+    while @state.race.ant.activity is not :running { @wait(1) }
   }
 }
 
@@ -166,7 +167,8 @@ test "the race waits at the title, and while it's paused" {
   player.press("\rp" + up)
   player.wait(10)
   expect player.screen().contains("Paused")
-  expect player.state.race.ticks_left == race.race_ticks and player.state.race.ant == race.start
+  expect player.state.race.ticks_left == race.race_ticks
+    and player.state.race.ant.spot == race.start
   player.press("p")
   player.wait(10)
   expect player.state.race.ticks_left == race.race_ticks - 10
@@ -222,7 +224,7 @@ test "the paper swings over after a drop, and is flat again before the ant runs 
   player.chew_through()
   expect player.screen().lines()[1].is_blank()
   player.wait(5)
-  expect player.screen().lines()[1] == "▄".repeat(80) and player.state.race.activity is :landing
+  expect player.screen().lines()[1] == "▄".repeat(80) and player.state.race.ant.activity is :landing
 }
 
 test "every cell of a race is painted, out to the right edge" {
@@ -249,7 +251,7 @@ test "the largest seed fits on the results, and the strip after it is 0" {
 // Plays out a race without drawing it, and gathers just this many crumbs on foot.
 fn Player.finish_with(edit self, crumbs: Int) {
   while @state.scene is :racing {
-    (lane, trail) = (@state.race.ant.lane, copy @state.race.trail)
+    (lane, trail) = (@state.race.ant.spot.lane, copy @state.race.trail)
     wanted = if trail.gathered < crumbs { trail.due().lane } else { (trail.due().lane + 1) % 5 }
     if lane != wanted {
       @state.steer(if wanted < lane { :left } else { :right })
@@ -302,8 +304,14 @@ table effect_of(scene: app.Scene, key: Str) -> Effect {
 }
 
 // Returns the scene, the strip's number, the ant's lane and activity, and whether the player quit.
-fn Player.status(self) -> (app.Scene, u64, Int, race.Activity, Bool) {
-  (@state.scene, @state.seed, @state.race.ant.lane, @state.race.activity, @session.has_quit())
+fn Player.status(self) -> (app.Scene, u64, Int, ant.Activity, Bool) {
+  (
+    @state.scene,
+    @state.seed,
+    @state.race.ant.spot.lane,
+    @state.race.ant.activity,
+    @session.has_quit(),
+  )
 }
 
 test "every key does its one job in every scene, and otherwise nothing" {
@@ -363,10 +371,10 @@ test "the results show the best of all the earlier races, on any strip" {
 }
 
 test "the screen says why the ant has stopped" {
-  activity = each(race.Activity.running, :stuck, :dazed)
+  activity = each(ant.Activity.running, :stuck, :dazed)
   var player = Player.new()
   player.press(" ")
-  while player.state.race.activity != activity { player.state.tick() }
+  while player.state.race.ant.activity != activity { player.state.tick() }
   player.wait(6)  // After a drop, the paper swings over first.
   expect player.screen().contains("inked!") == (activity is :stuck)
   expect player.screen().contains("dazed!") == (activity is :dazed)
@@ -435,7 +443,7 @@ test "whatever meets whatever in a race, no mark has the color of its background
 fn Player.at_the_last_lane() -> Player {
   var player = Player.new(7)
   player.chew_four_lanes()
-  expect player.state.race.ant == track.Spot { along: 0, lane: 4 }
+  expect player.state.race.ant.spot == track.Spot { along: 0, lane: 4 }
   player
 }
 
@@ -454,7 +462,7 @@ test "the hint warns of a chew that would tear the strip, before it and all thro
   expect player.hint() == "Chewing here tears the strip!"
   player.press(" ")
   while not player.state.race.is_over() {
-    expect player.state.race.activity is :chewing
+    expect player.state.race.ant.activity is :chewing
     expect player.hint() == "Chewing here tears the strip!"
     player.wait(1)
   }
@@ -473,7 +481,7 @@ test "the map marks the spots that would tear the strip, over ink and +, until i
 
 test "past the danger, the hint is about the crumb again, and the map keeps its warnings" {
   var player = Player.at_the_last_lane()
-  while player.state.race.ant.along < 2 { player.wait(1) }
+  while player.state.race.ant.spot.along < 2 { player.wait(1) }
   expect player.hint() == "Crumb 1 is 13 ahead on the back: chew!"
   expect player.on_map('!') == [(0, 4), (1, 4), (35, 0), (36, 0), (37, 0), (71, 4)]
   expect player.on_map('+') == [(38, 0)]
@@ -481,7 +489,7 @@ test "past the danger, the hint is about the crumb again, and the map keeps its 
 
 // Returns the three rows of a spot that's in the close view, once the paper is flat.
 fn Player.tile(edit self, along: Int, lane: Int) -> List<Text> {
-  left = 12 + 5 * (along - @state.race.ant.along) - @state.race.step
+  left = 12 + 5 * (along - @state.race.ant.spot.along) - @state.race.ant.step
   @screen().lines()[2 + 3 * lane..5 + 3 * lane].map(line => {
     line.pad_end(80).char_list()[left..left + 5].map(cell => "{cell}").join("")
   })
@@ -489,7 +497,7 @@ fn Player.tile(edit self, along: Int, lane: Int) -> List<Text> {
 
 // Plays on, without drawing, until this place on the route is well in view.
 fn Player.run_up_to(edit self, along: Int) {
-  while @state.race.ant.along < along - 5 { @state.tick() }
+  while @state.race.ant.spot.along < along - 5 { @state.tick() }
 }
 
 test "crumbs that lie back to back each show the other's shadow, with its number" {
