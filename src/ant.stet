@@ -1,8 +1,10 @@
-// One ant, and the rules by which it runs, steers, chews, falls and waits.
+// One ant, and the rules by which it runs, steers, chews, falls and waits. Nothing here knows whose
+// ant it is, so the rival can't have rules of its own.
 //
 // Where a move takes `now`, that's the number of ticks that are left in the race.
 import ./strip { Strip }
 import ./track { Lane, Spot }
+import ./trail { Trail }
 
 // A running ant takes one step in each tick.
 pub const steps_per_spot = 5
@@ -33,6 +35,7 @@ pub type Ant {
   pub readonly activity: Activity = :running,
   pub readonly busy_ticks: Size = 0,     // until an activity other than running is over
   pub readonly last_drop: Size? = none,  // `now`, when the ant last went through a hole
+  pub readonly crumbs: Size = 0,
 }
   // Every stop has an end, which is at most 3 seconds away.
   claim (@activity is :running) == (@busy_ticks == 0) and @busy_ticks <= 90
@@ -47,6 +50,10 @@ pub spec fn Ant.is_doing(self, activity: Activity, ticks: Int) -> Bool {
 }
 
 pub spec fn Ant.is_held(self) -> Bool { @activity is :landing | :stuck | :dazed }
+
+pub spec fn Ant.is_same_but_for_score(self, other: Ant) -> Bool {
+  identical(self, Ant { ..other, crumbs: @crumbs })
+}
 
 // The ant has stepped onto `spot`. A hole drops it through and dazes it for 3 seconds, and ink
 // holds it for 1.2 unless it already has longer to wait. On clean paper it carries on with
@@ -85,7 +92,7 @@ pub spec fn follows_tick(before: Ant, after: Ant, strip: Strip) -> Bool {
 
 // The ant steps into the next lane, if there is one. That never gets it on any sooner.
 pub spec fn follows_steering(before: Ant, after: Ant, direction: Direction, strip: Strip) -> Bool {
-  lane = Lane.of(before.spot.lane + direction.lanes) else return identical(after, before)
+  lane = Lane.of(before.spot.lane + direction.lanes) else return after.is_same_but_for_score(before)
   spot = Spot { ..before.spot, lane }
   if before.is_held() {
     meets(strip, spot, before.activity, before.busy_ticks, after)
@@ -157,6 +164,12 @@ pub fn Ant.chew(edit self, strip: Strip) {
   // `step` stays as it is, or giving up the chew could leave the ant further on.
   @busy_ticks = @ticks_to_chew(strip)
   @activity = :chewing
+}
+
+// Gathers the crumb that's due, if the ant is on it.
+pub fn Ant.gather(edit self, edit trail: Trail, strip: Strip) {
+  if @spot == trail.due() { @crumbs += 1 }
+  trail.gather_at(@spot, strip)
 }
 
 fn Ant.run(edit self, strip: Strip, now: Size) {

@@ -10,13 +10,20 @@ pub const ticks_per_second = 30
 pub const race_ticks = 120 * ticks_per_second
 
 pub const start = Spot { along: 0, lane: track.lane_count / 2 }
+const rival_start = Spot { along: 0, lane: track.last_lane }
+
+pub table Racer | other: Racer {
+  player        | :rival
+  rival         | :player
+}
 
 pub type Ending = out_of_time | torn
 
 pub type Race {
   pub readonly strip: Strip,
   pub readonly trail: Trail,
-  pub readonly ant: Ant = Ant.new(start),
+  pub readonly ant: Ant = Ant.new(start),  // the player's
+  pub readonly rival: Ant? = none,
   pub readonly ticks_left: Size = race_ticks,
   pub readonly ending: Ending? = none,
   weak_spots: Set<Spot>,  // kept from one hole to the next, as they're slow to find for each frame
@@ -30,9 +37,12 @@ pub type Race {
   claim (@ending is :torn) == @strip.has_tear()
   claim @is_over() == (@strip.has_tear() or @ticks_left == 0)
 
-  // The ant never stands on the crumb that's due without gathering it, and never chews thin air.
-  claim @ant.spot != @trail.due()
-  claim if @ant.activity is :chewing { not @strip.has_hole(@ant.spot) }
+  // No ant ever stands on the crumb that's due without gathering it, or chews thin air.
+  claim is_settled(@ant, @trail, @strip)
+  claim if @rival is some(rival) { is_settled(rival, @trail, @strip) }
+
+  // Each crumb that has been gathered counts once, for one ant.
+  claim @trail.gathered == @crumbs_of(:player) + @crumbs_of(:rival)
 
   // No move closes a hole, or changes a race that's over.
   claim every method {
@@ -40,13 +50,34 @@ pub type Race {
       and every spot in (old @strip).openings { @strip.has_hole(spot) }
   }
 
-// The score goes up just when the ant gets to the crumb that's due, and the next in line is then
-// due. No crumb jumps the line, and the one that's due only moves if a hole opens under it.
-spec fn gathers_in_order(before: Race, after: Race) -> Bool {
-  is_gathered = after.ant.spot == before.trail.due()
-  next = before.trail.crumbs[if is_gathered { 1 } else { 0 }]
-  after.trail.gathered == before.trail.gathered + if is_gathered { 1 } else { 0 }
-    and (after.trail.due() == next or after.strip.has_hole(next))
+spec fn is_settled(ant: Ant, trail: Trail, strip: Strip) -> Bool {
+  ant.spot != trail.due() and not (ant.activity is :chewing and strip.has_hole(ant.spot))
+}
+
+spec fn Race.crumbs_of(self, racer: Racer) -> Int { @ant_of(racer)?.crumbs else 0 }
+
+spec fn Race.is_at(self, racer: Racer, spot: Spot) -> Bool {
+  @ant_of(racer) is some(ant) and ant.spot == spot
+}
+
+// The mover scores just when it gets to the crumb that's due, and the next in line is then due. The
+// other ant scores just if it's on that one. No crumb jumps the line, and the one that's due only
+// moves if a hole opens under it.
+spec fn gathers_in_order(before: Race, after: Race, mover: Racer) -> Bool {
+  scored = after.crumbs_of(mover) - before.crumbs_of(mover)
+  other_scored = after.crumbs_of(mover.other) - before.crumbs_of(mover.other)
+  [first, second, third] = before.trail.crumbs
+  if not after.is_at(mover, first) {
+    scored == 0 and other_scored == 0 and after.trail.due() == first
+  } else if after.strip.has_hole(second) {
+    scored == 1 and other_scored is 0 | 1
+  } else if after.is_at(mover.other, second) {
+    scored == 1
+      and other_scored == 1
+      and (after.trail.due() == third or after.strip.has_hole(third))
+  } else {
+    scored == 1 and other_scored == 0 and after.trail.due() == second
+  }
 }
 
 // On the last tick of a chew, a hole opens at the ant's spot and at its back. On any other tick the
@@ -61,13 +92,53 @@ spec fn opens_hole_when_due(ant: Ant, before: Strip, after: Strip) -> Bool {
   }
 }
 
-pub fn Race.new(seed: u64) -> Race {
+// This ant is just as it was, apart from its score.
+spec fn keeps_ant(before: Race, after: Race, racer: Racer) -> Bool {
+  was = before.ant_of(racer) else return after.ant_of(racer) is none
+  after.ant_of(racer) is some(now) and now.is_same_but_for_score(was)
+}
+
+// One ant's part of a tick. The rules are the same whichever ant that is.
+spec fn is_turn(before: Race, after: Race, racer: Racer) -> Bool {
+  ant = before.ant_of(racer) else return stands_still(before, after)
+  after.ant_of(racer) is some(moved)
+    and follows_tick(ant, moved, before.strip)
+    and opens_hole_when_due(ant, before.strip, after.strip)
+    and keeps_ant(before, after, racer.other)
+    and gathers_in_order(before, after, racer)
+    // No tear comes without warning, and no warning is a false alarm.
+    and (after.ending is :torn) == (ant.is_doing(:chewing, 1) and before.is_fatal_at(ant.spot))
+}
+
+// Nothing but the clock has moved.
+spec fn stands_still(before: Race, after: Race) -> Bool {
+  identical((after.ant, after.rival), (before.ant, before.rival))
+    and identical(after.strip, before.strip)
+    and identical(after.trail, before.trail)
+}
+
+// A claim can't edit a race, so this gives it the race after one ant's turn.
+fn after_turn(take race: Race, racer: Racer) -> Race {
+  race.take_turn(racer)
+  race
+}
+
+pub fn Race.new(seed: u64, has_rival: Bool = false) -> Race {
   claim result.ticks_left == 3600 and result.ant.activity is :running
   claim not result.is_over() and result.strip.openings.is_empty() and result.trail.gathered == 0
+  claim (result.rival is not none) == has_rival
 
   var rng = random.new(seed)
   paper = Strip.new(ink.spill(edit rng))
-  Race { trail: Trail.new(rng, paper, start), weak_spots: paper.weak_spots(), strip: paper }
+  rival = if has_rival { Ant.new(rival_start) } else { none }
+  Race { trail: Trail.new(rng, paper, start), rival, weak_spots: paper.weak_spots(), strip: paper }
+}
+
+pub fn Race.ant_of(self, racer: Racer) -> Ant? {
+  match racer {
+    :player => @ant
+    :rival => @rival
+  }
 }
 
 pub fn Race.is_over(self) -> Bool { @ending is not none }
@@ -85,57 +156,80 @@ pub fn Race.warns_of(self, spot: Spot) -> Bool {
 }
 
 pub fn Race.tick(edit self) {
-  claim if (old self).is_over() {
-    identical(self, old self)
-  } else {
-    @ticks_left == old @ticks_left - 1
-      and follows_tick(old @ant, @ant, old @strip)
-      and opens_hole_when_due(old @ant, old @strip, @strip)
-  }
+  claim (old self).is_over() or @ticks_left == old @ticks_left - 1
 
-  claim gathers_in_order(old self, self)
-
-  // No tear comes without warning, and no warning is a false alarm.
+  // The player's ant takes its turn, and then the rival does, unless the strip has torn.
   claim if not (old self).is_over() {
-    (@ending is :torn)
-      == ((old @ant).is_doing(:chewing, 1) and (old @strip).is_weak_at((old @ant).spot))
+    between = after_turn(old self, :player)
+    is_turn(old self, between, :player)
+      and if between.is_over() {
+        stands_still(between, self)
+      } else {
+        is_turn(between, self, :rival)
+      }
   }
 
   if @is_over() { return }
-  @take_turn()
+  @take_turn(:player)
+  @take_turn(:rival)
   @ticks_left -= 1
   if @ticks_left == 0 and @ending is none { @ending = :out_of_time }
 }
 
-pub fn Race.steer(edit self, direction: Direction) {
+pub fn Race.steer(edit self, direction: Direction, racer: Racer = :player) {
   claim identical(@strip, old @strip) and @ticks_left == old @ticks_left
-  claim gathers_in_order(old self, self)
-  claim @is_over() or follows_steering(old @ant, @ant, direction, @strip)
+  claim gathers_in_order(old self, self, racer) and keeps_ant(old self, self, racer.other)
+  claim if not @is_over() and (old self).ant_of(racer) is some(before) {
+    @ant_of(racer) is some(after) and follows_steering(before, after, direction, @strip)
+  }
 
   if @is_over() { return }
-  @ant.steer(direction, @strip, @ticks_left)
-  @trail.gather_at(@ant.spot, @strip)
+  var ant = @ant_of(racer) else return
+  ant.steer(direction, @strip, @ticks_left)
+  @finish_move(racer, ant)
 }
 
-pub fn Race.chew(edit self) {
-  claim @is_over() or follows_chewing(old @ant, @ant, @strip)
-  claim identical(self, Race { ..old self, ant: @ant })
+pub fn Race.chew(edit self, racer: Racer = :player) {
+  claim identical(self, Race { ..old self, ant: @ant, rival: @rival })
+  claim identical(@ant_of(racer.other), (old self).ant_of(racer.other))
+  claim if not @is_over() and (old self).ant_of(racer) is some(before) {
+    @ant_of(racer) is some(after) and follows_chewing(before, after, @strip)
+  }
 
-  if not @is_over() { @ant.chew(@strip) }
+  if @is_over() { return }
+  var ant = @ant_of(racer) else return
+  ant.chew(@strip)
+  @finish_move(racer, ant)
 }
 
-fn Race.take_turn(edit self) {
-  proved require not @is_over()
+fn Race.take_turn(edit self, racer: Racer) {
+  claim (old self).is_over() or is_turn(old self, self, racer)
+  claim @ticks_left == old @ticks_left
 
-  breaks_through = @ant.is_nearly_through()
-  @ant.tick(@strip, @ticks_left)
-  if breaks_through {
-    @strip.punch(@ant.spot.back())
+  if @is_over() { return }
+  var ant = @ant_of(racer) else return
+  opens_hole = ant.is_nearly_through()
+  ant.tick(@strip, @ticks_left)
+  @finish_move(racer, ant, opens_hole)
+}
+
+// Puts `mover` in its ant's place, and works out what its move does to the paper and the crumbs.
+fn Race.finish_move(edit self, racer: Racer, take mover: Ant, opens_hole: Bool = false) {
+  var other = @ant_of(racer.other)
+  if opens_hole {
+    @strip.punch(mover.spot.back())
     @weak_spots = @strip.weak_spots()
     if @strip.is_torn() { @ending = :torn }
   }
 
   // An ant that chews up under the crumb that's due gets it before it can roll away.
-  @trail.gather_at(@ant.spot, @strip)
-  if breaks_through { @trail.move_off_holes(@strip) }
+  mover.gather(edit @trail, @strip)
+  if opens_hole { @trail.move_off_holes(@strip) }
+
+  // The other ant may be on the crumb that has just come due.
+  if edit other is some(ant) { ant.gather(edit @trail, @strip) }
+  (@ant, @rival) = match racer {
+    :player => (mover, other)
+    :rival => (other else panic("the player always has an ant"), mover)
+  }
 }

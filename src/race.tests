@@ -317,3 +317,68 @@ test "chewing pays, and careless chewing tears the strip" {
   expect careful.all(race => race.ending is :out_of_time)
   expect careless.count(race => race.ending is :torn) >= 3
 }
+
+fn at(along: Int, lane: Int) -> Spot { Spot { along, lane } }
+
+// Strip 7, with both ants running, in the middle of these spots.
+fn duel(mine: Spot, rivals: Spot) -> Race {
+  Race { ..Race.new(7), ant: Ant.new(mine), rival: Ant.new(rivals) }
+}
+
+fn Race.the(self, racer: Racer) -> Ant { @ant_of(racer) else panic("the race has a rival") }
+
+fn Race.score(self) -> (Int, Int) { (@ant.crumbs, @the(:rival).crumbs) }
+
+test "the rival starts at spot 0, lane 4, on the strip that a solo race has" {
+  race = Race.new(7, has_rival: true)
+  expect race.ant.spot == at(0, 2) and race.the(:rival).spot == at(0, 4) and race.score() == (0, 0)
+  expect race.trail.crumbs == [at(51, 0), at(31, 0), at(12, 2)]
+  expect Race.new(7).rival is none and Race.new(7).trail.crumbs == race.trail.crumbs
+}
+
+test "the ants pass through each other" {
+  var race = duel(at(0, 2), at(0, 4))
+  for _ in 0..4 { race.steer(:left, :rival) }
+  race.wait(5)
+  expect race.ant.spot == at(1, 2) and race.the(:rival).spot == at(1, 0)
+}
+
+test "if both ants run onto the crumb in the same tick, it's the player's" {
+  var race = duel(at(50, 0), at(50, 0))
+  race.wait(3)
+  expect race.ant.spot == at(51, 0) and race.the(:rival).spot == at(51, 0)
+  expect race.score() == (1, 0) and race.trail.due() == at(31, 0)
+}
+
+test "a rival that gets to the crumb one tick sooner has it" {
+  var race = duel(at(50, 0), at(50, 0))
+  race.take_turn(:rival)
+  race.wait(2)
+  expect race.ant.spot == at(50, 0) and race.score() == (0, 1)
+  race.wait(1)
+  expect race.ant.spot == at(51, 0) and race.score() == (0, 1) and race.trail.due() == at(31, 0)
+}
+
+// Strip 7, with this racer's ant at `spot` and the other at `others`.
+fn duel_for(racer: Racer, spot: Spot, others: Spot) -> Race {
+  if racer is :player { duel(spot, others) } else { duel(others, spot) }
+}
+
+test "an ant that's chewing on the next crumb gathers it as it comes due, and chews on" {
+  (chewer, steers) = (each(Racer.all), each(false, true))
+  var race = duel_for(chewer, at(31, 0), if steers { at(51, 1) } else { at(50, 0) })
+  race.chew(chewer)
+  race.wait(2)
+  expect race.score() == (0, 0)
+  if steers { race.steer(:left, chewer.other) } else { race.tick() }
+  expect race.score() == (1, 1) and race.trail.due() == at(12, 2)
+  expect race.the(chewer).activity is :chewing
+  expect race.the(chewer).busy_ticks == if steers { 43 } else { 42 }
+}
+
+test "in a solo race, a move for the rival does nothing" {
+  var race = Race.new(7)
+  race.steer(:left, :rival)
+  race.chew(:rival)
+  expect race.rival is none and race.summary() == Race.new(7).summary()
+}
