@@ -114,6 +114,10 @@ pub spec fn follows_chewing(before: Ant, after: Ant, strip: Strip) -> Bool {
   }
 }
 
+pub spec fn has_fallen(before: Ant, after: Ant) -> Bool {
+  after.spot == before.spot.back() and after.is_doing(:dazed, 90)
+}
+
 // An old hole is a hazard, since falling through it takes longer than the slowest way to chew a new
 // one. And even that is a shortcut.
 pub proof fn falling_is_slower_than_chewing() {
@@ -132,6 +136,9 @@ pub fn Ant.ticks_to_chew(self, strip: Strip) -> Size {
 
 // Returns whether the ant's next tick takes it through the paper. The race then makes the hole.
 pub fn Ant.is_nearly_through(self) -> Bool { @activity is :chewing and @busy_ticks == 1 }
+
+// Returns whether the ant is on this spot's piece of paper, on either face.
+pub fn Ant.is_on_paper_of(self, spot: Spot) -> Bool { @spot == spot or @spot == spot.back() }
 
 pub fn Ant.tick(edit self, strip: Strip, now: Size) {
   claim follows_tick(old self, self, strip)
@@ -172,6 +179,14 @@ pub fn Ant.gather(edit self, edit trail: Trail, strip: Strip) {
   trail.gather_at(@spot, strip)
 }
 
+// Drops the ant through a hole that it didn't chew, which ends whatever it was doing.
+pub fn Ant.fall(edit self, now: Size) {
+  claim has_fallen(old self, self)
+
+  @drop_through(now)
+  @stop_for(:dazed, daze_ticks)
+}
+
 fn Ant.run(edit self, strip: Strip, now: Size) {
   proved require @activity is :running
 
@@ -185,8 +200,7 @@ fn Ant.run(edit self, strip: Strip, now: Size) {
 fn Ant.enter(edit self, spot: Spot, strip: Strip, now: Size) {
   @spot = spot
   if strip.has_hole(spot) {
-    @drop_through(now)
-    @stop_for(:dazed, daze_ticks)
+    @fall(now)
   } else if strip.has_ink(spot) and @busy_ticks < ink_ticks {  // Ink is no cure for a longer daze.
     @stop_for(:stuck, ink_ticks)
   }

@@ -1,6 +1,6 @@
 // The rules of one race, which moves on a tick at a time and knows nothing about the screen.
 import random
-import ./ant { Ant, Direction, follows_chewing, follows_steering, follows_tick }
+import ./ant { Ant, Direction, follows_chewing, follows_steering, follows_tick, has_fallen }
 import ./ink
 import ./strip { Strip }
 import ./track { Spot }
@@ -98,13 +98,28 @@ spec fn keeps_ant(before: Race, after: Race, racer: Racer) -> Bool {
   after.ant_of(racer) is some(now) and now.is_same_but_for_score(was)
 }
 
+// This ant's next turn opens a hole under the other, on one face or the other.
+spec fn Race.undermines(self, racer: Racer) -> Bool {
+  @ant_of(racer) is some(ant)
+    and ant.is_doing(:chewing, 1)
+    and (@is_at(racer.other, ant.spot) or @is_at(racer.other, ant.spot.back()))
+}
+
+spec fn drops_ant(before: Race, after: Race, racer: Racer) -> Bool {
+  before.ant_of(racer) is some(was) and after.ant_of(racer) is some(now) and has_fallen(was, now)
+}
+
 // One ant's part of a tick. The rules are the same whichever ant that is.
 spec fn is_turn(before: Race, after: Race, racer: Racer) -> Bool {
   ant = before.ant_of(racer) else return stands_still(before, after)
   after.ant_of(racer) is some(moved)
     and follows_tick(ant, moved, before.strip)
     and opens_hole_when_due(ant, before.strip, after.strip)
-    and keeps_ant(before, after, racer.other)
+    and (if before.undermines(racer) {
+      drops_ant(before, after, racer.other)
+    } else {
+      keeps_ant(before, after, racer.other)
+    })
     and gathers_in_order(before, after, racer)
     // No tear comes without warning, and no warning is a false alarm.
     and (after.ending is :torn) == (ant.is_doing(:chewing, 1) and before.is_fatal_at(ant.spot))
@@ -158,20 +173,36 @@ pub fn Race.warns_of(self, spot: Spot) -> Bool {
 pub fn Race.tick(edit self) {
   claim (old self).is_over() or @ticks_left == old @ticks_left - 1
 
-  // The player's ant takes its turn, and then the rival does, unless the strip has torn.
+  // The player's ant takes its turn, and then the rival does, unless it fell or the strip tore.
   claim if not (old self).is_over() {
     between = after_turn(old self, :player)
     is_turn(old self, between, :player)
-      and if between.is_over() {
+      and if between.is_over() or (old self).undermines(:player) {
         stands_still(between, self)
       } else {
         is_turn(between, self, :rival)
       }
   }
 
+  // Whichever ant has a hole open under it ends the tick with all of its daze still to come.
+  claim every racer: Racer {
+    if not (old self).is_over() and @ant_of(racer) is some(ant) {
+      if ant.activity is :dazed
+          and not (old @strip).has_hole(ant.spot)
+          and @strip.has_hole(ant.spot) {
+        ant.busy_ticks == 90
+      }
+    }
+  }
+
   if @is_over() { return }
+
+  // A fall takes the place of the rival's turn, or its daze would be a tick shorter than the
+  // player's.
+  drops_rival =
+    @ant.is_nearly_through() and @rival is some(rival) and rival.is_on_paper_of(@ant.spot)
   @take_turn(:player)
-  @take_turn(:rival)
+  if not drops_rival { @take_turn(:rival) }
   @ticks_left -= 1
   if @ticks_left == 0 and @ending is none { @ending = :out_of_time }
 }
@@ -213,13 +244,14 @@ fn Race.take_turn(edit self, racer: Racer) {
   @finish_move(racer, ant, opens_hole)
 }
 
-// Puts `mover` in its ant's place, and works out what its move does to the paper and the crumbs.
+// Puts `mover` in its ant's place, and works out what its move does to everything else.
 fn Race.finish_move(edit self, racer: Racer, take mover: Ant, opens_hole: Bool = false) {
   var other = @ant_of(racer.other)
   if opens_hole {
     @strip.punch(mover.spot.back())
     @weak_spots = @strip.weak_spots()
     if @strip.is_torn() { @ending = :torn }
+    if edit other is some(ant) and ant.is_on_paper_of(mover.spot) { ant.fall(@ticks_left) }
   }
 
   // An ant that chews up under the crumb that's due gets it before it can roll away.

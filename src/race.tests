@@ -382,3 +382,61 @@ test "in a solo race, a move for the rival does nothing" {
   race.chew(:rival)
   expect race.rival is none and race.summary() == Race.new(7).summary()
 }
+
+test "if two chews of one piece of paper would end together, the hole is the player's" {
+  var race = duel(at(5, 1), at(41, 3))
+  for racer in Racer.all { race.chew(racer) }
+  race.wait(45)
+  expect race.strip.hole_count() == 1
+  expect race.ant.spot == at(41, 3) and race.ant.activity is :landing
+  expect race.the(:rival).spot == at(5, 1) and race.the(:rival).activity is :dazed
+}
+
+test "if the rival's chew ends a tick sooner, the player falls through its hole" {
+  var race = duel(at(5, 1), at(41, 3))
+  race.chew(:rival)
+  race.tick()
+  race.chew()
+  race.wait(45)
+  expect race.strip.hole_count() == 1
+  expect race.ant.spot == at(41, 3) and race.ant.activity is :dazed
+  expect race.the(:rival).spot == at(5, 1) and race.the(:rival).activity is :landing
+}
+
+test "a hole that opens under either ant, on either face, dazes it for just 3 seconds" {
+  (chewer, spot, chews) = (each(Racer.all), each(at(5, 1), at(41, 3)), each(false, true))
+  var race = duel_for(chewer, at(5, 1), spot.ahead(-9))
+  race.strip = Strip.new()
+  race.chew(chewer)
+  race.wait(44)
+  if chews { race.chew(chewer.other) }
+  expect race.the(chewer.other).spot == spot
+  race.tick()
+  expect race.the(chewer.other).spot == spot.back()
+  for _ in 0..90 {
+    expect race.the(chewer.other).activity is :dazed
+    race.tick()
+  }
+
+  expect race.the(chewer.other).activity is :running and race.strip.hole_count() == 1
+}
+
+test "an ant falls through a hole that the other chewed earlier" {
+  chewer = each(Racer.all)
+  var race = duel_for(chewer, at(5, 1), at(67, 1))
+  race.strip = Strip.new()
+  race.chew(chewer)
+  race.wait(48)
+  expect race.the(chewer.other).spot == at(41, 3) and race.the(chewer.other).activity is :dazed
+}
+
+test "if a hole drops both ants onto the crumb, it goes to the one that chewed" {
+  chewer = each(Racer.all)
+  var race = duel(at(15, 4), at(15, 4))
+  race.chew(chewer)
+  race.tick()
+  race.chew(chewer.other)
+  race.wait(44)
+  expect Racer.all.all(racer => race.the(racer).spot == at(51, 0))
+  expect race.the(chewer).crumbs == 1 and race.the(chewer.other).crumbs == 0
+}
