@@ -34,6 +34,7 @@ pub type Ant {
   pub readonly distance: Size = 0,        // in spots from the start, with shortcuts
   pub readonly activity: Activity = :running,
   pub readonly busy_ticks: Size = 0,     // until an activity other than running is over
+  pub readonly chew_length: Size = 0,    // in ticks, as the latest chew began
   pub readonly last_drop: Size? = none,  // `now`, when the ant last went through a hole
   pub readonly crumbs: Size = 0,
 }
@@ -42,6 +43,8 @@ pub type Ant {
 
   // Ink, a fall or a climb leaves the ant in the middle of its spot, and no further on.
   claim if @is_held() { @step == 2 }
+
+  claim if @activity is :chewing { @busy_ticks <= @chew_length }
 
 // The rules below give their times as numbers of ticks, so that a slip in a constant breaks them.
 
@@ -80,7 +83,9 @@ pub spec fn follows_tick(before: Ant, after: Ant, strip: Strip) -> Bool {
         and (after.is_held() or after.step == 0)
     }
   } else if before.busy_ticks > 1 {
-    after.is_doing(before.activity, before.busy_ticks - 1) and stays
+    after.is_doing(before.activity, before.busy_ticks - 1)
+      and stays
+      and after.chew_length == before.chew_length
   } else if before.activity is not :chewing {
     after.is_doing(:running, 0) and stays
   } else if strip.has_ink(before.spot.back()) {
@@ -108,7 +113,7 @@ pub spec fn follows_steering(before: Ant, after: Ant, direction: Direction, stri
 pub spec fn follows_chewing(before: Ant, after: Ant, strip: Strip) -> Bool {
   if before.activity is :running and not strip.has_hole(before.spot) {
     ticks = if strip.is_frayed(before.spot) { 12 } else { 45 }
-    identical(after, Ant { ..before, activity: :chewing, busy_ticks: ticks })
+    identical(after, Ant { ..before, activity: :chewing, busy_ticks: ticks, chew_length: ticks })
   } else {
     identical(after, before)
   }
@@ -128,11 +133,6 @@ pub proof fn falling_is_slower_than_chewing() {
 pub fn Ant.new(spot: Spot) -> Ant { Ant { spot } }
 
 pub fn Ant.lap(self) -> Int { @distance / track.route_length + 1 }
-
-// Returns how long it takes to chew through the spot that the ant is on.
-pub fn Ant.ticks_to_chew(self, strip: Strip) -> Size {
-  if strip.is_frayed(@spot) { frayed_chew_ticks } else { chew_ticks }
-}
 
 // Returns whether the ant's next tick takes it through the paper. The race then makes the hole.
 pub fn Ant.is_nearly_through(self) -> Bool { @activity is :chewing and @busy_ticks == 1 }
@@ -169,7 +169,8 @@ pub fn Ant.chew(edit self, strip: Strip) {
   if @activity is not :running or strip.has_hole(@spot) { return }
 
   // `step` stays as it is, or giving up the chew could leave the ant further on.
-  @busy_ticks = @ticks_to_chew(strip)
+  @chew_length = if strip.is_frayed(@spot) { frayed_chew_ticks } else { chew_ticks }
+  @busy_ticks = @chew_length
   @activity = :chewing
 }
 

@@ -264,6 +264,6 @@ fn draw_remark(edit frame: Frame, race: Race) {
 
 fn chewing_bar(race: Race) -> Text {
   width = 6
-  left = (width * race.ant.busy_ticks).ceil_div(race.ant.ticks_to_chew(race.strip))
+  left = (width * race.ant.busy_ticks).ceil_div(race.ant.chew_length)
   " {"█".repeat(width - left)}{"░".repeat(left)} "
 }

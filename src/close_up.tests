@@ -1,5 +1,5 @@
 import random
-import ./helpers { chase_crumb, chew_nearby, tears_if_chewed }
+import ./helpers { chase_crumb, chew_nearby, duel, tears_if_chewed }
 import ./tear
 
 // A frame that's wide enough to show every spot once, from 3 ahead of the ant.
@@ -233,4 +233,23 @@ test "holes that don't touch keep their rims, and the paper between them" {
   expect race.strip.openings.all(spot => picture.at(spot) == ["▛▘ ▝▜", "     ", "▙▖ ▗▟"])
   expect picture.at(Spot { along: 6, lane: 2 }) == [" ~  ~", "~  ~ ", "  ~ ·"]
   expect picture.at(Spot { along: 6, lane: 3 }) == [" ░░░ ", "░░░░░", " ░░░ "]  // Ink is behind it.
+}
+
+test "a chew keeps its length, and its bar is steady, though the rival frays its paper" {
+  var race = duel((5, 1), (6, 1)), bars = List<Int>()
+  race.chew(:rival)
+
+  // The player waits in a chew that it gives up, until the rival has a fifth of a second to go.
+  race.chew()
+  for _ in 0..39 { race.tick() }
+  race.steer(:left)
+  race.steer(:right)
+  race.chew()
+  while race.ant.activity is :chewing {
+    expect race.strip.is_frayed(Spot { along: 5, lane: 1 }) == (bars.size >= 6)
+    bars.push(Picture.of(race).cells[5][..10].count(cell => cell == '█'))
+    race.tick()
+  }
+
+  expect bars == List.filled_by(45, ticks => 6 * ticks / 45) and race.strip.hole_count() == 2
 }

@@ -1,6 +1,7 @@
 // For the tests of the close view and the map.
 import random
-import ./race { Race }
+import ./ant { Ant, middle_step }
+import ./race { Race, Racer }
 import ./track { Spot }
 
 // Chews one hole near the last, and waits until the ant can run on.
@@ -29,4 +30,55 @@ pub fn chase_crumb(edit race: Race) {
   }
 
   race.tick()
+}
+
+pub fn ant_of(race: Race, racer: Racer) -> Ant {
+  race.ant_of(racer) else panic("the race has a rival")
+}
+
+// Strip 7 with a rival, played on until both ants are running in the middle of these spots. Neither
+// chews a hole or gathers a crumb on the way, unless its own spot has the one that's due.
+pub fn duel(mine: (Int, Int), rivals: (Int, Int)) -> Race {
+  var race = Race.new(7, has_rival: true)
+  bring_to(edit race, mine, rivals)
+  race
+}
+
+pub fn bring_to(edit race: Race, mine: (Int, Int), rivals: (Int, Int)) {
+  goals = [(Racer.player, mine), (Racer.rival, rivals)]
+  while not goals.all(((racer, (along, _))) => has_reached(ant_of(race, racer), along)) {
+    expect not race.is_over()
+    for (racer, (along, _)) in goals {
+      ant = ant_of(race, racer)
+      if has_reached(ant, along) {
+        // It waits here by starting a chew, which it gives up after the tick.
+        race.chew(racer)
+      } else if is_in_the_way(race, ant.spot.ahead(1)) {
+        race.steer(if ant.spot.lane == 4 { :left } else { :right }, racer)
+      }
+    }
+
+    race.tick()
+    for racer in Racer.all {
+      ant = ant_of(race, racer)
+      if ant.activity is not :chewing { continue }
+      is_left_clear =
+        ant.spot.lane > 0 and not is_in_the_way(race, Spot { ..ant.spot, lane: ant.spot.lane - 1 })
+      race.steer(if is_left_clear { :left } else { :right }, racer)
+    }
+  }
+
+  for (racer, (_, lane)) in goals {
+    while ant_of(race, racer).spot.lane != lane {
+      race.steer(if lane < ant_of(race, racer).spot.lane { :left } else { :right }, racer)
+    }
+  }
+}
+
+fn has_reached(ant: Ant, along: Int) -> Bool {
+  ant.spot.along == along and ant.step == middle_step and ant.activity is :running
+}
+
+fn is_in_the_way(race: Race, spot: Spot) -> Bool {
+  race.strip.has_hole(spot) or race.strip.has_ink(spot) or spot == race.trail.due()
 }
