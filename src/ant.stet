@@ -37,6 +37,7 @@ pub type Ant {
   pub readonly chew_length: Size = 0,    // in ticks, as the latest chew began
   pub readonly last_drop: Size? = none,  // `now`, when the ant last went through a hole
   pub readonly crumbs: Size = 0,
+  pub readonly holes: Size = 0,  // that it has chewed
 }
   // Every stop has an end, which is at most 3 seconds away.
   claim (@activity is :running) == (@busy_ticks == 0) and @busy_ticks <= 90
@@ -208,6 +209,7 @@ fn Ant.enter(edit self, spot: Spot, strip: Strip, now: Size) {
 }
 
 fn Ant.break_through(edit self, strip: Strip, now: Size) {
+  @holes += 1
   @drop_through(now)
   if strip.has_ink(@spot) {
     @stop_for(:stuck, ink_ticks)

@@ -167,7 +167,7 @@ fn has_hole_past(race: Race, spot: Spot, corner: Corner) -> Bool {
 }
 
 fn is_on_tear(race: Race, spot: Spot) -> Bool {
-  race.ending is :torn
+  race.ending is :torn(_)
     and race.strip.tear_line() is some(line)
     and (line.has(spot) or line.has(spot.back()))
 }

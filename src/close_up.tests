@@ -80,7 +80,7 @@ test "a tear is outlined in red on both faces, and no other hole is" {
   var race = Race.new(1), rng = random.new(1)
   while not race.is_over() { chew_nearby(edit race, edit rng) }
   outlined = race.strip.openings.keys().filter(spot => tile_at(race, spot).color == palette.danger)
-  expect race.ending is :torn and tear.find(Set.of(outlined)) is not none
+  expect race.ending is :torn(_) and tear.find(Set.of(outlined)) is not none
   expect outlined.all(spot => outlined.has(spot.back()))
     and outlined.size < race.strip.openings.size
 }

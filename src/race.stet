@@ -17,7 +17,10 @@ pub table Racer | other: Racer {
   rival         | :player
 }
 
-pub type Ending = out_of_time | torn
+pub type Ending = out_of_time | torn(by: Racer)
+
+// How a race against a rival went for the player.
+pub type Verdict = won | lost | drew
 
 pub type Race {
   pub readonly strip: Strip,
@@ -34,7 +37,7 @@ pub type Race {
   claim @trail.is_on_paper(@strip) and @trail.is_off_ink(@strip)
 
   // The race ends when the strip tears or time runs out, and for no other reason.
-  claim (@ending is :torn) == @strip.has_tear()
+  claim (@ending is :torn(_)) == @strip.has_tear()
   claim @is_over() == (@strip.has_tear() or @ticks_left == 0)
 
   // No ant ever stands on the crumb that's due without gathering it, or chews thin air.
@@ -122,14 +125,17 @@ spec fn is_turn(before: Race, after: Race, racer: Racer) -> Bool {
     })
     and gathers_in_order(before, after, racer)
     // No tear comes without warning, and no warning is a false alarm.
-    and (after.ending is :torn) == (ant.is_doing(:chewing, 1) and before.is_fatal_at(ant.spot))
+    and (after.ending == :torn(racer))
+      == (ant.is_doing(:chewing, 1) and before.is_fatal_at(ant.spot))
+    and after.ending != :torn(racer.other)
 }
 
-// Nothing but the clock has moved.
+// Nothing has changed but the clock, which may have run out.
 spec fn stands_still(before: Race, after: Race) -> Bool {
   identical((after.ant, after.rival), (before.ant, before.rival))
     and identical(after.strip, before.strip)
     and identical(after.trail, before.trail)
+    and (before.ending is none or after.ending == before.ending)
 }
 
 // A claim can't edit a race, so this gives it the race after one ant's turn.
@@ -157,6 +163,29 @@ pub fn Race.ant_of(self, racer: Racer) -> Ant? {
 }
 
 pub fn Race.is_over(self) -> Bool { @ending is not none }
+
+// Returns none for a solo race, or one that's still on.
+pub fn Race.verdict(self) -> Verdict? {
+  claim (result is not none) == (@is_over() and @rival is not none)
+
+  // The ant that tears the strip loses, whatever the score.
+  claim if @rival is not none and @ending is :torn(racer) {
+    result == if racer is :player { Verdict.lost } else { Verdict.won }
+  }
+
+  // When time runs out, more crumbs wins, and equal scores draw.
+  claim if @rival is some(rival) and @ending is :out_of_time {
+    (result is :won) == (@ant.crumbs > rival.crumbs)
+      and (result is :lost) == (@ant.crumbs < rival.crumbs)
+  }
+
+  lead = @ant.crumbs - (try @rival).crumbs
+  match try @ending {
+    :torn(:player) => :lost
+    :torn(:rival) => :won
+    :out_of_time => if lead > 0 { :won } else if lead < 0 { :lost } else { :drew }
+  }
+}
 
 // The race is on, and a finished chew at this spot would tear the strip.
 pub spec fn Race.is_fatal_at(self, spot: Spot) -> Bool {
@@ -250,7 +279,7 @@ fn Race.finish_move(edit self, racer: Racer, take mover: Ant, opens_hole: Bool =
   if opens_hole {
     @strip.punch(mover.spot.back())
     @weak_spots = @strip.weak_spots()
-    if @strip.is_torn() { @ending = :torn }
+    if @strip.is_torn() { @ending = :torn(racer) }
     if edit other is some(ant) and ant.is_on_paper_of(mover.spot) { ant.fall(@ticks_left) }
   }
 

@@ -138,7 +138,7 @@ test "steering into a hole is a fall too, and a daze can't be steered off" {
 // A Race has no `==`, because its random generator has none.
 fn Race.summary(self) -> Text {
   "{@strip.openings.keys()} {@trail.crumbs} {@trail.gathered} {@ant.spot} {@ant.step} {@ant.distance} "
-    + "{@ant.activity} {@ant.busy_ticks} {@ticks_left} {@ending == :torn}"
+    + "{@ant.activity} {@ant.busy_ticks} {@ticks_left} {@ending is :torn(_)}"
 }
 
 fn nearly_torn() -> Race {
@@ -151,7 +151,7 @@ test "the hole that completes a path tears the strip, and the race stops there" 
   race.wait(frayed_chew_ticks - 1)
   expect not race.is_over()
   race.wait(1)
-  expect race.ending == :torn
+  expect race.ending == :torn(:player)
 
   ended = copy race
   race.steer(:left)
@@ -226,7 +226,7 @@ test "a strip that tears on the last tick counts as torn" {
   var race = Race { ..nearly_torn(), ticks_left: frayed_chew_ticks }
   race.chew()
   race.wait(frayed_chew_ticks)
-  expect race.ending == :torn and race.ticks_left == 0
+  expect race.ending == :torn(:player) and race.ticks_left == 0
 }
 
 test "random keys never break a rule, from the start of a race to its end" {
@@ -252,7 +252,7 @@ test "random keys never break a rule, from the start of a race to its end" {
     expect race.ant.distance % track.route_length == race.ant.spot.along
   }
 
-  expect race.ending == if race.strip.is_torn() { :torn } else { :out_of_time }
+  expect race.ending == if race.strip.is_torn() { :torn(:player) } else { :out_of_time }
 }
 
 // A simple player, to check that the game rewards what it's meant to.
@@ -315,7 +315,7 @@ test "chewing pays, and careless chewing tears the strip" {
   careless = List.filled_by(20, seed => played(seed, Habits { chews: true, heeds_warnings: false }))
   expect 4 * total_crumbs(careful) > 5 * total_crumbs(runner)
   expect careful.all(race => race.ending is :out_of_time)
-  expect careless.count(race => race.ending is :torn) >= 3
+  expect careless.count(race => race.ending is :torn(_)) >= 3
 }
 
 fn at(along: Int, lane: Int) -> Spot { Spot { along, lane } }
@@ -387,7 +387,7 @@ test "if two chews of one piece of paper would end together, the hole is the pla
   var race = duel(at(5, 1), at(41, 3))
   for racer in Racer.all { race.chew(racer) }
   race.wait(45)
-  expect race.strip.hole_count() == 1
+  expect race.strip.hole_count() == 1 and (race.ant.holes, race.the(:rival).holes) == (1, 0)
   expect race.ant.spot == at(41, 3) and race.ant.activity is :landing
   expect race.the(:rival).spot == at(5, 1) and race.the(:rival).activity is :dazed
 }
@@ -398,7 +398,7 @@ test "if the rival's chew ends a tick sooner, the player falls through its hole"
   race.tick()
   race.chew()
   race.wait(45)
-  expect race.strip.hole_count() == 1
+  expect race.strip.hole_count() == 1 and (race.ant.holes, race.the(:rival).holes) == (0, 1)
   expect race.ant.spot == at(41, 3) and race.ant.activity is :dazed
   expect race.the(:rival).spot == at(5, 1) and race.the(:rival).activity is :landing
 }
@@ -439,4 +439,108 @@ test "if a hole drops both ants onto the crumb, it goes to the one that chewed" 
   race.wait(44)
   expect Racer.all.all(racer => race.the(racer).spot == at(51, 0))
   expect race.the(chewer).crumbs == 1 and race.the(chewer.other).crumbs == 0
+}
+
+// Strip 7 has holes at spot 0 in lanes 0 to 2, and `slow` leads 1 to 0. It starts a chew in lane 4,
+// as the other ant starts one in lane 3.
+fn chewing_toward_a_tear(slow: Racer) -> Race {
+  var race = duel_for(slow, at(51, 1), at(0, 3))
+  race.steer(:left, slow)
+  for lane in 0..3 { race.strip.punch(at(0, lane)) }
+  race.weak_spots = race.strip.weak_spots()
+  for _ in 0..4 { race.steer(:right, slow) }
+  while race.the(slow).spot != at(0, 4) { race.take_turn(slow) }
+
+  expect not race.warns_of(at(0, 3)) and not race.warns_of(at(0, 4))
+  for racer in Racer.all { race.chew(racer) }
+  race
+}
+
+test "the other ant's hole can make a chew fatal, and the ant that finishes it loses despite a lead" {
+  (slow, verdict) = each((Racer.player, Verdict.lost), (Racer.rival, Verdict.won))
+  var race = chewing_toward_a_tear(slow)
+  race.wait(11)
+  expect not race.warns_of(at(0, 4))
+  race.tick()
+  expect race.warns_of(at(0, 4))
+  race.wait(32)
+  expect race.verdict() is none
+  race.tick()
+  expect race.the(slow).crumbs == 1 and race.the(slow.other).crumbs == 0
+  expect race.ending == :torn(slow) and race.verdict() == verdict
+}
+
+test "an ant that steers off that chew falls through the new hole, and the race goes on" {
+  slow = each(Racer.all)
+  var race = chewing_toward_a_tear(slow)
+  race.wait(12)
+  race.steer(:left, slow)
+  expect race.the(slow).spot == at(36, 1) and race.the(slow).activity is :dazed
+  race.wait(100)
+  expect not race.is_over()
+}
+
+test "if the player tears the strip, the rival doesn't move in that tick, or ever again" {
+  var race = chewing_toward_a_tear(:player)
+  race.wait(44)
+  rival = copy race.rival
+  race.tick()
+  race.steer(:left, :rival)
+  race.chew(:rival)
+  race.wait(10)
+  expect race.ending == :torn(:player) and race.rival == rival
+}
+
+test "when time runs out, more crumbs wins, and equal scores draw" {
+  (mine, rivals, verdict) = each((0, 4, Verdict.won), (4, 0, Verdict.lost), (4, 4, Verdict.drew))
+  var race = Race { ..duel(at(50, mine), at(50, rivals)), ticks_left: 3 }
+  race.wait(2)
+  expect race.verdict() is none
+  race.tick()
+  expect race.verdict() == verdict
+}
+
+test "a solo race has no verdict" {
+  var race = Race.new(7)
+  race.wait(race_ticks)
+  expect race.is_over() and race.verdict() is none
+}
+
+test "two ants that move at random, and keep meeting, never break a rule" {
+  var falls = 0
+  for seed in 0..30 {
+    var race = Race { ..Race.new(u64(seed)), rival: Ant.new(start) }, rng = random.new(seed)
+    while not race.is_over() {
+      before = copy race
+
+      // They start together and mostly make the same move, or they'd seldom be on the same paper.
+      move = rng.below(60)
+      for racer in Racer.all.filter(_ => rng.chance(0.9)) {
+        match move {
+          0 => race.steer(:left, racer)
+          1 => race.steer(:right, racer)
+          2 | 3 => race.chew(racer)
+          else => {}
+        }
+      }
+
+      race.tick()
+      ants = Racer.all.map(racer => race.the(racer))
+      expect race.strip.openings.has_all(before.strip.openings)
+      expect ants.sum(ant => ant.holes) == race.strip.hole_count()
+      expect ants.sum(ant => ant.crumbs) == race.trail.gathered
+      expect race.trail.crumbs.all(crumb => not race.strip.has_hole(crumb))
+      expect ants.all(ant => ant.spot != race.trail.due())
+      expect ants.all(ant => ant.activity is not :chewing or not race.strip.has_hole(ant.spot))
+      falls += ants.count(ant => {
+        ant.activity is :dazed
+          and race.strip.has_hole(ant.spot)
+          and not before.strip.has_hole(ant.spot)
+      })
+    }
+
+    expect (race.ending is :torn(_)) == race.strip.is_torn()
+  }
+
+  expect falls >= 10
 }

@@ -39,7 +39,7 @@ const instructions = [
 
 table headline(ending: Ending) -> Str {
   :out_of_time => "Time's up!"
-  :torn        => "The strip tore!"
+  :torn(_)     => "The strip tore!"
 }
 
 // Draws the app's scene in the middle of the frame.

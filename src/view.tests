@@ -467,7 +467,7 @@ test "the hint warns of a chew that would tear the strip, before it and all thro
     player.wait(1)
   }
 
-  expect player.state.race.ending is :torn and player.hint().starts_with("Crumb 1 ")
+  expect player.state.race.ending is :torn(_) and player.hint().starts_with("Crumb 1 ")
 }
 
 test "the map marks the spots that would tear the strip, over ink and +, until it's torn" {
@@ -476,7 +476,7 @@ test "the map marks the spots that would tear the strip, over ink and +, until i
   expect player.state.race.strip.has_ink(track.Spot { along: 36, lane: 0 })
   expect player.on_map('@') == [(0, 4)] and player.on_map('+') == []
   player.chew_through()
-  expect player.state.race.ending is :torn and player.on_map('!') == []
+  expect player.state.race.ending is :torn(_) and player.on_map('!') == []
 }
 
 test "past the danger, the hint is about the crumb again, and the map keeps its warnings" {
