@@ -1,6 +1,6 @@
 // A sitting at the game: the title, then one race after another.
 import ./ant { Direction }
-import ./race { Race, ticks_per_second }
+import ./race { Race, after_chewing, after_steering, after_tick, ticks_per_second }
 
 // The last moment of a race stays on the screen for this long, to show what ended it.
 const finish_ticks = 2 * ticks_per_second
@@ -51,22 +51,6 @@ spec fn starts_again(before: App, after: App, seed: u64) -> Bool {
     and identical(after.race, Race.new(seed))
     and after.earlier_best is some(best)
     and best == before.best()
-}
-
-// A claim can't edit a race, so these give it the race after each kind of move.
-fn after_tick(take race: Race) -> Race {
-  race.tick()
-  race
-}
-
-fn after_steering(take race: Race, direction: Direction) -> Race {
-  race.steer(direction)
-  race
-}
-
-fn after_chewing(take race: Race) -> Race {
-  race.chew()
-  race
 }
 
 pub fn App.new(seed: u64) -> App {

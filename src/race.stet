@@ -29,7 +29,9 @@ pub type Race {
   pub readonly rival: Ant? = none,
   pub readonly ticks_left: Size = race_ticks,
   pub readonly ending: Ending? = none,
-  weak_spots: Set<Spot>,  // kept from one hole to the next, as they're slow to find for each frame
+
+  // These are kept from one hole to the next, as they're slow to find for each frame.
+  pub readonly weak_spots: Set<Spot>,
 }
   claim @is_over() or @strip.is_weak_just_at(@weak_spots)
 
@@ -138,7 +140,22 @@ spec fn stands_still(before: Race, after: Race) -> Bool {
     and (before.ending is none or after.ending == before.ending)
 }
 
-// A claim can't edit a race, so this gives it the race after one ant's turn.
+// A claim can't edit a race, so these give it the race after each kind of move.
+pub fn after_tick(take race: Race) -> Race {
+  race.tick()
+  race
+}
+
+pub fn after_steering(take race: Race, direction: Direction, racer: Racer = :player) -> Race {
+  race.steer(direction, racer)
+  race
+}
+
+pub fn after_chewing(take race: Race, racer: Racer = :player) -> Race {
+  race.chew(racer)
+  race
+}
+
 fn after_turn(take race: Race, racer: Racer) -> Race {
   race.take_turn(racer)
   race

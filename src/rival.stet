@@ -1,0 +1,128 @@
+// The computer player, which chooses the rival's moves. Every level looks for the quickest way to
+// the crumb that's due, but the weaker ones are slow to act on it.
+import random
+import ./ant { Ant, chew_ticks, daze_ticks, ink_ticks, landing_ticks, steps_per_spot }
+import ./race { Race, after_chewing, after_steering }
+import ./strip { Strip }
+import ./track { Lane, Spot, lane_count, paper_length, route_length }
+
+// The rival gets a chance to move once in this many ticks, which is a tenth of a second.
+const ticks_per_chance = 3
+
+// `alertness` is the share of its chances that a level takes.
+pub table Level | alertness: F64 {
+  easy          | 0.17
+  fair          | 0.27
+  fierce        | 0.6
+}
+
+// Of two moves that look as good, it makes the first here, since it may miss its next chance.
+type Move = chew | left | right | wait
+
+// The rival has done nothing, or else just what one key would do. That's only on every third tick,
+// and never starts a chew that would tear the strip.
+pub spec fn plays_fair(before: Race, after: Race) -> Bool {
+  if identical(after, before) { return true }
+  before.ticks_left % 3 == 0
+    and before.rival is some(ant)
+    and (identical(after, after_steering(before, :left, :rival))
+      or identical(after, after_steering(before, :right, :rival))
+      or (identical(after, after_chewing(before, :rival)) and not before.is_fatal_at(ant.spot)))
+}
+
+// Gives the rival its chance to move, if it has one now. It moves by the calls that the keys make.
+pub fn play(edit race: Race, level: Level) {
+  claim plays_fair(old race, race)
+
+  if race.is_over() or race.ticks_left % ticks_per_chance != 0 { return }
+  ant = race.rival else return
+
+  // Its lapses follow from the clock alone, so the same keys give the same race.
+  var lapses = random.new(race.ticks_left)
+  if not lapses.chance(level.alertness) { return }
+  match choose(ant, race.strip, race.weak_spots, race.trail.due()) {
+    :chew => race.chew(:rival)
+    :left => race.steer(:left, :rival)
+    :right => race.steer(:right, :rival)
+    :wait => {}
+  }
+}
+
+// This is given only the rival's own ant and what the map shows. Of ink that a mark now covers,
+// the map showed all at the start.
+fn choose(ant: Ant, strip: Strip, warnings: Set<Spot>, crumb: Spot) -> Move {
+  claim if result is :chew { not warnings.has(ant.spot) }
+
+  var plan = Plan { strip, warnings, crumb }
+  plan.work_back_to(ant.spot)
+  options = Move.all.filter_map(move => (move, try plan.ticks_for_ant(ant, move)))
+  (options.min_by(option => option.1) else panic("an ant can always steer")).0
+}
+
+// Running past the crumb costs about a lap.
+const missed_ticks = route_length * steps_per_spot
+
+// How long it takes to reach the crumb, with one move on each spot. It takes no account of frays.
+type Plan {
+  strip: read Strip,
+  warnings: read Set<Spot>,
+  crumb: Spot,
+
+  // For an ant that runs on from each spot.
+  onward: [[Int; lane_count]; route_length] = [[missed_ticks; lane_count]; route_length],
+}
+
+// Works out `onward` for both faces of the paper, from the crumb back to `start`.
+fn Plan.work_back_to(edit self, start: Spot) {
+  for distance in reverse 0..start.distance_to(@crumb) % paper_length {
+    for lane in 0..lane_count {
+      front = Spot { ..start.ahead(distance), lane }
+      for spot in [front, front.back()] {
+        (next, delay) = @step_onto(spot.ahead(1))
+        var best = @ticks_onward(next)
+        for move in Move.all {
+          if @ticks_for(next, move) is some(ticks) { best = min(best, ticks) }
+        }
+
+        @onward[spot.along][spot.lane] = steps_per_spot + delay + best
+      }
+    }
+  }
+}
+
+fn Plan.ticks_for_ant(self, ant: Ant, move: Move) -> Int? {
+  match (ant.activity, move) {
+    (:chewing, :wait) => try @ticks_for(ant.spot, :chew) - (chew_ticks - ant.busy_ticks)
+    (:chewing, :chew) => none
+    else => @ticks_for(ant.spot, move)
+  }
+}
+
+// Returns how long it takes from `spot` with this move first, or none if it's not to be made there.
+fn Plan.ticks_for(self, spot: Spot, move: Move) -> Int? {
+  match move {
+    :chew => {
+      if @strip.has_hole(spot) or @warnings.has(spot) { return none }
+      climb = if @strip.has_ink(spot.back()) { ink_ticks } else { landing_ticks }
+      chew_ticks + climb + @ticks_onward(spot.back())
+    }
+    :left | :right => {
+      lane = try Lane.of(spot.lane + if move is :left { -1 } else { 1 })
+      (next, delay) = @step_onto(Spot { ..spot, lane })
+
+      // Steering takes no time, but it counts for a tick so that the rival doesn't weave.
+      1 + delay + @ticks_onward(next)
+    }
+    :wait => @ticks_onward(spot)
+  }
+}
+
+fn Plan.ticks_onward(self, spot: Spot) -> Int {
+  if spot == @crumb { 0 } else { @onward[spot.along][spot.lane] }
+}
+
+// Returns where an ant that steps onto this spot ends up, and how long it's held there.
+fn Plan.step_onto(self, spot: Spot) -> (Spot, Int) {
+  if @strip.has_hole(spot) { return (spot.back(), daze_ticks) }
+  (spot, if @strip.has_ink(spot) { ink_ticks } else { 0 })
+}

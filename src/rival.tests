@@ -1,0 +1,106 @@
+import ./helpers { ant_of, bring_to, duel }
+
+// Returns a whole race in which the player presses no key.
+fn unopposed(seed: Int, level: Level) -> Race {
+  var race = Race.new(u64(seed), has_rival: true)
+  while not race.is_over() {
+    race.tick()
+    play(edit race, level)
+  }
+
+  race
+}
+
+// README.md gives these totals, as averages.
+test "over strips 0 to 99, each level gathers as many crumbs as it should, and takes shortcuts" {
+  set_time_limit(180s)
+  (level, least, most, measured) = each(
+    (Level.easy, 900, 1300, 1163),
+    (Level.fair, 1500, 1900, 1787),
+    (Level.fierce, 2200, Int.max_value(), 2847),
+  )
+
+  ants = List.filled_by(100, seed => ant_of(unopposed(seed, level), :rival))
+  crumbs = ants.sum(ant => ant.crumbs)
+  expect least <= crumbs <= most and crumbs == measured
+  expect ants.all(ant => ant.holes > 0)
+}
+
+// The player steers and chews at random, which riddles the strip with holes and warnings.
+fn blunder(edit race: Race, edit rng: random.Rng) {
+  if race.ant.activity is not :chewing and rng.chance(0.05) {
+    race.steer(if rng.chance(0.5) { :left } else { :right })
+  }
+
+  if rng.chance(0.2) and not race.warns_of(race.ant.spot) { race.chew() }
+  race.tick()
+}
+
+test "on a riddled strip, it leaves a tenth of a second between moves, and never chews on a !" {
+  level = each(Level.all)
+  var ticks_on_warnings = 0
+  for seed in 0..5 {
+    var race = Race.new(u64(seed), has_rival: true), rng = random.new(seed), idle_ticks = 0
+    while not race.is_over() {
+      blunder(edit race, edit rng)
+      before = ant_of(race, :rival)
+      play(edit race, level)
+      after = ant_of(race, :rival)
+      idle_ticks += 1
+      if race.warns_of(before.spot) { ticks_on_warnings += 1 }
+      if after == before { continue }
+      expect idle_ticks >= 3
+      expect after.activity is not :chewing or not race.warns_of(after.spot)
+      idle_ticks = 0
+    }
+  }
+
+  expect ticks_on_warnings >= 30
+}
+
+test "the same strip, level and keys give the same race" (seed: u64, level: Level) {
+  races = [0, 1].map(_ => {
+    var race = Race.new(seed, has_rival: true), rng = random.new(1), ants = List<Ant?>()
+    for _ in 0..300 {
+      blunder(edit race, edit rng)
+      play(edit race, level)
+      ants.push(race.rival)
+    }
+
+    ants
+  })
+
+  expect races[0] == races[1]
+}
+
+test "it gives up a chew that has come to have a !, and otherwise finishes it" {
+  var race = duel((15, 2), (15, 4))
+  race.chew(:rival)
+  ant = ant_of(race, :rival)
+  expect choose(ant, race.strip, Set(), race.trail.due()) is :wait
+  expect choose(ant, race.strip, Set.of([ant.spot]), race.trail.due()) is :left
+}
+
+test "it gets to a crumb that has holes all round it" {
+  crumb = Spot { along: 10, lane: 0 }
+  var strip = Strip.new(), ant = Ant.new(Spot { along: each(0, 36), lane: each(0..lane_count) })
+  for spot in track.all_spots.filter(spot => spot != crumb and spot.touches(crumb)) {
+    strip.punch(spot)
+  }
+
+  for ticks in 0..missed_ticks {
+    if ticks % ticks_per_chance == 0 {
+      match choose(ant, strip, Set(), crumb) {
+        :chew => ant.chew(strip)
+        :left => ant.steer(:left, strip, 0)
+        :right => ant.steer(:right, strip, 0)
+        :wait => {}
+      }
+    }
+
+    if ant.spot == crumb { break }
+    ant.tick(strip, 0)
+  }
+
+  expect ant.spot == crumb
+}
