@@ -1,6 +1,7 @@
 // A sitting at the game: the title, then one race after another.
 import ./ant { Direction }
 import ./race { Race, after_chewing, after_steering, after_tick, ticks_per_second }
+import ./rival { Level, plays_fair }
 
 // The last moment of a race stays on the screen for this long, to show what ended it.
 const finish_ticks = 2 * ticks_per_second
@@ -12,15 +13,22 @@ pub type App {
   pub readonly scene_ticks: Size = 0,  // since the scene began
   pub readonly seed: u64,
   pub readonly race: Race,
-  pub readonly earlier_best: Size? = none,  // the most crumbs in a race before this one
+  pub readonly level: Level? = none,        // of the rival in `race`
+  pub readonly next_level: Level?,          // as chosen for the next race
+  pub readonly earlier_best: Size? = none,  // the most crumbs in a solo race before this one
 }
+  claim (@level is none) == (@race.rival is none)
+
   // A race that's over is never played on, and only one that's over has results.
   claim (@scene is :finish | :results) == @race.is_over()
 
-  // A race only changes while it's being played, and is only replaced from its results.
+  // A race only changes while it's being played, and is only replaced from the title or its
+  // results.
   claim every method {
     if old @scene is :racing {
       @seed == old @seed
+        and @level == old @level
+        and @next_level == old @next_level
         and @earlier_best == old @earlier_best
         and @race.ticks_left <= (old @race).ticks_left
     } else {
@@ -28,41 +36,53 @@ pub type App {
     }
   }
 
-  // No score is ever forgotten for a lower one.
+  // The race behind the title is only for show.
+  claim if @scene is :title { @race.trail.gathered == 0 }
+
+  // Only `choose_next_level` changes the choice of rival.
+  claim every method except [choose_next_level] { @next_level == old @next_level }
+
+  // No solo score is ever forgotten for a lower one.
   claim every method { @best() >= (old self).best() }
 
 spec fn App.best(self) -> Int {
-  if @earlier_best is some(best) and best > @race.trail.gathered {
-    best
-  } else {
-    @race.trail.gathered
-  }
+  max(@earlier_best else 0, if @level is none { @race.trail.gathered } else { 0 })
 }
 
 spec fn keeps_race(before: App, after: App) -> Bool {
-  identical(after, App { ..before, scene: after.scene, scene_ticks: after.scene_ticks })
+  identical(after, App {
+    ..before,
+    scene: after.scene,
+    scene_ticks: after.scene_ticks,
+    next_level: after.next_level,
+  })
 }
 
-// A fresh race has begun on the strip with this number, and the last one counts toward the best.
+// A fresh race has begun on the strip with this number, against the rival that was chosen. The last
+// one counts toward the best just if it was a solo race.
 spec fn starts_again(before: App, after: App, seed: u64) -> Bool {
-  before.scene is :results
+  before.scene is :title | :results
     and after.scene is :racing
     and after.seed == seed
-    and identical(after.race, Race.new(seed))
-    and after.earlier_best is some(best)
-    and best == before.best()
+    and after.level == before.next_level
+    and identical(after.race, Race.new(seed, before.next_level is not none))
+    and if before.scene is :results and before.level is none {
+      after.earlier_best is some(best) and best == before.best()
+    } else {
+      after.earlier_best == before.earlier_best
+    }
 }
 
-pub fn App.new(seed: u64) -> App {
-  claim result.scene is :title and result.earlier_best is none
+pub fn App.new(seed: u64, next_level: Level? = none) -> App {
+  claim result.scene is :title and result.earlier_best is none and result.next_level == next_level
   claim result.seed == seed and identical(result.race, Race.new(seed))
 
-  App { seed, race: Race.new(seed) }
+  App { seed, race: Race.new(seed), next_level }
 }
 
 pub fn App.tick(edit self) {
   claim if old @scene is :racing {
-    identical(@race, after_tick(old @race))
+    plays_fair(after_tick(old @race), @race)
   } else {
     keeps_race(old self, self)
   }
@@ -80,6 +100,7 @@ pub fn App.tick(edit self) {
   match @scene {
     :racing => {
       @race.tick()
+      if @level is some(level) { rival.play(edit @race, level) }
 
       // This can't call `go_to`, since the scene doesn't fit the race until it's done.
       if @race.is_over() { (@scene, @scene_ticks) = (:finish, 0) }
@@ -112,10 +133,30 @@ pub fn App.pause(edit self) {
 
 // Starts the first race, or carries on with one that's paused.
 pub fn App.play(edit self) {
-  claim keeps_race(old self, self)
+  claim if old @scene is :title {
+    starts_again(old self, self, old @seed)
+  } else {
+    keeps_race(old self, self)
+  }
+
   claim @scene == if old @scene is :title | :paused { Scene.racing } else { old @scene }
 
-  if @scene is :title | :paused { @go_to(:racing) }
+  if @scene is :title { @start_race(@seed) }
+  if @scene is :paused { @go_to(:racing) }
+}
+
+// Steps round the rivals, at the title or the results.
+pub fn App.choose_next_level(edit self) {
+  claim identical(self, App { ..old self, next_level: @next_level })
+  claim (@next_level != old @next_level) == (@scene is :title | :results)
+
+  if @scene is not :title | :results { return }
+  @next_level = match @next_level {
+    none => :easy
+    some(:easy) => :fair
+    some(:fair) => :fierce
+    some(:fierce) => none
+  }
 }
 
 pub fn App.race_same_strip(edit self) {
@@ -125,7 +166,7 @@ pub fn App.race_same_strip(edit self) {
     identical(self, old self)
   }
 
-  @race_again(@seed)
+  if @scene is :results { @start_race(@seed) }
 }
 
 pub fn App.race_next_strip(edit self) {
@@ -135,13 +176,18 @@ pub fn App.race_next_strip(edit self) {
     identical(self, old self)
   }
 
-  @race_again(@seed +% 1)
+  if @scene is :results { @start_race(@seed +% 1) }
 }
 
-fn App.race_again(edit self, seed: u64) {
-  if @scene is not :results { return }
-  earlier_best = max(@earlier_best else 0, @race.trail.gathered)
-  self = App { scene: :racing, seed, race: Race.new(seed), earlier_best }
+fn App.start_race(edit self, seed: u64) {
+  proved require @scene is :title | :results
+
+  if @scene is :results and @level is none {
+    @earlier_best = max(@earlier_best else 0, @race.trail.gathered)
+  }
+
+  race = Race.new(seed, has_rival: @next_level is not none)
+  self = App { ..self, scene: :racing, scene_ticks: 0, seed, race, level: @next_level }
 }
 
 fn App.go_to(edit self, scene: Scene) {

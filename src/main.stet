@@ -8,14 +8,32 @@ import terminal
 import extra/term_ui as ui
 import ./app { App }
 import ./backlog { Backlog }
+import ./rival { Level }
 import ./view
 
 // Races an ant around a paper loop with a half twist.
 data Options {
-  seed: u64?,  // race on the strip with this number, and not a random one
+  seed: u64?,                            // race on the strip with this number, and not a random one
+  rival: Rival = Rival { level: none },  // race a computer ant: none, easy, fair or fierce
 }
 
-Options is cli.Cli { seed as "--seed N" }
+Options is cli.Cli { seed as "--seed N", rival as "--rival LEVEL" }
+
+// `none` can't be the name of a case, so this can't be a plain choice.
+data Rival { level: Level? }
+
+Rival is Shown {
+  fn text(self) -> Text { rival.name_of(@level) }
+}
+
+Rival is FromText {
+  misfit = "has to be none, easy, fair or fierce"
+
+  fn read(text: Str) -> Rival? {
+    if text == rival.name_of(none) { return Rival { level: none } }
+    Rival { level: try Level.from_name(text) }
+  }
+}
 
 // A random seed is kept short enough to read off the screen and type again.
 const random_seeds = 1_000_000
@@ -45,7 +63,7 @@ fn run_on_screen(edit app: App) -> ui.Ending {
 
 fn main() -> u8 {
   options = cli.read<Options>("twisted-loop") catch e { return cli.report(e) }
-  var app = App.new(options.seed else u64(Random.below(random_seeds)))
+  var app = App.new(options.seed else u64(Random.below(random_seeds)), options.rival.level)
   ending = run_on_screen(edit app) catch e {
     return io.report(1, "twisted-loop: can't use the terminal: {e}")
   }

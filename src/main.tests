@@ -74,6 +74,31 @@ test "--seed gives the same strip every time, and without it each is different" 
   expect opening_screen([]) != opening_screen([])
 }
 
+test "--rival chooses the first rival, and Tab steps on from there" {
+  run_as_written()
+  (chosen, keys, shown) = each(
+    ("none", "x", "none"),
+    ("easy", "x", "easy"),
+    ("fierce", "x", "fierce"),
+    ("fair", "x", "fair"),
+    ("fair", "\t", "fierce"),
+    ("fair", "\t\t", "none"),
+    ("fair", "\t\t\t", "easy"),
+    ("fair", "\t\t\t\t", "fair"),
+  )
+
+  Env.arguments = ["--seed", "7", "--rival", chosen]
+  Stdin.after(100ms, keys)
+  Stdin.after(200ms, "q")
+  expect main() == 0 and last_screen().contains("Next rival: {shown} ")
+}
+
+test "--rival refuses anything else, as --seed does" {
+  (option, value) = each(("--rival", "hard"), ("--rival", ""), ("--rival", "Fair"), ("--seed", "x"))
+  Env.arguments = [option, value]
+  expect main() == 2 and Log.lines.any(line => line.contains("{option} has to be"))
+}
+
 test "Esc pauses" {
   run_as_written()
   Stdin.after(1s, "\r")

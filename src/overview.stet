@@ -16,13 +16,23 @@ pub fn draw(edit frame: Frame, race: Race) {
 }
 
 fn mark_at(race: Race, spot: Spot) -> (Text, Style) {
-  // The map warns of each spot where a chew would end the race, unless the ant or a crumb is there.
+  // The map warns of each spot where a chew would end the race, unless an ant or a crumb is there.
   claim (result.0 == "!")
-    == (race.is_fatal_at(spot) and spot != race.ant.spot and not race.trail.crumbs.has(spot))
+    == (race.is_fatal_at(spot)
+      and spot != race.ant.spot
+      and spot != race.rival?.spot
+      and not race.trail.crumbs.has(spot))
+
+  // The rival goes over everything but the player's ant.
+  claim (result.0 == "R") == (spot == race.rival?.spot and spot != race.ant.spot)
 
   paper = Style { background: palette.paper(spot.along), bold: true }
   if spot == race.ant.spot {
     return ("@", Style { ..paper, color: palette.paper(spot.along), background: palette.ant })
+  }
+
+  if spot == race.rival?.spot {
+    return ("R", Style { ..paper, color: palette.paper(spot.along), background: palette.rival })
   }
 
   if race.trail.number_at(spot) is some(number) {

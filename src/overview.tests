@@ -1,6 +1,6 @@
 import random
 import ./ant
-import ./helpers { chase_crumb, chew_nearby, tears_if_chewed }
+import ./helpers { ant_of, chase_crumb, chew_nearby, duel, tears_if_chewed }
 
 // Returns the marks on the map, by lane and then by distance from the start line.
 fn marks(race: Race) -> List<List<Char>> {
@@ -141,4 +141,36 @@ test "whatever the ant is doing, the hint warns just where a chew would tear the
   }
 
   expect warned_while == Set.of(ant.Activity.all)
+}
+
+test "the rival is R, over everything but @" {
+  var covered = Set<Char>()
+  for seed in 0..8 {
+    var race = Race.new(u64(seed), has_rival: true), rng = random.new(seed)
+    while not race.is_over() {
+      chew_nearby(edit race, edit rng)
+      for _ in 0..3 {
+        race.steer(if rng.chance(0.5) { :left } else { :right }, :rival)
+      }
+
+      spot = ant_of(race, :rival).spot
+      map = marks(race)
+      expect map[spot.lane][spot.along] == if spot == race.ant.spot { '@' } else { 'R' }
+      expect map.sum(lane => lane.count(mark => mark == 'R')) <= 1
+      if race.strip.has_hole(spot) { covered.add('o') }
+      if race.strip.has_ink(spot) { covered.add('▪') }
+      if race.warns_of(spot) { covered.add('!') }
+    }
+  }
+
+  expect covered.size == 3
+}
+
+test "R covers a crumb or the +, but not @, and the hint and the + stay the player's" {
+  (rivals, mark, pluses) = each(((12, 2), 'R', 1), ((41, 3), 'R', 0), ((5, 1), '@', 1))
+  race = duel((5, 1), rivals)
+  map = marks(race)
+  expect map[rivals.1][rivals.0] == mark
+    and map.sum(lane => lane.count(cell => cell == '+')) == pluses
+  expect hint(race) == "Crumb 1 is 10 ahead on the back: chew!"
 }

@@ -6,6 +6,7 @@ import ./track { Along }
 pub const desk = Color.numbered(234)
 pub const ant = Color.numbered(124)
 pub const ant_in_hole = Color.numbered(209)
+pub const rival = Color.numbered(28)
 pub const danger = Color.numbered(196)
 pub const ink = Color.numbered(18)
 pub const ink_shadow = Color.numbered(103)

@@ -16,6 +16,9 @@ pub table Level | alertness: F64 {
   fierce        | 0.6
 }
 
+// Where a level is optional, none means a solo race.
+pub fn name_of(level: Level?) -> Str { level?.name else "none" }
+
 // Of two moves that look as good, it makes the first here, since it may miss its next chance.
 type Move = chew | left | right | wait
 

@@ -7,12 +7,14 @@ import ./overview
 import ./palette
 import ./portrait
 import ./race { Ending, Race, ticks_per_second }
+import ./rival
 
 // Every scene fits in this. A wider terminal shows more of the paper ahead.
 pub const min_columns = 80
 pub const rows = 24
 
 const last_row = rows - 1
+const choice_row = 1 + portrait.rows
 const hurry_seconds = 10
 const spin_per_tick = 0.012  // in radians
 
@@ -36,6 +38,8 @@ const instructions = [
   "+ is where you'd come out of a chew,",
   "and ! is where a chew tears the strip.",
 ]
+
+const how_to_win = ["More crumbs than the rival, R, wins.", "Whoever tears the strip loses."]
 
 table headline(ending: Ending) -> Str {
   :out_of_time => "Time's up!"
@@ -70,6 +74,10 @@ fn put_centered(edit frame: Frame, row: Int, text: Str, style: Style) {
 
 fn draw_title(edit frame: Frame, state: App) {
   draw_page(edit frame, state, "ANT ON A TWISTED LOOP", instructions.map(line => "{line}"))
+  for at, line in how_to_win {
+    frame.put(page_margin(frame) + 1, choice_row + 1 + at, line, palette.plain)
+  }
+
   put_centered(edit frame, last_row, "enter start   ↑↓ steer   space chew   q quit", palette.quiet)
 }
 
@@ -94,18 +102,24 @@ fn draw_results(edit frame: Frame, state: App) {
   put_centered(edit frame, last_row, "enter new strip   r same strip   q quit", palette.quiet)
 }
 
-// Draws some text beside the turning loop, with an ant that strolls round it.
+fn page_margin(frame: Frame) -> Int { (frame.columns - min_columns) / 2 }
+
+// Draws some text beside the turning loop, with an ant that strolls round it, and the choice of
+// rival below it.
 fn draw_page(edit frame: Frame, state: App, heading: Str, lines: [Text]) {
-  margin = (frame.columns - min_columns) / 2
+  margin = page_margin(frame)
   ant = state.race.ant.spot.ahead(state.scene_ticks / steps_per_spot)
   var picture = Frame.new((portrait.columns, portrait.rows))
   portrait.draw(edit picture, state.race, ant, F64(state.scene_ticks) * spin_per_tick)
-  frame.put_frame(margin, 2, picture)
+  frame.put_frame(margin, 1, picture)
 
   left = margin + portrait.columns + 2
   top = (rows - lines.size - 2) / 2 - 1
   frame.put(left, top, heading, palette.hint)
   for at, line in lines { frame.put(left, top + 2 + at, line, palette.plain) }
+
+  frame.put(margin + 1, choice_row, "Next rival: {rival.name_of(state.next_level)}", palette.hint)
+  frame.put(margin + 21, choice_row, "tab changes it", palette.quiet)
 }
 
 fn draw_race(edit frame: Frame, race: Race) {
@@ -127,9 +141,19 @@ fn draw_status(edit frame: Frame, race: Race) {
   seconds = race.ticks_left.ceil_div(ticks_per_second)
   clock_style = if seconds <= hurry_seconds { palette.alarm } else { palette.strong }
   frame.put(1, 0, "Time {seconds / 60}:{(seconds % 60).zero_pad(2)}", clock_style)
-  frame.put(12, 0, "Crumbs {race.trail.gathered}", palette.strong)
-  frame.put(23, 0, "Lap {race.ant.lap()}", palette.plain)
-  frame.put(31, 0, "Holes {race.strip.hole_count()}", palette.plain)
+  (lap, holes) = ("Lap {race.ant.lap()}", "Holes {race.strip.hole_count()}")
+  if race.rival is some(other) {
+    // With two scores, the top line has no room for both the lap and the whole hint.
+    frame.put(12, 0, "You {race.ant.crumbs}", palette.strong)
+    frame.put(20, 0, "Rival {other.crumbs}", palette.strong)
+    frame.put(30, 0, holes, palette.plain)
+    frame.put(1, last_row, lap, palette.plain)
+  } else {
+    frame.put(12, 0, "Crumbs {race.trail.gathered}", palette.strong)
+    frame.put(23, 0, lap, palette.plain)
+    frame.put(31, 0, holes, palette.plain)
+  }
+
   hint = overview.hint(race)
   frame.put(frame.columns - 1 - hint.size, 0, hint, palette.hint)
 }

@@ -12,11 +12,11 @@ const tick = 1s / ticks_per_second
 pub fn show(edit state: App) {
   // No key, timer or resize changes a race that's waiting or over, except to start a fresh one.
   claim match old state.scene {
-    :title | :paused => identical(state.race, old state.race)
+    :paused => identical(state.race, old state.race)
     :racing =>
       state.seed == old state.seed and old state.race.ticks_left - state.race.ticks_left is 0 | 1
-    :finish | :results =>
-      identical(state.race, old state.race) or identical(state.race, Race.new(state.seed))
+    :title | :finish | :results => identical(state.race, old state.race)
+      or identical(state.race, Race.new(state.seed, state.level is not none))
   }
 
   if is_letter_pressed('q') { ui.quit() }
@@ -46,7 +46,10 @@ pub fn show(edit state: App) {
 
 fn handle_keys(edit state: App) {
   match state.scene {
-    :title => if is_any_pressed([:enter, :char(' ')], "") { state.play() }
+    :title => {
+      if ui.is_pressed(:tab) { state.choose_next_level() }
+      if is_any_pressed([:enter, :char(' ')], "") { state.play() }
+    }
     :racing => {
       if is_any_pressed([:up], "wk") { state.steer(:left) }
       if is_any_pressed([:down], "sj") { state.steer(:right) }
@@ -58,6 +61,7 @@ fn handle_keys(edit state: App) {
 
     // Space does nothing here, since a player may still be trying to chew.
     :results => {
+      if ui.is_pressed(:tab) { state.choose_next_level() }
       if ui.is_pressed(:enter) { state.race_next_strip() }
       if is_letter_pressed('r') { state.race_same_strip() }
     }

@@ -2,7 +2,10 @@
 import colors { ColorSupport }
 import random
 import ./ant
+import ./helpers
+import ./overview
 import ./palette
+import ./rival { Level }
 import ./track
 
 with Backlog = backlog.Frames.new()
@@ -12,15 +15,15 @@ const down = "\x1b[B"
 
 type Player { state: App, session: ui.Session }
 
-fn Player.at_title(seed: u64 = 1) -> Player {
-  var player = Player { state: App.new(seed), session: ui.Session.new((80, 24)) }
+fn Player.at_title(seed: u64 = 1, level: Level? = none) -> Player {
+  var player = Player { state: App.new(seed, level), session: ui.Session.new((80, 24)) }
   _ = player.screen()
   player
 }
 
 // Returns a player whose race has just begun.
-fn Player.new(seed: u64 = 1) -> Player {
-  var player = Player.at_title(seed)
+fn Player.new(seed: u64 = 1, level: Level? = none) -> Player {
+  var player = Player.at_title(seed, level)
   player.press("\r")
   player
 }
@@ -522,4 +525,85 @@ test "a blot shows a shadow just if there's ink behind it" {
   expect player.tile(12, 2) == ["▗▟█▄▝", "▐███▙", "▖▜█▀▘"]
   player.run_up_to(18)
   expect player.tile(18, 0) == ["▗▟█▄▝", "▐███▙", "░░░░░"]
+}
+
+test "Tab steps round the rivals at the title and the results, and does nothing in any other scene" {
+  scene = each(app.Scene.all)
+  var player = Player.in_scene(scene)
+  before = player.screen()
+  for name in ["easy", "fair", "fierce", "none"] {
+    player.press("\t")
+    if scene is :title | :results {
+      expect player.screen().contains(" Next rival: {name.pad_end(8)}tab changes it")
+    } else {
+      expect player.screen() == before and player.state.next_level is none
+    }
+  }
+
+  expect player.screen() == before
+}
+
+test "the next race has the rival that was chosen" {
+  (scene, key) = each((app.Scene.title, "\r"), (app.Scene.results, "\r"), (app.Scene.results, "r"))
+  (tabs, level) =
+    each((1, some(Level.easy)), (2, some(Level.fair)), (3, some(Level.fierce)), (4, none))
+  var player = Player.in_scene(scene)
+  player.press("\t".repeat(tabs) + key)
+  expect player.state.scene is :racing and player.state.level == level
+  expect (player.state.race.rival is none) == (level is none)
+}
+
+test "at 80 by 24, the title says how to win" {
+  var player = Player.at_title()
+  lines = player.screen().lines()
+  expect lines[20].starts_with(" More crumbs than the rival, R, wins.  ")
+  expect lines[21].trim() == "Whoever tears the strip loses."
+}
+
+test "the rival plays while the race is on, and whatever pauses the player's ant pauses it" {
+  var player = Player.new(7, :fierce), unpaused = Player.new(7, :fierce)
+  player.wait(10)
+  match each("p", "\x1b", "\x1a", "small") {
+    "small" => {
+      player.session.resize((79, 24))
+      expect player.screen().contains("at least 80 by 24")
+    }
+    key => player.press(key)
+  }
+
+  _ = player.session.take_hand_over()  // as main does after Ctrl-Z
+  player.wait(30)
+  player.session.resize((80, 24))
+  player.press("p")
+  player.wait(90)
+  unpaused.wait(100)
+  expect player.state.race.ticks_left == unpaused.state.race.ticks_left
+  expect player.state.race.rival == unpaused.state.race.rival
+  expect player.state.race.rival?.holes == 1
+}
+
+test "a race against a rival starts with both ants on the map, and no score" {
+  var player = Player.new(7, :fair)
+  expect player.on_map('@') == [(0, 2)] and player.on_map('R') == [(0, 4)]
+  lines = player.screen().lines().map(line => "{line}")
+  expect lines[0].starts_with(" Time 2:00  You 0   Rival 0   Holes 0  ")
+  expect lines[23].starts_with(" Lap 1  ")
+}
+
+test "at 80 by 24, both scores, everyone's holes and the whole hint show throughout" {
+  var player = Player.new(7, :fierce), rng = random.new(3), longest = 0
+  while player.state.scene is :racing {
+    player.blunder(edit rng)
+    race = copy player.state.race
+    (mine, theirs) = (race.ant, helpers.ant_of(race, :rival))
+    line = player.screen().lines()[0].words().list().join(" ")
+    expect line.ends_with(
+      " You {mine.crumbs} Rival {theirs.crumbs} Holes {mine.holes + theirs.holes} {overview.hint(race)}"
+    )
+
+    longest = max(longest, line.size)
+  }
+
+  // That has two digits for the rival, the holes, the crumb and its distance.
+  expect longest >= "Time 1:00 You 0 Rival 10 Holes 10 Crumb 11 is 10 ahead on the back: chew!".size
 }
