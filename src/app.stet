@@ -1,6 +1,6 @@
 // A sitting at the game: the title, then one race after another.
 import ./ant { Direction }
-import ./race { Race, after_chewing, after_steering, after_tick, ticks_per_second }
+import ./race { Race, Verdict, after_chewing, after_steering, after_tick, ticks_per_second }
 import ./rival { Level, plays_fair }
 
 // The last moment of a race stays on the screen for this long, to show what ended it.
@@ -16,6 +16,7 @@ pub type App {
   pub readonly level: Level? = none,        // of the rival in `race`
   pub readonly next_level: Level?,          // as chosen for the next race
   pub readonly earlier_best: Size? = none,  // the most crumbs in a solo race before this one
+  verdicts: List<(Level, Verdict)> = [],    // of each race against a rival that has ended
 }
   claim (@level is none) == (@race.rival is none)
 
@@ -41,6 +42,16 @@ pub type App {
 
   // Only `choose_next_level` changes the choice of rival.
   claim every method except [choose_next_level] { @next_level == old @next_level }
+
+  // Each race against a rival goes on the record once, as it ends, and stays there.
+  claim every method {
+    has_ended = old @scene is :racing and @race.is_over()
+    if has_ended and @level is some(level) and @race.verdict() is some(verdict) {
+      @verdicts == old @verdicts + [(level, verdict)]
+    } else {
+      @verdicts == old @verdicts
+    }
+  }
 
   // No solo score is ever forgotten for a lower one.
   claim every method { @best() >= (old self).best() }
@@ -75,9 +86,15 @@ spec fn starts_again(before: App, after: App, seed: u64) -> Bool {
 
 pub fn App.new(seed: u64, next_level: Level? = none) -> App {
   claim result.scene is :title and result.earlier_best is none and result.next_level == next_level
+  claim result.verdicts.is_empty()
   claim result.seed == seed and identical(result.race, Race.new(seed))
 
   App { seed, race: Race.new(seed), next_level }
+}
+
+// Returns how many races against this level have gone this way, including one that has just ended.
+pub fn App.times(self, verdict: Verdict, level: Level) -> Int {
+  @verdicts.count(entry => entry == (level, verdict))
 }
 
 pub fn App.tick(edit self) {
@@ -100,7 +117,10 @@ pub fn App.tick(edit self) {
   match @scene {
     :racing => {
       @race.tick()
-      if @level is some(level) { rival.play(edit @race, level) }
+      if @level is some(level) {
+        rival.play(edit @race, level)
+        if @race.verdict() is some(verdict) { @verdicts.push((level, verdict)) }
+      }
 
       // This can't call `go_to`, since the scene doesn't fit the race until it's done.
       if @race.is_over() { (@scene, @scene_ticks) = (:finish, 0) }

@@ -44,28 +44,16 @@ pub fn duel(mine: (Int, Int), rivals: (Int, Int)) -> Race {
   race
 }
 
-pub fn bring_to(edit race: Race, mine: (Int, Int), rivals: (Int, Int)) {
+fn bring_to(edit race: Race, mine: (Int, Int), rivals: (Int, Int)) {
   goals = [(Racer.player, mine), (Racer.rival, rivals)]
   while not goals.all(((racer, (along, _))) => has_reached(ant_of(race, racer), along)) {
     expect not race.is_over()
-    for (racer, (along, _)) in goals {
-      ant = ant_of(race, racer)
-      if has_reached(ant, along) {
-        // It waits here by starting a chew, which it gives up after the tick.
-        race.chew(racer)
-      } else if is_in_the_way(race, ant.spot.ahead(1)) {
-        race.steer(if ant.spot.lane == 4 { :left } else { :right }, racer)
-      }
+    waiting = goals.filter(((racer, (along, _))) => has_reached(ant_of(race, racer), along))
+    for racer in Racer.all {
+      if is_in_the_way(race, ant_of(race, racer).spot.ahead(1)) { sidestep(edit race, racer) }
     }
 
-    race.tick()
-    for racer in Racer.all {
-      ant = ant_of(race, racer)
-      if ant.activity is not :chewing { continue }
-      is_left_clear =
-        ant.spot.lane > 0 and not is_in_the_way(race, Spot { ..ant.spot, lane: ant.spot.lane - 1 })
-      race.steer(if is_left_clear { :left } else { :right }, racer)
-    }
+    tick_without(edit race, waiting.map(goal => goal.0))
   }
 
   for (racer, (_, lane)) in goals {
@@ -75,10 +63,39 @@ pub fn bring_to(edit race: Race, mine: (Int, Int), rivals: (Int, Int)) {
   }
 }
 
+// Takes a tick, which these ants sit out by starting a chew and then giving it up.
+pub fn tick_without(edit race: Race, waiting: [Racer]) {
+  for racer in waiting { race.chew(racer) }
+  race.tick()
+  for racer in waiting { sidestep(edit race, racer) }
+}
+
+fn sidestep(edit race: Race, racer: Racer) {
+  spot = ant_of(race, racer).spot
+  is_blocked = spot.lane == 4 or is_in_the_way(race, Spot { ..spot, lane: spot.lane + 1 })
+  race.steer(if is_blocked { :left } else { :right }, racer)
+}
+
 fn has_reached(ant: Ant, along: Int) -> Bool {
   ant.spot.along == along and ant.step == middle_step and ant.activity is :running
 }
 
 fn is_in_the_way(race: Race, spot: Spot) -> Bool {
   race.strip.has_hole(spot) or race.strip.has_ink(spot) or spot == race.trail.due()
+}
+
+// Strip 7, with holes at spot 0 in lanes 0 to 2, which the player chewed. `slow` has just started a
+// chew in lane 4, and the other ant one in lane 3.
+pub fn chewing_toward_a_tear(slow: Racer) -> Race {
+  var race = Race.new(7, has_rival: true)
+  for lane in 0..3 {
+    bring_to(edit race, (0, lane), (0, 4))
+    race.chew()
+    while race.ant.activity is :chewing { tick_without(edit race, [:rival]) }
+  }
+
+  (mine, rivals) = if slow is :player { (4, 3) } else { (3, 4) }
+  bring_to(edit race, (0, mine), (0, rivals))
+  for racer in Racer.all { race.chew(racer) }
+  race
 }

@@ -443,7 +443,7 @@ test "if a hole drops both ants onto the crumb, it goes to the one that chewed" 
 
 // Strip 7 has holes at spot 0 in lanes 0 to 2, and `slow` leads 1 to 0. It starts a chew in lane 4,
 // as the other ant starts one in lane 3.
-fn chewing_toward_a_tear(slow: Racer) -> Race {
+fn leading_toward_a_tear(slow: Racer) -> Race {
   var race = duel_for(slow, at(51, 1), at(0, 3))
   race.steer(:left, slow)
   for lane in 0..3 { race.strip.punch(at(0, lane)) }
@@ -458,7 +458,7 @@ fn chewing_toward_a_tear(slow: Racer) -> Race {
 
 test "the other ant's hole can make a chew fatal, and the ant that finishes it loses despite a lead" {
   (slow, verdict) = each((Racer.player, Verdict.lost), (Racer.rival, Verdict.won))
-  var race = chewing_toward_a_tear(slow)
+  var race = leading_toward_a_tear(slow)
   race.wait(11)
   expect not race.warns_of(at(0, 4))
   race.tick()
@@ -472,7 +472,7 @@ test "the other ant's hole can make a chew fatal, and the ant that finishes it l
 
 test "an ant that steers off that chew falls through the new hole, and the race goes on" {
   slow = each(Racer.all)
-  var race = chewing_toward_a_tear(slow)
+  var race = leading_toward_a_tear(slow)
   race.wait(12)
   race.steer(:left, slow)
   expect race.the(slow).spot == at(36, 1) and race.the(slow).activity is :dazed
@@ -481,7 +481,7 @@ test "an ant that steers off that chew falls through the new hole, and the race 
 }
 
 test "if the player tears the strip, the rival doesn't move in that tick, or ever again" {
-  var race = chewing_toward_a_tear(:player)
+  var race = leading_toward_a_tear(:player)
   race.wait(44)
   rival = copy race.rival
   race.tick()

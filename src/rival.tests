@@ -1,4 +1,4 @@
-import ./helpers { ant_of, bring_to, duel }
+import ./helpers { ant_of, duel }
 
 // Returns a whole race in which the player presses no key.
 fn unopposed(seed: Int, level: Level) -> Race {

@@ -1,13 +1,13 @@
 // Draws each scene of the game.
 import extra/tui { Frame, Style }
-import ./ant { steps_per_spot }
+import ./ant { Ant, steps_per_spot }
 import ./app { App }
 import ./close_up
 import ./overview
 import ./palette
 import ./portrait
 import ./race { Ending, Race, ticks_per_second }
-import ./rival
+import ./rival { Level }
 
 // Every scene fits in this. A wider terminal shows more of the paper ahead.
 pub const min_columns = 80
@@ -41,9 +41,17 @@ const instructions = [
 
 const how_to_win = ["More crumbs than the rival, R, wins.", "Whoever tears the strip loses."]
 
-table headline(ending: Ending) -> Str {
-  :out_of_time => "Time's up!"
-  :torn(_)     => "The strip tore!"
+// Says how a race ended, and who won if there was a rival.
+fn headline(race: Race, ending: Ending) -> Text {
+  verdict = race.verdict()
+    else return if ending is :out_of_time { "Time's up!" } else { "The strip tore!" }
+  cause = match ending {
+    :out_of_time => "Time's up!"
+    :torn(:player) => "You tore the strip!"
+    :torn(:rival) => "The rival tore the strip!"
+  }
+
+  "{cause} You {verdict.name}."
 }
 
 // Draws the app's scene in the middle of the frame.
@@ -83,6 +91,17 @@ fn draw_title(edit frame: Frame, state: App) {
 
 fn draw_results(edit frame: Frame, state: App) {
   ending = state.race.ending else panic("results follow a race that's over")
+  lines = if state.level is some(level) {
+    results_against(level, state)
+  } else {
+    solo_results(state)
+  }
+
+  draw_page(edit frame, state, headline(state.race, ending), lines)
+  put_centered(edit frame, last_row, "enter new strip   r same strip   q quit", palette.quiet)
+}
+
+fn solo_results(state: App) -> List<Text> {
   crumbs = state.race.trail.gathered
   var lines: List<Text> = [
     "You gathered {crumbs.with_noun("crumb", "crumbs")}.",
@@ -98,8 +117,24 @@ fn draw_results(edit frame: Frame, state: App) {
     )
   }
 
-  draw_page(edit frame, state, headline(ending), lines)
-  put_centered(edit frame, last_row, "enter new strip   r same strip   q quit", palette.quiet)
+  lines
+}
+
+fn results_against(level: Level, state: App) -> List<Text> {
+  other = state.race.rival else panic("a race at a level has a rival")
+  [
+    "You had {tally(state.race.ant)}.",
+    "The rival had {tally(other)}.",
+    "",
+    "This was strip {state.seed}.",
+    "",
+    "Your races against {level.name}:",
+    "{state.times(:won, level)} won, {state.times(:lost, level)} lost and {state.times(:drew, level)} drawn.",
+  ]
+}
+
+fn tally(ant: Ant) -> Text {
+  "{ant.crumbs.with_noun("crumb", "crumbs")} and {ant.holes.with_noun("hole", "holes")}"
 }
 
 fn page_margin(frame: Frame) -> Int { (frame.columns - min_columns) / 2 }
@@ -134,7 +169,7 @@ fn draw_race(edit frame: Frame, race: Race) {
   frame.put_frame((frame.columns - overview.columns) / 2, 1 + close_up.rows, map)
 
   put_centered(edit frame, last_row, "↑↓ steer   space chew   p pause   q quit", palette.quiet)
-  if race.ending is some(ending) { draw_banner(edit frame, headline(ending)) }
+  if race.ending is some(ending) { draw_banner(edit frame, headline(race, ending)) }
 }
 
 fn draw_status(edit frame: Frame, race: Race) {

@@ -1,0 +1,141 @@
+import extra/tui { Frame }
+import ./helpers { ant_of, chewing_toward_a_tear, tick_without }
+import ./race { Racer }
+import ./scenes
+
+fn App.screen(self) -> Text {
+  var frame = Frame.new((80, 24))
+  scenes.draw(edit frame, self)
+  frame.text()
+}
+
+fn App.play_to_results(edit self) {
+  while @scene is not :results { @tick() }
+}
+
+// Plays all but the last tick of this race, so that the ants gather just these crumbs on foot. The
+// rival sets off half a lap late, so that there's an ant on each face.
+fn App.gather(edit self, mine: Int, rivals: Int = 0) {
+  while @race.ticks_left > 1 {
+    var waiting = List<Racer>()
+    for (racer, wanted) in [(Racer.player, mine), (Racer.rival, rivals)] {
+      ant = @race.ant_of(racer) else continue
+      lanes = @race.trail.due().lane - ant.spot.lane
+      if ant.crumbs == wanted or (racer is :rival and @race.ticks_left > 3600 - 180) {
+        waiting.push(racer)
+      } else if lanes != 0 {
+        @race.steer(if lanes < 0 { :left } else { :right }, racer)
+      }
+    }
+
+    tick_without(edit @race, waiting)
+  }
+}
+
+test "the results keep a record for each level, and a best score for solo races" {
+  var app = App.new(7)
+  app.play()
+  app.gather(8)
+  app.play_to_results()
+  expect app.screen().contains("You gathered 8 crumbs.")
+
+  for _ in 0..2 { app.choose_next_level() }
+  app.race_same_strip()
+  app.gather(12, 9)
+  app.play_to_results()
+  for words in [
+    "Time's up! You won.",
+    "You had 12 crumbs and 0 holes.",
+    "The rival had 9 crumbs and ",
+  ] {
+    expect app.screen().contains(words)
+  }
+
+  expect not app.screen().contains("best")
+
+  app.race_same_strip()
+  app.gather(11, 11)
+  app.play_to_results()
+  app.choose_next_level()
+  for words in [
+    "Time's up! You drew.",
+    "You had 11 crumbs",
+    "The rival had 11 crumbs",
+    "Your races against fair:",
+    "1 won, 0 lost and 1 drawn.",
+    "Next rival: fierce",
+  ] {
+    expect app.screen().contains(words)
+  }
+
+  app.race_same_strip()
+  app.play_to_results()
+  for words in [
+    "Time's up! You lost.",
+    "Your races against fierce:",
+    "0 won, 1 lost and 0 drawn.",
+  ] {
+    expect app.screen().contains(words)
+  }
+
+  app.choose_next_level()
+  app.race_same_strip()
+  app.gather(6)
+  app.play_to_results()
+  expect app.screen().contains("You gathered 6 crumbs.")
+    and app.screen().contains("Your best is 8.")
+}
+
+test "a first solo race has no best to beat, whatever came before it" {
+  var app = App.new(7, :fierce)
+  app.play()
+  app.gather(3, 1)
+  app.play_to_results()
+  app.choose_next_level()
+  app.race_next_strip()
+  app.play_to_results()
+  expect app.screen().contains("You gathered") and not app.screen().contains("best")
+}
+
+// A race against easy, just after the rival's or the player's hole has made the other's chew fatal.
+fn about_to_tear(racer: Racer) -> App {
+  var app = App {
+    ..App.new(7, :easy),
+    scene: :racing,
+    level: :easy,
+    race: chewing_toward_a_tear(racer),
+  }
+
+  for _ in 0..11 { app.race.tick() }
+  expect not app.screen().contains("Chewing here")
+  app.race.tick()
+  app
+}
+
+test "the hint warns at once when the rival's hole makes the player's chew fatal, and only then" {
+  racer = each(Racer.all)
+  expect about_to_tear(racer).screen().contains("Chewing here tears the strip!")
+    == (racer is :player)
+}
+
+test "the last moment and the results say who tore the strip, who won, and who chewed what" {
+  (racer, verdict, record) = each(
+    (Racer.player, "You tore the strip! You lost.", "0 won, 1 lost"),
+    (Racer.rival, "The rival tore the strip! You won.", "1 won, 0 lost"),
+  )
+
+  var app = about_to_tear(racer)
+  while not ant_of(app.race, racer).is_nearly_through() { app.race.tick() }
+  app.tick()
+  expect app.scene is :finish and app.screen().contains(verdict)
+  expect app.screen().contains("You 0   Rival 0   Holes 5")
+  app.play_to_results()
+  for words in [
+    verdict,
+    "You had 0 crumbs and 4 holes.",
+    "The rival had 0 crumbs and 1 hole.",
+    record,
+  ] {
+    expect app.screen().contains(words)
+  }
+}
