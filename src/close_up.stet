@@ -1,6 +1,6 @@
 // Draws the paper around the ant, which stays near the left while the paper scrolls past.
 import extra/tui { Color, Frame, Style }
-import ./ant { middle_step, steps_per_spot }
+import ./ant { Ant, middle_step, steps_per_spot }
 import ./palette
 import ./race { Race }
 import ./track { Lane, Spot }
@@ -33,6 +33,16 @@ const blots: [Sprite; 3] = [
 ]
 
 const running_ant: [Sprite; 2] = [[` \|/╭`, "██━●█", ` /|\╰`], [` /|\╭`, "██━●█", ` \|/╰`]]
+
+// The rival's top row alone says which face it's on and whether it's chewing, since that's all that
+// shows where it shares a spot. The player's ant never covers both ends of that row.
+table rival_sprite(is_behind: Bool, is_chewing: Bool, is_first: Bool) -> Sprite {
+  false | false | true  => [`R\|/╭`, "()=oO", ` /|\╰`]
+  false | false | false => [`R/|\╭`, "()=oO", ` \|/╰`]
+  false | true  | _     => [`*\R/*`, "()=oO", `*/|\*`]
+  true  | false | _     => ["R░░░░", "::.::", " ' ' "]
+  true  | true  | _     => ["*░R░*", "::.::", "*' '*"]
+}
 
 // Where another hole touches a corner, a slanting crack takes the place of the rim's two cells
 // there. It keeps to the holes' own cells, so that it hides nothing on the paper beside them.
@@ -92,7 +102,7 @@ fn flip_progress(race: Race) -> Int {
 
 fn draw_flat(edit frame: Frame, race: Race) {
   // The frame's first column is this many steps into the ant's spot.
-  first_step = shown_step(race) - ant_column
+  first_step = shown_step(race.ant) - ant_column
   for distance in first_step.floor_div(steps_per_spot)
       ..=(first_step + frame.columns) / steps_per_spot {
     along = race.ant.spot.ahead(distance).along
@@ -105,13 +115,18 @@ fn draw_flat(edit frame: Frame, race: Race) {
     }
   }
 
+  if race.rival is some(rival) { draw_rival(edit frame, race, rival, first_step) }
   draw_ant(edit frame, race)
   if not race.is_over() { draw_remark(edit frame, race) }
 }
 
 // A chewing ant is drawn squarely on the spot that it's chewing.
-fn shown_step(race: Race) -> Int {
-  if race.ant.activity is :chewing { middle_step } else { race.ant.step }
+fn shown_step(ant: Ant) -> Int {
+  if ant.activity is :chewing { middle_step } else { ant.step }
+}
+
+fn is_first_pose(ant: Ant) -> Bool {
+  if ant.activity is :running { ant.step < middle_step } else { ant.busy_ticks % 8 < 4 }
 }
 
 fn top_row(lane: Lane) -> Int { 1 + lane * lane_rows }
@@ -229,25 +244,65 @@ fn draw_tile(edit frame: Frame, column: Int, row: Int, tile: Tile) {
 fn centered(number: Int) -> Text { "{number}".pad_start(2).pad_end(3) }
 
 fn draw_ant(edit frame: Frame, race: Race) {
-  is_first_pose = if race.ant.activity is :running {
-    race.ant.step < middle_step
-  } else {
-    race.ant.busy_ticks % 8 < 4
-  }
-
-  sprite = running_ant[if is_first_pose { 0 } else { 1 }]
+  sprite = running_ant[if is_first_pose(race.ant) { 0 } else { 1 }]
   for down, line in sprite {
     for across, char in line.char_list() {
       if char == ' ' { continue }
 
       // The ant may be astride two spots, and each shows between its legs.
       offset = across - middle_step
-      below = race.ant.spot.ahead((shown_step(race) + offset).floor_div(steps_per_spot))
+      below = race.ant.spot.ahead((shown_step(race.ant) + offset).floor_div(steps_per_spot))
       color = if race.strip.has_hole(below) { palette.ant_in_hole } else { palette.ant }
       style = Style { color, background: tile_at(race, below).background, bold: true }
       frame.put(ant_column + offset, top_row(race.ant.spot.lane) + down, "{char}", style)
     }
   }
+}
+
+// Draws the rival, and its shadow on the other face, wherever the frame shows their spots.
+fn draw_rival(edit frame: Frame, race: Race, rival: Ant, first_step: Int) {
+  for (spot, is_behind) in [(rival.spot, false), (rival.spot.back(), true)] {
+    // It may be a little behind the player's ant, and a very wide frame shows it on each lap.
+    lap = track.route_length * steps_per_spot
+    first_column = race.ant.spot.distance_to(spot) * steps_per_spot + shown_step(rival) - first_step
+    for column in first_column - lap..frame.columns + middle_step by lap {
+      draw_rival_at(edit frame, race, rival, column, is_behind)
+    }
+  }
+}
+
+// `column` is that of the rival's middle.
+fn draw_rival_at(edit frame: Frame, race: Race, rival: Ant, column: Int, is_behind: Bool) {
+  spot = if is_behind { rival.spot.back() } else { rival.spot }
+  sprite = rival_sprite(is_behind, rival.activity is :chewing, is_first_pose(rival))
+  for offset in -middle_step..=middle_step {
+    tile = tile_at(race, spot.ahead((shown_step(rival) + offset).floor_div(steps_per_spot)))
+    color = if tile.sprite == hole {
+      palette.rival_in_hole
+    } else if is_behind {
+      palette.rival_shadow
+    } else {
+      palette.rival
+    }
+
+    for down in 0..tile.spare_rows() {
+      char = sprite[down].char_list()[middle_step + offset]
+      if char == ' ' { continue }
+      style = if char == '*' {
+        palette.sawdust
+      } else {
+        Style { color, background: tile.background, bold: not is_behind }
+      }
+
+      frame.put(column + offset, top_row(spot.lane) + down, "{char}", style)
+    }
+  }
+}
+
+// Returns how many rows, from the top, can be covered without losing anything that a player needs.
+fn Tile.spare_rows(self) -> Int {
+  if @number is not none or @behind is not none or blots.has(@sprite) { return 1 }
+  if @sprite == hole or @is_fatal { lane_rows - 1 } else { lane_rows }
 }
 
 // Says why the ant has stopped. It goes behind the ant, so as not to hide what's coming.

@@ -1,5 +1,5 @@
 import random
-import ./helpers { chase_crumb, chew_nearby, duel, tears_if_chewed }
+import ./helpers { ant_of, chase_crumb, chew_nearby, duel, tears_if_chewed }
 import ./tear
 
 // A frame that's wide enough to show every spot once, from 3 ahead of the ant.
@@ -18,7 +18,11 @@ fn Picture.of(race: Race) -> Picture {
 // Returns the spot's three rows of five cells.
 fn Picture.at(self, spot: Spot) -> List<Text> {
   ahead = 3 + (spot.along - @ant.along - 3).floor_mod(72)
-  left = 12 + 5 * ahead - @step
+  @cells_from(12 + 5 * ahead - @step, spot)
+}
+
+// Returns three rows of five cells in the spot's lane, from the column `left`.
+fn Picture.cells_from(self, left: Int, spot: Spot) -> List<Text> {
   @cells[1 + 3 * spot.lane..4 + 3 * spot.lane].map(row => {
     row[left..left + 5].map(cell => "{cell}").join("")
   })
@@ -252,4 +256,82 @@ test "a chew keeps its length, and its bar is steady, though the rival frays its
   }
 
   expect bars == List.filled_by(45, ticks => 6 * ticks / 45) and race.strip.hole_count() == 2
+}
+
+test "a rival on the back has a shadow that's unlike a blot's, and changes as it chews" {
+  var race = duel((0, 2), (41, 3))
+  expect Picture.of(race).at(Spot { along: 5, lane: 1 }) == ["R░░░░", "::.::", " ' '·"]
+  expect Picture.of(race).at(Spot { along: 6, lane: 3 }) == [" ░░░ ", "░░░░░", " ░░░ "]
+  race.chew(:rival)
+  expect Picture.of(race).at(Spot { along: 5, lane: 1 }) == ["*░R░*", "::.::", "*' '*"]
+}
+
+test "a rival on this face is unlike the player's ant, and changes as it chews" {
+  var race = duel((0, 2), (5, 1))
+  expect Picture.of(race).at(Spot { along: 5, lane: 1 }) == [`R/|\╭`, "()=oO", ` \|/╰`]
+  race.chew(:rival)
+  expect Picture.of(race).at(Spot { along: 5, lane: 1 }) == [`*\R/*`, "()=oO", `*/|\*`]
+}
+
+test "a crumb's number can be read under the rival, from either face" {
+  picture = Picture.of(duel((0, 2), (12, 2)))
+  expect picture.at(Spot { along: 12, lane: 2 })[..2] == [`R/|\╭`, "▐ 3 ▌"]
+  expect picture.at(Spot { along: 48, lane: 2 })[0] == "R░░░░"
+  expect sights_in(picture.at(Spot { along: 48, lane: 2 })[1..]).1 == :crumb(3)
+}
+
+test "a rival that's behind the player's ant is drawn there" {
+  picture = Picture.of(duel((1, 2), (each(71, 35), 2)))
+  expect picture.cells_from(0, Spot { along: 71, lane: 2 })[0].starts_with("R")
+}
+
+test "the player's ant is drawn over the rival, but never hides that it's chewing" {
+  var race = duel((4, 1), each((5, 1), (41, 3)))
+  race.chew(:rival)
+  for _ in 0..10 {
+    race.tick()
+    cells = Picture.of(race).cells
+    expect cells[5][10..15] == "██━●█".char_list() and cells[4][..22].has('*')
+  }
+}
+
+test "wherever the rival goes, its top row shows on both faces, and what's under it can be made out" {
+  set_time_limit(120s)
+  var shared_with = Set<Text>()
+  for seed in 0..12 {
+    var race = Race.new(u64(seed), has_rival: true), rng = random.new(seed)
+    while not race.is_over() {
+      for _ in 0..3 {
+        race.steer(if rng.chance(0.5) { :left } else { :right }, :rival)
+      }
+
+      if rng.chance(0.3) { race.chew(:rival) }
+      rival = ant_of(race, :rival)
+      picture = Picture.of(race)
+      for face in [rival.spot, rival.spot.back()] {
+        // `Picture.at` wraps round at this place, which would cut the rival in two.
+        if race.ant.spot.distance_to(face) is 2 | 3 { continue }
+        top = [-1, 0, 1].map(ahead => picture.at(face.ahead(ahead))[0]).join("")
+        expect top.count("R") == 1
+          and top.count("*") == if rival.activity is :chewing { 2 } else { 0 }
+        expect top.contains("R░") == (face != rival.spot)
+        for spot in [-1, 0, 1].map(ahead => face.ahead(ahead)) {
+          rest = copy picture.at(spot)[1..]
+          is_hole = race.strip.has_hole(spot)
+          is_fatal = not is_hole and tears_if_chewed(race, spot)
+          expect sights_in(rest) == (sight_at(race, spot), sight_at(race, spot.back()))
+          expect rest.sum(row => row.count("!")) == if is_fatal { 2 } else { 0 }
+          expect (rest[1] == hole_picture(race, spot)[2]) == is_hole
+          if spot != face { continue }
+          shared_with.add(
+            if is_hole { "hole" } else if is_fatal { "!" } else { kind(sight_at(race, spot)) }
+          )
+        }
+      }
+
+      chew_nearby(edit race, edit rng)
+    }
+  }
+
+  expect shared_with == Set.of(["hole", "!", "bare", "blot", "crumb"].map(name => "{name}"))
 }

@@ -7,6 +7,8 @@ pub const desk = Color.numbered(234)
 pub const ant = Color.numbered(124)
 pub const ant_in_hole = Color.numbered(209)
 pub const rival = Color.numbered(28)
+pub const rival_shadow = Color.numbered(65)
+pub const rival_in_hole = Color.numbered(114)
 pub const danger = Color.numbered(196)
 pub const ink = Color.numbered(18)
 pub const ink_shadow = Color.numbered(103)
@@ -21,6 +23,7 @@ pub const plain = Style { color: :numbered(253), background: desk }
 pub const strong = Style { color: :numbered(231), background: desk, bold: true }
 pub const alarm = Style { color: :numbered(203), background: desk, bold: true }
 pub const warning = Style { color: desk, background: danger, bold: true }
+pub const sawdust = Style { color: desk, background: rival_in_hole, bold: true }
 pub const hint = Style { color: :numbered(214), background: desk, bold: true }
 pub const quiet = Style { color: :numbered(244), background: desk }
 pub const remark = Style { color: :numbered(231), background: :numbered(94), bold: true }

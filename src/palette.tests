@@ -7,7 +7,7 @@ fn rounded(color: Color) -> Text {
 
 // Some of these pairs, such as a crumb on fatal paper, are too rare for random races to reach.
 test "with 16 colors, every mark can be seen on every kind of paper" {
-  mark = each(ant, rival, ink, ink_shadow, crumb, later_crumb, fray, ruling)
+  mark = each(ant, rival, rival_shadow, ink, ink_shadow, crumb, later_crumb, fray, ruling)
   background = each(paper(0), paper(track.paper_length), frayed_paper, fatal_paper)
   expect rounded(mark) != rounded(background)
 }

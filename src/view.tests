@@ -433,8 +433,9 @@ fn Player.blunder(edit self, edit rng: random.Rng) {
 test "whatever meets whatever in a race, no mark has the color of its background" {
   set_time_limit(120s)
   support = each(ColorSupport.ansi16, :ansi256)
-  seed = each(0..3)
-  var player = Player.new(u64(seed)), rng = random.new(seed)
+  (seed, level) =
+    each((0, none), (1, none), (2, none), (3, some(Level.easy)), (4, some(Level.fierce)))
+  var player = Player.new(u64(seed), level), rng = random.new(seed)
   player.session.resize((400, 24))  // This is wide enough to show every spot.
   while player.state.scene is :racing {
     player.blunder(edit rng)
