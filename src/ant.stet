@@ -47,6 +47,8 @@ pub type Ant {
 
   claim if @activity is :chewing { @busy_ticks <= @chew_length }
 
+  claim every method except [gather] { @crumbs == old @crumbs }
+
 // The rules below give their times as numbers of ticks, so that a slip in a constant breaks them.
 
 pub spec fn Ant.is_doing(self, activity: Activity, ticks: Int) -> Bool {
@@ -177,6 +179,8 @@ pub fn Ant.chew(edit self, strip: Strip) {
 
 // Gathers the crumb that's due, if the ant is on it.
 pub fn Ant.gather(edit self, edit trail: Trail, strip: Strip) {
+  claim @crumbs == old @crumbs + if @spot == (old trail).due() { 1 } else { 0 }
+
   if @spot == trail.due() { @crumbs += 1 }
   trail.gather_at(@spot, strip)
 }

@@ -211,7 +211,7 @@ fn App.start_race(edit self, seed: u64) {
 }
 
 fn App.go_to(edit self, scene: Scene) {
-  proved require (scene is :finish | :results) == @race.is_over()
+  proved require scene is not :title and (scene is :finish | :results) == @race.is_over()
 
   @scene = scene
   @scene_ticks = 0

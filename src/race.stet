@@ -260,6 +260,12 @@ pub fn Race.steer(edit self, direction: Direction, racer: Racer = :player) {
     @ant_of(racer) is some(after) and follows_steering(before, after, direction, @strip)
   }
 
+  // Steering off the edge changes nothing at all.
+  claim if (old self).ant_of(racer) is some(before)
+      and before.spot.lane + direction.lanes is -1 | 5 {
+    identical(self, old self)
+  }
+
   if @is_over() { return }
   var ant = @ant_of(racer) else return
   ant.steer(direction, @strip, @ticks_left)
@@ -292,6 +298,20 @@ fn Race.take_turn(edit self, racer: Racer) {
 
 // Puts `mover` in its ant's place, and works out what its move does to everything else.
 fn Race.finish_move(edit self, racer: Racer, take mover: Ant, opens_hole: Bool = false) {
+  proved require not @is_over() and @ant_of(racer)?.crumbs == mover.crumbs
+  proved require if mover.activity is :chewing {
+    not opens_hole and not @strip.has_hole(mover.spot)
+  }
+
+  proved require if opens_hole { @is_at(racer, mover.spot.back()) }
+  claim gathers_in_order(old self, self, racer)
+  claim @ending
+    == if opens_hole and (old @strip).is_weak_at((old mover).spot.back()) {
+      some(Ending.torn(racer))
+    } else {
+      none
+    }
+
   var other = @ant_of(racer.other)
   if opens_hole {
     @strip.punch(mover.spot.back())

@@ -45,6 +45,13 @@ pub fn show(edit state: App) {
 }
 
 fn handle_keys(edit state: App) {
+  claim match old state.scene {
+    :paused | :finish => identical(state.race, old state.race)
+    :racing => state.seed == old state.seed and state.race.ticks_left == old state.race.ticks_left
+    :title | :results => identical(state.race, old state.race)
+      or identical(state.race, Race.new(state.seed, state.level is not none))
+  }
+
   match state.scene {
     :title => {
       if ui.is_pressed(:tab) { state.choose_next_level() }
