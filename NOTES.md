@@ -28,7 +28,7 @@
   `!` and no number. Holes that don't touch keep paper between them.
 - "Edge to edge" means across the width, from the ant's left to its right. A line of holes along one
   side, or down the middle, doesn't tear the strip.
-- The ant falls through an old hole, wanted or not, and is dazed for longer than chewing a new one
+- An ant falls through an old hole, wanted or not, and is dazed for longer than chewing a new one
   would have taken.
 - If a chew comes out at the crumb that's due, the ant gathers it. Any other crumb at a new hole
   moves to clean paper, and keeps its number.
@@ -53,7 +53,8 @@
   that can't keep up slows the whole game, and one that takes no output stops it. Frames that fit in
   a buffer on the way, the system's or ssh's, count as taken.
 - Space also starts the first race. Enter, Space, `p` and Esc all end a pause. Caps Lock makes no
-  difference. Alt and a letter count as Esc and then that letter, since that's what a terminal sends.
+  difference. Alt and a letter count as Esc and then that letter, since that's what a terminal
+  sends.
 - The last moment of a race stays up for 2 seconds before its results, and only quitting works then.
 - A terminal that gets too small pauses the race.
 - A race that's suspended by Ctrl-Z comes back paused, with the clock and the ant as they were.
@@ -68,8 +69,8 @@ With a rival:
   strip, the rival doesn't move. The rival steers or starts a chew at the end of a tick.
 - An ant that finds itself on the due crumb gathers it at once, whatever it's doing. If a hole drops
   both ants onto it, it goes to the one that chewed.
-- A hole that opens under the other ant, on either face, ends its chew and dazes it for 3 seconds.
-  A rival that falls like that has had its turn in that tick, so its daze is as long as the player's.
+- A hole that opens under the other ant, on either face, ends its chew and dazes it for 3 seconds. A
+  rival that falls like that has had its turn in that tick, so its daze is as long as the player's.
 - A chew keeps the length that it began with, even if its paper frays meanwhile.
 - The rival leaves a tenth of a second or more between moves, knows only what the map shows, and
   never starts a chew on a `!`. Every level takes shortcuts. The same strip, level and keys at the

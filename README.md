@@ -1,10 +1,12 @@
 # Ant on a Twisted Loop
 A race in the terminal, around a paper strip with a half twist. The strip has only one side, so a
-lap covers both faces of the paper. Gather as many numbered crumbs as you can in two minutes.
+lap covers both faces of the paper. Gather as many numbered crumbs as you can in two minutes, alone
+or against a computer ant.
 
     stet build
-    tmp/main              # a random strip
-    tmp/main --seed 7     # the same strip every time
+    tmp/main                # a random strip
+    tmp/main --seed 7       # the same strip every time
+    tmp/main --rival fair   # against a rival: none, easy, fair or fierce
 
 It needs a UTF-8 terminal of at least 80 by 24. It looks best in 256 colors, and can be played in 16
 or none. If a link such as ssh stalls, the race runs on unseen until the link's buffer is full,
@@ -16,6 +18,7 @@ The ant runs by itself.
 | Key | What it does |
 |-|-|
 | Enter | Starts a race. After one, Enter gives a new strip and `r` the same one |
+| Tab | At the title or the results, chooses the rival for the next race |
 | ↑ ↓, `w` `s` or `k` `j` | Changes lanes, which also gives up a chew |
 | Space | Chews a hole |
 | `p` or Esc | Pauses |
@@ -33,61 +36,100 @@ The ant runs by itself.
   from edge to edge, the strip tears and the race is over. A `!` marks each spot that would do it,
   and the hint at the top warns you while you're on one.
 - **The map** shows the whole route: you are `@`, a hole is `o`, `+` is where you'd come out, and
-  `!` is where a chew would tear the strip.
+  `!` is where a chew would tear the strip. A rival is `R`.
+
+## The rival
+It's on the same paper and after the same crumbs, and the ants pass through each other. When time
+runs out, more crumbs wins. But the ant whose chew tears the strip loses, whatever the score.
+
+- **A crumb** goes to the first ant that's on it while it's due, and to you if you both run onto it
+  at once.
+- **Holes** are the same for both of you. One that opens under you, on either face, drops you
+  through dazed, and yours do that to the rival. Its hole can also put a `!` under your chew.
+- **In the close view** it has an `R` in its top row, which is shaded (`░`) when it's on the back,
+  and a `*` at each corner while it chews. Over a crumb, a blot or a shadow, only that row shows.
+- **The results** keep your wins, losses and draws against each level. Only a solo race counts
+  toward your best score.
+
+Every level looks for the quickest way to the crumb, and gets a chance to move ten times a second.
+They differ in how many of those they take. Over strips 0 to 99, with no key pressed:
+
+| Level | Chances taken | Crumbs, on average | Fewest | Most |
+|-|-:|-:|-:|-:|
+| easy | 17% | 11.63 | 1 | 27 |
+| fair | 27% | 17.87 | 9 | 28 |
+| fierce | 60% | 28.47 | 17 | 38 |
 
 ## What's proved
 These hold for every strip and any keys, whenever a move finishes without a panic. Times are proved
 as numbers of ticks.
 
-In a race:
+In a race, for both ants alike:
 - A hole opens at exactly two spots, half the route apart and mirrored across the width. An ant that
-  chews it or steps into it comes out at the other one.
+  chews it or steps into it comes out at the other one. So does one that it opens under, which
+  ends that tick with all 3 seconds of its daze to come.
 - Holes never close, and only the last tick of a chew makes one.
 - The strip is torn exactly when touching holes form a path from edge to edge. The search for that
   path always ends, and never panics.
 - Until the race is over, the close view, the map and the hint each choose to warn of a spot exactly
-  when chewing it through would tear the strip. The hint does so for the ant's spot, and the map
-  for every spot but the ant's and the crumbs'.
+  when chewing it through would tear the strip. The hint does so for your ant's spot, and the map
+  for every spot but the ants' and the crumbs'.
 - A spot is chosen for a shadow exactly when there's a crumb or a blot on its back, whatever is on
   its front, and a crumb's shadow is given that crumb's number. Drawing it is only tested.
 - No crumb is ever over a hole or on ink. The one that's laid when another is gathered is 7 to 20
   spots past the last, on one face or the other.
-- The score goes up by one exactly when the ant reaches the crumb that's due, and the next in line
-  is then due.
+- An ant's score goes up by one exactly when it's on the crumb that's due, and the next in line is
+  then due. Each crumb counts once, for one ant.
 - A chew starts exactly when it's asked of a running ant that has paper under it. Starting one or
   giving it up doesn't move the ant along the route, unless it steers into ink or a hole.
 - An ant that's stuck, dazed or climbing out waits in the middle of its spot.
 - Chews, ink and dazes last as long as is said above, and no move cuts ink, a daze or a climb short.
-  Falling through an old hole always takes longer than chewing a new one.
+  A chew keeps the length that it began with. Falling through an old hole always takes longer than
+  chewing a new one.
 - Each tick takes one off the clock. The race is over exactly when that reaches zero or the strip
   is torn, and then no tick or move changes it.
+
+With a rival:
+- In each tick your ant takes its turn, and then the rival takes one by the same rules, unless your
+  turn tore the strip or dropped it through a hole.
+- The computer does nothing but steer the rival or start its chew, as a key would yours. It does
+  that at most once in three ticks, and never starts a chew that would tear the strip.
+- The ant whose chew tears the strip loses. When time runs out, more crumbs wins, and equal scores
+  draw. Each such race goes on the record once, under its level, as it ends.
+- The map chooses `R` for the rival's spot and no other, unless your ant is there.
 
 Around it:
 - While a race is being played, it gets each tick and move that the app is given. At the title, in
   a pause and after its end, no key, timer or resize changes it, except to start a fresh one.
-- Only a race that's over has results, and only the results lead to another race. The same strip
-  starts just as it did before, and a new one has the next number.
-- The best score is the highest of the earlier races.
+- Only a race that's over has results, and only the title and the results lead to a race. It has the
+  rival that was chosen, which can only be changed there. The same strip and rival start just as
+  they did before, and a new strip has the next number.
+- The best score is the highest of the earlier solo races.
 
 The proofs stop at the game's state, so they don't cover which key asks for which move, when ticks
 come, or what reaches the screen. They share with the code the one-line tests for a hole, for ink,
-for the crumb that's due and for a race that's over.
+for the crumb that's due, for which ant is whose and for a race that's over.
 
 ## What's only tested
 - What each key does in each scene, that two quick keys both count, and that Ctrl-Z or a small
   terminal pauses the race.
 - That there are 30 ticks to a second, and that they wait for a slow or jammed terminal.
-- What's drawn: the `!` of a warning, holes, cracks, frays, shadows, numbers, the map, the hint, the
-  title and the results. Also that no mark in a race is lost against its background, with 16
-  colors or 256.
+- What's drawn: the `!` of a warning, holes, cracks, frays, shadows, numbers, the rival, the map,
+  the hint, the scores, the title and the results, with their counts of holes and of wins. Also that
+  no mark in a race is lost against its background, with 16 colors or 256.
 - Where ink is spilled, how laps are counted, and the spacing of the first three crumbs and of one
   that a hole displaces.
 - That the path of holes is what really makes paper fall open, against a model of a glued sheet.
 - The balance: simple computer players score more by chewing, and can tear the strip if careless.
+- `--rival`, the order that Tab steps in, and where the rival starts.
+- That the rival moves at all, and how well: its averages, that it takes shortcuts, and that the
+  same keys give the same race. The function that chooses its move is given only its own ant, the
+  holes, the ink, the warnings and the crumb that's due.
 
 That there's clean paper where a new crumb has to go is checked each time one is laid.
 
 ## The code
-The rules are in src/track, strip, tear, ink, trail and race, and know nothing of the screen.
-src/app has the sequence of scenes, and src/view the keys. src/scenes draws them, with the help of
-close_up, overview and portrait. src/backlog tells the view when the terminal is behind.
+The rules are in src/track, strip, tear, ink, trail, ant and race, and know nothing of the screen.
+src/rival chooses the rival's moves. src/app has the sequence of scenes, and src/view the keys.
+src/scenes draws them, with the help of close_up, overview and portrait. src/backlog tells the view
+when the terminal is behind.

@@ -11,18 +11,18 @@ fn unopposed(seed: Int, level: Level) -> Race {
   race
 }
 
-// README.md gives these totals, as averages.
+// README.md gives the measured figures, so it has to change when they do.
 test "over strips 0 to 99, each level gathers as many crumbs as it should, and takes shortcuts" {
   set_time_limit(180s)
   (level, least, most, measured) = each(
-    (Level.easy, 900, 1300, 1163),
-    (Level.fair, 1500, 1900, 1787),
-    (Level.fierce, 2200, Int.max_value(), 2847),
+    (Level.easy, 900, 1300, (1163, 1, 27)),
+    (Level.fair, 1500, 1900, (1787, 9, 28)),
+    (Level.fierce, 2200, Int.max_value(), (2847, 17, 38)),
   )
 
   ants = List.filled_by(100, seed => ant_of(unopposed(seed, level), :rival))
-  crumbs = ants.sum(ant => ant.crumbs)
-  expect least <= crumbs <= most and crumbs == measured
+  scores = ants.map(ant => Int(ant.crumbs)).sorted()
+  expect least <= scores.sum() <= most and (scores.sum(), scores[0], scores[99]) == measured
   expect ants.all(ant => ant.holes > 0)
 }
 

@@ -290,20 +290,22 @@ type Effect =
   | plays
   | same_strip
   | next_strip
+  | next_rival
   | quits
 
 // This is README.md's table of keys, with NOTES.md's additions.
 table effect_of(scene: app.Scene, key: Str) -> Effect {
-  _        | "q"                          => :quits
-  :title   | "\r" or " "                  => :plays
-  :racing  | "\x1b[A" or "w" or "k"       => :goes_left
-  :racing  | "\x1b[B" or "s" or "j"       => :goes_right
-  :racing  | " "                          => :chews
-  :racing  | "\x1b" or "p" or "\x1a"      => :pauses
-  :paused  | "\x1b" or "p" or "\r" or " " => :plays
-  :results | "r"                          => :same_strip
-  :results | "\r"                         => :next_strip
-  _        | _                            => :nothing
+  _                  | "q"                          => :quits
+  :title             | "\r" or " "                  => :plays
+  :racing            | "\x1b[A" or "w" or "k"       => :goes_left
+  :racing            | "\x1b[B" or "s" or "j"       => :goes_right
+  :racing            | " "                          => :chews
+  :racing            | "\x1b" or "p" or "\x1a"      => :pauses
+  :paused            | "\x1b" or "p" or "\r" or " " => :plays
+  :results           | "r"                          => :same_strip
+  :results           | "\r"                         => :next_strip
+  :title or :results | "\t"                         => :next_rival
+  _                  | _                            => :nothing
 }
 
 // Returns the scene, the strip's number, the ant's lane and activity, and whether the player quit.
@@ -326,18 +328,19 @@ test "every key does its one job in every scene, and otherwise nothing" {
   for key in letters + ["\r", " ", "\x1b", "\x1a", "\t", "{up}", "{down}", "\x1b[C", "\x1b[D"] {
     var player = copy before
     player.press(key)
-    expect player.status()
-      == match effect_of(scene, if key.size == 1 { key.lower_ascii() } else { key }) {
-        :nothing => (scene, seed, lane, activity, false)
-        :goes_left => (:racing, seed, lane - 1, :running, false)
-        :goes_right => (:racing, seed, lane + 1, :running, false)
-        :chews => (:racing, seed, lane, :chewing, false)
-        :pauses => (:paused, seed, lane, activity, false)
-        :plays => (:racing, seed, lane, activity, false)
-        :same_strip => (:racing, seed, 2, :running, false)
-        :next_strip => (:racing, seed + 1, 2, :running, false)
-        :quits => (scene, seed, lane, activity, true)
-      }
+    effect = effect_of(scene, if key.size == 1 { key.lower_ascii() } else { key })
+    expect (player.state.next_level == :easy) == (effect is :next_rival)
+    expect player.status() == match effect {
+      :nothing | :next_rival => (scene, seed, lane, activity, false)
+      :goes_left => (:racing, seed, lane - 1, :running, false)
+      :goes_right => (:racing, seed, lane + 1, :running, false)
+      :chews => (:racing, seed, lane, :chewing, false)
+      :pauses => (:paused, seed, lane, activity, false)
+      :plays => (:racing, seed, lane, activity, false)
+      :same_strip => (:racing, seed, 2, :running, false)
+      :next_strip => (:racing, seed + 1, 2, :running, false)
+      :quits => (scene, seed, lane, activity, true)
+    }
   }
 }
 
