@@ -1,11 +1,9 @@
 # Notes
 
 ## Open questions
-- "If it tears the strip, the rival doesn't move": does the hole that tears it still act on the
-  other ant? For now it does, whoever chewed it. An ant over that hole falls through, and one on the
-  crumb that has just come due gathers it. That can change the score shown, but never who won.
-- Should the rival give up a chew when a `!` appears under it? For now it does, at its next chance
-  to move. So it only tears the strip if the `!` comes too late, which is likeliest for easy.
+- What should a gust do when holes and ink fill the other ant's lane for a long way? No crumb may
+  lie on either, so for now it goes as far along that lane as it has to, short of a whole lap. If
+  there's no room even then, the crumb stays, there's no message, and the count starts again.
 
 ## Rules that must always hold
 1. Every hole opens at exactly two places, half the route apart and mirrored across the width, and
@@ -21,6 +19,8 @@
 8. No crumb or blot ever hides the shadow of what's on the back of the paper.
 9. The rival never cheats: it runs, steers, chews, falls and waits by exactly the rules that the
    player's ant does.
+10. Gusts treat both ants alike, and come only after three crumbs in a row.
+11. A gust changes no score, and moves nothing but the due crumb.
 
 ## Other rules that a player would notice
 - The route is 72 spots long and 5 lanes wide, and the ant runs 6 spots a second.
@@ -45,8 +45,8 @@
 - An ant that's stuck, dazed or climbing out can change lanes, but can't chew or run on any sooner.
 - Ink is on one face. Chewing up into a blot holds the ant as running into it does, and a hole
   removes the ink from both faces.
-- Three crumbs are out at a time, never on ink. Each is 7 to 20 spots past the one before, on either
-  face. One that a hole displaces goes that far past the hole.
+- Three crumbs are out at a time, never on ink. Each is laid 7 to 20 spots past the one before, on
+  either face. One that a hole displaces goes that far past the hole.
 - Crumbs add no time, and a tear costs only the time that was left. A tear on the last tick counts
   as a tear, and a chew that tears the strip still gathers a due crumb that it comes up under.
 - The clock counts ticks, 30 to a second, and a tick waits for the frame before it. So a terminal
@@ -71,10 +71,13 @@ With a rival:
   both ants onto it, it goes to the one that chewed.
 - A hole that opens under the other ant, on either face, ends its chew and dazes it for 3 seconds. A
   rival that falls like that has had its turn in that tick, so its daze is as long as the player's.
+- A hole that tears the strip still acts on the other ant, whoever chewed it. An ant over it falls
+  through, and one on the crumb that has just come due gathers it.
 - A chew keeps the length that it began with, even if its paper frays meanwhile.
 - The rival leaves a tenth of a second or more between moves, knows only what the map shows, and
-  never starts a chew on a `!`. Every level takes shortcuts. The same strip, level and keys at the
-  same moments give the same race.
+  never starts a chew on a `!`. If one appears under its chew, it gives that up at its next chance
+  to move. Every level takes shortcuts. The same strip, level and keys at the same moments give the
+  same race.
 - Over strips 0 to 99, with no key pressed, easy averages 9 to 13 crumbs, fair 15 to 19, and fierce
   at least 22.
 - Whatever pauses the player's ant pauses the rival.
@@ -85,3 +88,19 @@ With a rival:
 - The last moment and the results say who won, and who tore the strip. The results also give both
   scores, each ant's holes, and the wins, losses and draws against that level since the program
   started. Tab there changes only the next race.
+
+Gusts, which a solo race doesn't have:
+- When an ant gathers its third crumb in a row, a gust at once blows the crumb that has just come
+  due to the other ant, whatever the scores. It keeps its number, and is still due for either ant.
+- It comes down on the first spot, 8 or more ahead of that ant in its lane, that has no hole, ink,
+  ant or other crumb. What's on the back of the spot doesn't matter. If the crumb was already there,
+  that's still a gust.
+- That's counted from where the ant is once the gathering move is done: after a fall that the move
+  caused, and before the rival's turn if it was the player's.
+- The count starts again after a gust, whenever the other ant gathers a crumb, and in each race. If
+  the other ant gathers the next crumb at once, by being on it, there's no gust, and that's its
+  first.
+- For 2 seconds of the race's clock, the bottom line has the lap and the latest gust's message, in
+  place of the keys, even once that crumb is gathered.
+- The move that ends a race can still bring a gust. The clock has stopped in a race's last moment,
+  so a message that's up then stays until the results.
