@@ -1,7 +1,7 @@
 // The numbered crumbs, and where each new one goes.
 import random { Rng }
 import ./strip { Strip }
-import ./track { Spot, paper_length }
+import ./track { Spot, paper_length, route_length }
 
 const crumbs_in_view = 3
 
@@ -9,6 +9,9 @@ const crumbs_in_view = 3
 const min_gap = 7
 const max_gap = 20
 const chance_of_the_back = 0.65
+
+// A gust sets a crumb down at least this far ahead of an ant.
+const gust_gap = 8
 
 // `crumbs` is in the order of gathering, so the first is the one that's due.
 pub type Trail {
@@ -90,14 +93,29 @@ pub fn Trail.move_off_holes(edit self, strip: Strip) {
   }
 }
 
+// Moves the crumb that's due to the first clean paper that's far enough ahead of `ant`, in its
+// lane. Returns false if the lane has none, which takes a line of holes nearly all round the strip.
+pub fn Trail.blow_to(edit self, ant: Spot, other_ant: Spot, strip: Strip) -> Bool {
+  for distance in gust_gap..route_length {
+    spot = ant.ahead(distance)
+    if is_clean(spot, strip, [@crumbs[1], @crumbs[2], other_ant]) {
+      @crumbs[0] = spot
+      return true
+    }
+  }
+
+  false
+}
+
+fn is_clean(spot: Spot, strip: Strip, taken: [Spot]) -> Bool {
+  not strip.has_hole(spot) and not strip.has_ink(spot) and not taken.has(spot)
+}
+
 // Chooses clean paper a short way past `previous`, on either face.
 fn choose_spot(edit rng: Rng, strip: Strip, previous: Spot, taken: [Spot]) -> Spot {
   claim is_free(result, strip, taken) and follows(result, previous)
 
-  clean = track.all_spots.filter(spot => {
-    not strip.has_hole(spot) and not strip.has_ink(spot) and not taken.has(spot)
-  })
-
+  clean = track.all_spots.filter(spot => is_clean(spot, strip, taken))
   from = if rng.chance(chance_of_the_back) { previous.ahead(paper_length) } else { previous }
   near = clean.filter(spot => min_gap <= from.distance_to(spot) <= max_gap)
 

@@ -57,3 +57,35 @@ test "crumbs find room on the least paper that a race can leave" (seed: u64) {
     expect 7 <= trail.crumbs[1].distance_to(trail.crumbs[2]) % 36 <= 20
   }
 }
+
+fn at(along: Int, lane: Int) -> Spot { Spot { along, lane } }
+
+fn laid_at(crumbs: [Spot; 3]) -> Trail { Trail { crumbs, gathered: 3, rng: random.new(0) } }
+
+test "a blown crumb lands 8 ahead in the ant's lane, past the start line too, and keeps its number" {
+  (ant, landing) = each((at(2, 1), at(10, 1)), (at(68, 3), at(4, 3)), (at(21, 4), at(29, 4)))
+  var trail = laid_at([at(29, 4), at(44, 3), at(54, 3)])
+  expect trail.blow_to(ant, at(12, 2), Strip.new())
+  expect trail.crumbs == [landing, at(44, 3), at(54, 3)] and trail.number_at(landing) == 4
+}
+
+test "it carries on past ink, a hole, the other crumbs and the other ant, but not their shadows" {
+  var paper = Strip.new(Set.of([at(10, 1), at(15, 1).back()]))
+  paper.punch(at(11, 1).back())
+  var trail = laid_at([at(29, 4), at(12, 1), at(13, 1)])
+  expect trail.blow_to(at(2, 1), at(14, 1), paper)
+  expect trail.crumbs == [at(15, 1), at(12, 1), at(13, 1)]
+  expect trail.blow_to(at(6, 1), at(14, 1).back(), paper) and trail.due() == at(14, 1)
+}
+
+test "it goes up to a lap to find room, and stays where it is if there's none" {
+  gap = each(0..72)
+  var paper = Strip.new(Set.of([at(gap, 2).back()]))
+  for along in 0..36 {
+    if along != gap % 36 { paper.punch(at(along, 2)) }
+  }
+
+  var trail = laid_at([at(29, 4), at(44, 3), at(54, 3)])
+  expect trail.blow_to(at(0, 2), at(12, 0), paper) == (gap >= 8)
+  expect trail.due() == if gap >= 8 { at(gap, 2) } else { at(29, 4) }
+}
