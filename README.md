@@ -56,9 +56,9 @@ They differ in how many of those they take. Over strips 0 to 99, with no key pre
 
 | Level | Chances taken | Crumbs, on average | Fewest | Most |
 |-|-:|-:|-:|-:|
-| easy | 17% | 11.63 | 1 | 27 |
-| fair | 27% | 17.87 | 9 | 28 |
-| fierce | 60% | 28.47 | 17 | 38 |
+| easy | 17% | 11.21 | 1 | 18 |
+| fair | 27% | 16.21 | 7 | 25 |
+| fierce | 60% | 24.91 | 17 | 33 |
 
 ## What's proved
 These hold for every strip and any keys, whenever a move finishes without a panic. Times are proved

@@ -177,12 +177,14 @@ pub fn Ant.chew(edit self, strip: Strip) {
   @activity = :chewing
 }
 
-// Gathers the crumb that's due, if the ant is on it.
-pub fn Ant.gather(edit self, edit trail: Trail, strip: Strip) {
+// Gathers the crumb that's due if the ant is on it, and returns whether it did.
+pub fn Ant.gather(edit self, edit trail: Trail, strip: Strip) -> Bool {
   claim @crumbs == old @crumbs + if @spot == (old trail).due() { 1 } else { 0 }
 
-  if @spot == trail.due() { @crumbs += 1 }
+  if @spot != trail.due() { return false }
+  @crumbs += 1
   trail.gather_at(@spot, strip)
+  true
 }
 
 // Drops the ant through a hole that it didn't chew, which ends whatever it was doing.

@@ -44,7 +44,27 @@ pub fn duel(mine: (Int, Int), rivals: (Int, Int)) -> Race {
   race
 }
 
-fn bring_to(edit race: Race, mine: (Int, Int), rivals: (Int, Int)) {
+// Plays on until this ant runs onto the crumb that's due, while the other is running at `others`.
+pub fn run_onto_crumb(edit race: Race, racer: Racer, others: (Int, Int) = (2, 1)) {
+  (from, crumbs) = (race.trail.due().ahead(-1), ant_of(race, racer).crumbs)
+  if racer is :player {
+    bring_to(edit race, (from.along, from.lane), others)
+  } else {
+    // The player's ant moves first, so it'll be a spot further on by then.
+    bring_to(edit race, (others.0 - 1, others.1), (from.along, from.lane))
+  }
+
+  while ant_of(race, racer).crumbs == crumbs { race.tick() }
+}
+
+// Strip 7 with a rival, just as these ants have gathered its first crumbs.
+pub fn gathered_by(racers: [Racer]) -> Race {
+  var race = Race.new(7, has_rival: true)
+  for racer in racers { run_onto_crumb(edit race, racer) }
+  race
+}
+
+pub fn bring_to(edit race: Race, mine: (Int, Int), rivals: (Int, Int)) {
   goals = [(Racer.player, mine), (Racer.rival, rivals)]
   while not goals.all(((racer, (along, _))) => has_reached(ant_of(race, racer), along)) {
     expect not race.is_over()

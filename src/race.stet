@@ -12,6 +12,9 @@ pub const race_ticks = 120 * ticks_per_second
 pub const start = Spot { along: 0, lane: track.lane_count / 2 }
 const rival_start = Spot { along: 0, lane: track.last_lane }
 
+// An ant brings a gust by gathering this many crumbs in a row.
+const streak_for_gust = 3
+
 pub table Racer | other: Racer {
   player        | :rival
   rival         | :player
@@ -22,6 +25,9 @@ pub type Ending = out_of_time | torn(by: Racer)
 // How a race against a rival went for the player.
 pub type Verdict = won | lost | drew
 
+// The crumbs that one ant has gathered in a row, since the last gust.
+data Streak { racer: Racer, crumbs: Size }
+
 pub type Race {
   pub readonly strip: Strip,
   pub readonly trail: Trail,
@@ -29,6 +35,7 @@ pub type Race {
   pub readonly rival: Ant? = none,
   pub readonly ticks_left: Size = race_ticks,
   pub readonly ending: Ending? = none,
+  streak: Streak? = none,
 
   // These are kept from one hole to the next, as they're slow to find for each frame.
   pub readonly weak_spots: Set<Spot>,
@@ -321,13 +328,27 @@ fn Race.finish_move(edit self, racer: Racer, take mover: Ant, opens_hole: Bool =
   }
 
   // An ant that chews up under the crumb that's due gets it before it can roll away.
-  mover.gather(edit @trail, @strip)
+  if mover.gather(edit @trail, @strip) { @streak = extended(@streak, racer) }
   if opens_hole { @trail.move_off_holes(@strip) }
 
   // The other ant may be on the crumb that has just come due.
-  if edit other is some(ant) { ant.gather(edit @trail, @strip) }
+  if edit other is some(ant) and ant.gather(edit @trail, @strip) {
+    @streak = extended(@streak, racer.other)
+  }
+
+  if @streak == (Streak { racer, crumbs: streak_for_gust }) {
+    @streak = none
+    if other is some(ant) { _ = @trail.blow_to(ant.spot, mover.spot, @strip) }
+  }
+
   (@ant, @rival) = match racer {
     :player => (mover, other)
     :rival => (other else panic("the player always has an ant"), mover)
   }
+}
+
+// Returns the streak once this ant has gathered a crumb.
+fn extended(streak: Streak?, racer: Racer) -> Streak {
+  earlier = if streak is some(run) and run.racer == racer { run.crumbs } else { 0 }
+  Streak { racer, crumbs: earlier + 1 }
 }

@@ -2,6 +2,7 @@ import ./ant {
   Activity, chew_ticks, daze_ticks, frayed_chew_ticks, ink_ticks, landing_ticks, middle_step,
   steps_per_spot,
 }
+import ./helpers { bring_to, gathered_by, run_onto_crumb }
 import ./track { Lane }
 
 fn Race.wait(edit self, ticks: Int) {
@@ -543,4 +544,117 @@ test "two ants that move at random, and keep meeting, never break a rule" {
   }
 
   expect falls >= 10
+}
+
+test "the rival's third crumb in a row blows the next to the player, who runs onto it" {
+  var race = gathered_by([:rival])
+  expect race.trail.crumbs == [at(31, 0), at(12, 2), at(29, 4)]
+  run_onto_crumb(edit race, :rival)
+  expect race.trail.crumbs == [at(12, 2), at(29, 4), at(44, 3)]
+  run_onto_crumb(edit race, :rival, others: (2, 1))
+  expect race.ant.spot == at(2, 1) and race.score() == (0, 3)
+  expect race.trail.crumbs == [at(10, 1), at(44, 3), at(54, 3)]
+  expect race.trail.number_at(at(10, 1)) == 4
+  while race.ant.spot.along < 10 { race.tick() }
+  expect race.score() == (1, 3) and race.trail.due() == at(44, 3)
+}
+
+test "steering onto a third crumb brings the gust at once, even past the start line" {
+  var race = gathered_by([:player, :player])
+  bring_to(edit race, (12, 3), (68, 3))
+  expect race.score() == (2, 0)
+  race.steer(:left)
+  expect race.score() == (3, 0) and race.trail.crumbs == [at(4, 3), at(44, 3), at(54, 3)]
+}
+
+test "a blown crumb doesn't come down under the ant that brought the gust" {
+  var race = gathered_by([:player, :player])
+  run_onto_crumb(edit race, :player, others: (4, 2))
+  expect race.trail.due() == at(13, 2) and race.score() == (3, 0)
+
+  // It goes to whichever ant gets there first.
+  race.wait(steps_per_spot)
+  expect race.score() == (4, 0)
+}
+
+test "a gust counts from where the rival was before its own turn in that tick" {
+  var race = gathered_by([:player, :player])
+  run_onto_crumb(edit race, :player, others: (2, 1))
+  expect race.the(:rival).spot == at(3, 1) and race.trail.due() == at(10, 1)
+}
+
+test "there's no gust if the other ant is on the next crumb, which is then its first in a row" {
+  var race = gathered_by([:player, :player])
+  run_onto_crumb(edit race, :player, others: (29, 4))
+  expect race.score() == (3, 1) and race.trail.due() == at(44, 3)
+  expect race.blown_as_gathered_by([:rival, :rival]) == [7]
+}
+
+// Has these ants gather the next crumbs, and returns the numbers of those that moved as they came
+// due. Each of them has to land in front of the other ant.
+fn Race.blown_as_gathered_by(edit self, racers: [Racer]) -> List<Int> {
+  var blown = List<Int>()
+  for racer in racers {
+    [_, next, last] = copy @trail.crumbs
+    run_onto_crumb(edit self, racer, others: (69, 1))
+    expect @trail.crumbs[1] == last
+    if @trail.due() == next { continue }
+    expect @trail.due() == at(5, 1)
+    blown.push(@trail.gathered + 1)
+  }
+
+  blown
+}
+
+test "the count starts again after a gust or the other ant's crumb, and ignores the scores" {
+  a = each(Racer.all)
+  b = a.other
+  cases: List<(List<Racer>, List<Int>)> = [
+    ([a, a, b, a, a, a], [7]),
+    ([a, a, a, a, a, a, a], [4, 7]),
+    ([a, a, a, a, a, b, b, b], [4, 9]),
+  ]
+
+  for (racers, blown) in cases {
+    var race = Race.new(7, has_rival: true)
+    expect race.blown_as_gathered_by(racers) == blown
+  }
+}
+
+// Strip 7, with this racer's ant at `spot`, and only one more crumb from a gust.
+fn on_a_streak(racer: Racer, spot: Spot, others: Spot) -> Race {
+  Race { ..duel_for(racer, spot, others), streak: Streak { racer, crumbs: 2 } }
+}
+
+test "if the chew that gathers a third crumb drops the other ant, the gust counts from there" {
+  racer = each(Racer.all)
+  var race = on_a_streak(racer, at(15, 4), at(15, 4))
+  race.chew(racer)
+  race.tick()
+  race.chew(racer.other)
+  race.wait(44)
+  expect race.the(racer.other).spot == at(51, 0) and race.trail.due() == at(59, 0)
+}
+
+test "the chew that tears the strip can still bring a gust" {
+  racer = each(Racer.all)
+  var race = on_a_streak(racer, at(15, 4), at(2, 1))
+  for lane in 0..4 { race.strip.punch(at(15, lane)) }
+  race.chew(racer)
+  race.wait(frayed_chew_ticks)
+  expect race.ending == :torn(racer) and race.trail.due() == race.the(racer.other).spot.ahead(8)
+}
+
+test "if the other ant's lane is all holes, the crumb stays, and the count starts again" {
+  racer = each(Racer.all)
+  var race = on_a_streak(racer, at(51, 1), at(5, 2))
+  for along in 0..36 { race.strip.punch(at(along, 2)) }
+  race.steer(:left, racer)
+  expect race.the(racer).crumbs == 1 and race.trail.due() == at(31, 0) and race.streak is none
+}
+
+test "a solo race has no gusts" {
+  var race = Race.new(7)
+  while race.trail.gathered < 3 { helpers.chase_crumb(edit race) }
+  expect race.trail.crumbs == [at(29, 4), at(44, 3), at(54, 3)]
 }
