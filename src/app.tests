@@ -1,5 +1,7 @@
 import extra/tui { Frame }
-import ./helpers { ant_of, chewing_toward_a_tear, tick_without }
+import ./helpers {
+  ant_of, bring_to, chase_crumb, chewing_toward_a_tear, gathered_by, run_onto_crumb, tick_without,
+}
 import ./race { Racer }
 import ./scenes
 
@@ -97,15 +99,13 @@ test "a first solo race has no best to beat, whatever came before it" {
   expect app.screen().contains("You gathered") and not app.screen().contains("best")
 }
 
+fn against_easy(take race: Race) -> App {
+  App { ..App.new(7, :easy), scene: :racing, level: :easy, race }
+}
+
 // A race against easy, just after the rival's or the player's hole has made the other's chew fatal.
 fn about_to_tear(racer: Racer) -> App {
-  var app = App {
-    ..App.new(7, :easy),
-    scene: :racing,
-    level: :easy,
-    race: chewing_toward_a_tear(racer),
-  }
-
+  var app = against_easy(chewing_toward_a_tear(racer))
   for _ in 0..11 { app.race.tick() }
   expect not app.screen().contains("Chewing here")
   app.race.tick()
@@ -138,4 +138,80 @@ test "the last moment and the results say who tore the strip, who won, and who c
   ] {
     expect app.screen().contains(words)
   }
+}
+
+const keys = "↑↓ steer space chew p pause q quit"
+
+// Returns what the bottom line says after the player's lap.
+fn App.news(self) -> Text {
+  line = @screen().lines()[23].words().list().join(" ")
+  line.strip_prefix("Lap {@race.ant.lap()} ") else panic("the lap is missing from {line}")
+}
+
+test "a gust is announced for 2 seconds of the race's clock, which a pause stops" {
+  var app = against_easy(gathered_by([:rival, :rival]))
+  expect app.news() == keys
+  run_onto_crumb(edit app.race, :rival, others: (2, 1))
+  expect app.screen().contains("You 0   Rival 3 ") and app.screen().contains("Crumb 4 is 8 ahead\n")
+  for (scene, ticks) in [(Scene.racing, 30), (Scene.paused, 300), (Scene.racing, 30)] {
+    if scene is :paused { app.pause() } else { app.play() }
+    for _ in 0..ticks {
+      expect app.scene == scene and app.news() == "A gust blew crumb 4 your way!"
+      app.tick()
+    }
+  }
+
+  expect app.news() == keys and app.screen().contains("You 1   Rival 3 ")
+}
+
+test "a gust that a key brings is announced at once, and for just as long" {
+  var app = against_easy(gathered_by([:player, :player]))
+  bring_to(edit app.race, (12, 3), (68, 3))
+  app.steer(:left)
+  for _ in 0..60 {
+    expect app.news() == "A gust blew crumb 4 to the rival!"
+    app.tick()
+  }
+
+  expect app.news() == keys
+}
+
+test "nothing is announced if the other ant gathers the next crumb at once" {
+  var app = against_easy(gathered_by([:player, :player]))
+  run_onto_crumb(edit app.race, :player, others: (29, 4))
+  expect app.news() == keys and app.screen().contains("You 3   Rival 1 ")
+}
+
+test "the count starts again in each race, and a solo race has no gusts" {
+  var app = against_easy(gathered_by([:rival, :rival]))
+  app.gather(0, 2)
+  app.play_to_results()
+  expect app.screen().contains("You had 0 crumbs") and app.screen().contains("rival had 2 crumbs")
+  app.race_same_strip()
+  run_onto_crumb(edit app.race, :rival)
+  expect app.race.trail.due() == Race.new(7).trail.crumbs[1] and app.news() == keys
+
+  app.play_to_results()
+  while app.next_level is not none { app.choose_next_level() }
+  app.race_same_strip()
+  while app.race.trail.gathered < 3 { chase_crumb(edit app.race) }
+  expect (app.race.trail.due().along, app.race.trail.due().lane) == (29, 4)
+  expect app.screen().lines()[23].words().list().join(" ") == keys
+}
+
+test "a gust's message stays through the last moment of a race, but not into the next" {
+  var app = against_easy(gathered_by([:player, :player]))
+  bring_to(edit app.race, (12, 3), (68, 3))
+  while app.race.ticks_left > 2 { tick_without(edit app.race, Racer.all) }
+  while app.race.ant.crumbs < 3 {
+    app.steer(if app.race.ant.spot.lane < 2 { :right } else { :left })
+  }
+
+  while app.scene is not :results {
+    expect app.news() == "A gust blew crumb 4 to the rival!"
+    app.tick()
+  }
+
+  app.race_same_strip()
+  expect app.news() == keys
 }

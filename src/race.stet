@@ -14,6 +14,7 @@ const rival_start = Spot { along: 0, lane: track.last_lane }
 
 // An ant brings a gust by gathering this many crumbs in a row.
 const streak_for_gust = 3
+const gust_news_ticks = 2 * ticks_per_second
 
 pub table Racer | other: Racer {
   player        | :rival
@@ -28,6 +29,9 @@ pub type Verdict = won | lost | drew
 // The crumbs that one ant has gathered in a row, since the last gust.
 data Streak { racer: Racer, crumbs: Size }
 
+// The crumb with this number was blown to that ant, when the clock showed `ticks_left`.
+pub data Gust { crumb: Int, to: Racer, ticks_left: Int }
+
 pub type Race {
   pub readonly strip: Strip,
   pub readonly trail: Trail,
@@ -36,6 +40,7 @@ pub type Race {
   pub readonly ticks_left: Size = race_ticks,
   pub readonly ending: Ending? = none,
   streak: Streak? = none,
+  last_gust: Gust? = none,
 
   // These are kept from one hole to the next, as they're slow to find for each frame.
   pub readonly weak_spots: Set<Spot>,
@@ -223,6 +228,12 @@ pub fn Race.warns_of(self, spot: Spot) -> Bool {
   not @is_over() and @weak_spots.has(spot)
 }
 
+// Returns the latest gust, for 2 seconds of the race's clock.
+pub fn Race.recent_gust(self) -> Gust? {
+  gust = try @last_gust
+  if gust.ticks_left - @ticks_left < gust_news_ticks { gust } else { none }
+}
+
 pub fn Race.tick(edit self) {
   claim (old self).is_over() or @ticks_left == old @ticks_left - 1
 
@@ -276,7 +287,7 @@ pub fn Race.steer(edit self, direction: Direction, racer: Racer = :player) {
   if @is_over() { return }
   var ant = @ant_of(racer) else return
   ant.steer(direction, @strip, @ticks_left)
-  @finish_move(racer, ant)
+  @finish_move(racer, ant, @ticks_left)
 }
 
 pub fn Race.chew(edit self, racer: Racer = :player) {
@@ -289,7 +300,7 @@ pub fn Race.chew(edit self, racer: Racer = :player) {
   if @is_over() { return }
   var ant = @ant_of(racer) else return
   ant.chew(@strip)
-  @finish_move(racer, ant)
+  @finish_move(racer, ant, @ticks_left)
 }
 
 fn Race.take_turn(edit self, racer: Racer) {
@@ -300,11 +311,18 @@ fn Race.take_turn(edit self, racer: Racer) {
   var ant = @ant_of(racer) else return
   opens_hole = ant.is_nearly_through()
   ant.tick(@strip, @ticks_left)
-  @finish_move(racer, ant, opens_hole)
+  @finish_move(racer, ant, @ticks_left - 1, opens_hole)
 }
 
-// Puts `mover` in its ant's place, and works out what its move does to everything else.
-fn Race.finish_move(edit self, racer: Racer, take mover: Ant, opens_hole: Bool = false) {
+// Puts `mover` in its ant's place, and works out what its move does to everything else. `clock`
+// is how many ticks will be left when the move is first shown.
+fn Race.finish_move(
+  edit self,
+  racer: Racer,
+  take mover: Ant,
+  clock: Int,
+  opens_hole: Bool = false,
+) {
   proved require not @is_over() and @ant_of(racer)?.crumbs == mover.crumbs
   proved require if mover.activity is :chewing {
     not opens_hole and not @strip.has_hole(mover.spot)
@@ -338,7 +356,9 @@ fn Race.finish_move(edit self, racer: Racer, take mover: Ant, opens_hole: Bool =
 
   if @streak == (Streak { racer, crumbs: streak_for_gust }) {
     @streak = none
-    if other is some(ant) { _ = @trail.blow_to(ant.spot, mover.spot, @strip) }
+    if other is some(ant) and @trail.blow_to(ant.spot, mover.spot, @strip) {
+      @last_gust = Gust { crumb: @trail.gathered + 1, to: racer.other, ticks_left: clock }
+    }
   }
 
   (@ant, @rival) = match racer {

@@ -599,7 +599,7 @@ fn Race.blown_as_gathered_by(edit self, racers: [Racer]) -> List<Int> {
     run_onto_crumb(edit self, racer, others: (69, 1))
     expect @trail.crumbs[1] == last
     if @trail.due() == next { continue }
-    expect @trail.due() == at(5, 1)
+    expect @trail.due() == at(5, 1) and @recent_gust()?.to == racer.other
     blown.push(@trail.gathered + 1)
   }
 
@@ -651,10 +651,72 @@ test "if the other ant's lane is all holes, the crumb stays, and the count start
   for along in 0..36 { race.strip.punch(at(along, 2)) }
   race.steer(:left, racer)
   expect race.the(racer).crumbs == 1 and race.trail.due() == at(31, 0) and race.streak is none
+  expect race.recent_gust() is none
 }
 
 test "a solo race has no gusts" {
   var race = Race.new(7)
   while race.trail.gathered < 3 { helpers.chase_crumb(edit race) }
   expect race.trail.crumbs == [at(29, 4), at(44, 3), at(54, 3)]
+}
+
+// A slow model of gusts, from the ticket's words. It keeps who has gathered each crumb since the
+// last gust.
+type Referee { gatherers: List<Racer> = [], gusts: List<Racer> = [], detours: Int = 0 }
+
+fn Referee.watch(edit self, before: Race, after: Race, mover: Racer) {
+  scorers = [mover, mover.other].filter(racer => after.the(racer).crumbs > before.the(racer).crumbs)
+  @gatherers.extend(scorers)
+  if @gatherers.last_items(3) != [mover, mover, mover] {
+    expect after.last_gust == before.last_gust
+    laid = before.trail.crumbs[scorers.size]
+    expect after.trail.due() == laid or after.strip.has_hole(laid)
+    return
+  }
+
+  var landing = after.the(mover.other).spot.ahead(8)
+  while not after.is_clear(landing)
+      or after.trail.crumbs[1..].has(landing)
+      or landing == after.the(mover).spot {
+    landing = landing.ahead(1)
+    @detours += 1
+  }
+
+  expect after.trail.due() == landing and scorers == [mover]
+  expect after.trail.crumbs[1] == before.trail.crumbs[2]
+    or after.strip.has_hole(before.trail.crumbs[2])
+  expect after.recent_gust() is some(gust)
+    and gust.to == mover.other
+    and gust.crumb == after.trail.number_at(landing)
+  @gatherers.clear()
+  @gusts.push(mover.other)
+}
+
+test "in races where both ants chase crumbs and chew at random, gusts match a simple model" {
+  var referee = Referee {}
+  for seed in 0..120 {
+    var race = Race.new(u64(seed), has_rival: true), rng = random.new(seed)
+    referee.gatherers.clear()
+    for _ in 0..race_ticks {
+      for racer in Racer.all {
+        lanes = race.trail.due().lane - race.the(racer).spot.lane
+
+        // They take turns at being the keen one, since a close race has few gusts.
+        keenness = if Int(racer) == seed % 2 { 0.5 } else { 0.005 }
+        if lanes != 0 and race.the(racer).activity is not :chewing and rng.chance(keenness) {
+          steered = after_steering(race, if lanes < 0 { :left } else { :right }, racer)
+          referee.watch(race, steered, racer)
+          race = steered
+        }
+
+        if rng.chance(0.004) { race.chew(racer) }
+        turned = after_turn(race, racer)
+        referee.watch(race, turned, racer)
+        race = turned
+      }
+    }
+  }
+
+  expect Racer.all.all(racer => referee.gusts.count(to => to == racer) >= 10)
+    and referee.detours >= 10
 }

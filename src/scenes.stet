@@ -6,7 +6,7 @@ import ./close_up
 import ./overview
 import ./palette
 import ./portrait
-import ./race { Ending, Race, ticks_per_second }
+import ./race { Ending, Gust, Race, ticks_per_second }
 import ./rival { Level }
 
 // Every scene fits in this. A wider terminal shows more of the paper ahead.
@@ -168,8 +168,20 @@ fn draw_race(edit frame: Frame, race: Race) {
   overview.draw(edit map, race)
   frame.put_frame((frame.columns - overview.columns) / 2, 1 + close_up.rows, map)
 
-  put_centered(edit frame, last_row, "↑↓ steer   space chew   p pause   q quit", palette.quiet)
+  if race.recent_gust() is some(gust) {
+    put_centered(edit frame, last_row, news_of(gust), palette.hint)
+  } else {
+    put_centered(edit frame, last_row, "↑↓ steer   space chew   p pause   q quit", palette.quiet)
+  }
+
   if race.ending is some(ending) { draw_banner(edit frame, headline(race, ending)) }
+}
+
+fn news_of(gust: Gust) -> Text {
+  match gust.to {
+    :player => "A gust blew crumb {gust.crumb} your way!"
+    :rival => "A gust blew crumb {gust.crumb} to the rival!"
+  }
 }
 
 fn draw_status(edit frame: Frame, race: Race) {
