@@ -180,6 +180,7 @@ pub fn Ant.chew(edit self, strip: Strip) {
 // Gathers the crumb that's due if the ant is on it, and returns whether it did.
 pub fn Ant.gather(edit self, edit trail: Trail, strip: Strip) -> Bool {
   claim @crumbs == old @crumbs + if @spot == (old trail).due() { 1 } else { 0 }
+  claim result == (@crumbs > old @crumbs)
 
   if @spot != trail.due() { return false }
   @crumbs += 1

@@ -61,6 +61,14 @@ pub type Race {
   // Each crumb that has been gathered counts once, for one ant.
   claim @trail.gathered == @crumbs_of(:player) + @crumbs_of(:rival)
 
+  // A third crumb in a row never waits for its gust, and an ant is only counted crumbs of its own.
+  claim if @streak is some(run) { run.crumbs <= 2 and run.crumbs <= @crumbs_of(run.racer) }
+
+  // A solo race has no gusts, none blows before crumb 4, and no crumb counts toward two.
+  claim if @last_gust is some(gust) {
+    @rival is not none and 4 <= gust.crumb <= @trail.gathered + 1 - (@streak?.crumbs else 0)
+  }
+
   // No move closes a hole, or changes a race that's over.
   claim every method {
     (if (old self).is_over() { identical(self, old self) })
@@ -77,9 +85,13 @@ spec fn Race.is_at(self, racer: Racer, spot: Spot) -> Bool {
   @ant_of(racer) is some(ant) and ant.spot == spot
 }
 
+spec fn Race.in_a_row(self, racer: Racer) -> Int {
+  if @streak is some(run) and run.racer == racer { run.crumbs } else { 0 }
+}
+
 // The mover scores just when it gets to the crumb that's due, and the next in line is then due. The
 // other ant scores just if it's on that one. No crumb jumps the line, and the one that's due only
-// moves if a hole opens under it.
+// moves if a hole opens under it, or a gust blows it as it comes due.
 spec fn gathers_in_order(before: Race, after: Race, mover: Racer) -> Bool {
   scored = after.crumbs_of(mover) - before.crumbs_of(mover)
   other_scored = after.crumbs_of(mover.other) - before.crumbs_of(mover.other)
@@ -93,8 +105,51 @@ spec fn gathers_in_order(before: Race, after: Race, mover: Racer) -> Bool {
       and other_scored == 1
       and (after.trail.due() == third or after.strip.has_hole(third))
   } else {
-    scored == 1 and other_scored == 0 and after.trail.due() == second
+    scored == 1
+      and other_scored == 0
+      and (after.trail.due() == second or brings_gust(before, after, mover))
+      and (after.trail.crumbs[1] == third or after.strip.has_hole(third))
   }
+}
+
+spec fn scores(before: Race, after: Race, racer: Racer) -> Bool {
+  after.crumbs_of(racer) > before.crumbs_of(racer)
+}
+
+// The mover has gathered its third crumb in a row, and the other ant hasn't gathered the next, but
+// has room for it in its lane.
+spec fn brings_gust(before: Race, after: Race, mover: Racer) -> Bool {
+  before.in_a_row(mover) == 2
+    and scores(before, after, mover)
+    and not scores(before, after, mover.other)
+    and after.ant_of(mover.other) is some(other)
+    and after.trail.has_room_ahead_of(other.spot, before.trail.due(), after.strip)
+}
+
+// The count starts again at three, and when the other ant gathers a crumb.
+spec fn keeps_count(before: Race, after: Race, mover: Racer) -> Bool {
+  if scores(before, after, mover.other) {
+    after.in_a_row(mover.other) == 1
+  } else if scores(before, after, mover) {
+    after.in_a_row(mover) == (before.in_a_row(mover) + 1) % 3 and after.in_a_row(mover.other) == 0
+  } else {
+    after.streak == before.streak
+  }
+}
+
+// A gust blows just when the move brings one, whichever ant made it, and is on record from `clock`.
+spec fn follows_gusts(before: Race, after: Race, mover: Racer, clock: Int) -> Bool {
+  keeps_count(before, after, mover)
+    and if brings_gust(before, after, mover) {
+      after.ant_of(mover.other) is some(other)
+        and after.trail.is_blown_to(other.spot, before.trail.due(), after.strip)
+        and after.last_gust is some(gust)
+        and gust.crumb == before.trail.gathered + 2
+        and gust.to == mover.other
+        and gust.ticks_left == clock
+    } else {
+      after.last_gust == before.last_gust
+    }
 }
 
 // On the last tick of a chew, a hole opens at the ant's spot and at its back. On any other tick the
@@ -138,6 +193,7 @@ spec fn is_turn(before: Race, after: Race, racer: Racer) -> Bool {
       keeps_ant(before, after, racer.other)
     })
     and gathers_in_order(before, after, racer)
+    and follows_gusts(before, after, racer, before.ticks_left - 1)
     // No tear comes without warning, and no warning is a false alarm.
     and (after.ending == :torn(racer))
       == (ant.is_doing(:chewing, 1) and before.is_fatal_at(ant.spot))
@@ -149,6 +205,7 @@ spec fn stands_still(before: Race, after: Race) -> Bool {
   identical((after.ant, after.rival), (before.ant, before.rival))
     and identical(after.strip, before.strip)
     and identical(after.trail, before.trail)
+    and (after.streak, after.last_gust) == (before.streak, before.last_gust)
     and (before.ending is none or after.ending == before.ending)
 }
 
@@ -177,6 +234,7 @@ pub fn Race.new(seed: u64, has_rival: Bool = false) -> Race {
   claim result.ticks_left == 3600 and result.ant.activity is :running
   claim not result.is_over() and result.strip.openings.is_empty() and result.trail.gathered == 0
   claim (result.rival is not none) == has_rival
+  claim result.streak is none and result.last_gust is none
 
   var rng = random.new(seed)
   paper = Strip.new(ink.spill(edit rng))
@@ -230,6 +288,9 @@ pub fn Race.warns_of(self, spot: Spot) -> Bool {
 
 // Returns the latest gust, for 2 seconds of the race's clock.
 pub fn Race.recent_gust(self) -> Gust? {
+  claim if result is not none { result == @last_gust }
+  claim (result is not none) == (@last_gust is some(gust) and @ticks_left > gust.ticks_left - 60)
+
   gust = try @last_gust
   if gust.ticks_left - @ticks_left < gust_news_ticks { gust } else { none }
 }
@@ -274,6 +335,7 @@ pub fn Race.tick(edit self) {
 pub fn Race.steer(edit self, direction: Direction, racer: Racer = :player) {
   claim identical(@strip, old @strip) and @ticks_left == old @ticks_left
   claim gathers_in_order(old self, self, racer) and keeps_ant(old self, self, racer.other)
+  claim follows_gusts(old self, self, racer, @ticks_left)
   claim if not @is_over() and (old self).ant_of(racer) is some(before) {
     @ant_of(racer) is some(after) and follows_steering(before, after, direction, @strip)
   }
@@ -330,6 +392,7 @@ fn Race.finish_move(
 
   proved require if opens_hole { @is_at(racer, mover.spot.back()) }
   claim gathers_in_order(old self, self, racer)
+  claim follows_gusts(old self, self, racer, clock)
   claim @ending
     == if opens_hole and (old @strip).is_weak_at((old mover).spot.back()) {
       some(Ending.torn(racer))

@@ -48,6 +48,25 @@ spec fn follows(crumb: Spot, previous: Spot) -> Bool {
   7 <= previous.distance_to(crumb) <= 20 or 7 <= previous.ahead(36).distance_to(crumb) <= 20
 }
 
+// The crumb that's due could lie at this spot, and not be under `other_ant`.
+spec fn Trail.has_room_at(self, spot: Spot, other_ant: Spot, strip: Strip) -> Bool {
+  not (strip.has_hole(spot) or strip.has_ink(spot))
+    and not (spot == @crumbs[1] or spot == @crumbs[2] or spot == other_ant)
+}
+
+pub spec fn Trail.has_room_ahead_of(self, ant: Spot, other_ant: Spot, strip: Strip) -> Bool {
+  any gap in 8..72 { @has_room_at(ant.ahead(gap), other_ant, strip) }
+}
+
+// The crumb that's due is in this ant's lane, on the first spot with room that's 8 or more ahead.
+pub spec fn Trail.is_blown_to(self, ant: Spot, other_ant: Spot, strip: Strip) -> Bool {
+  gap = ant.distance_to(@due())
+  @due().lane == ant.lane
+    and gap >= 8
+    and @has_room_at(@due(), other_ant, strip)
+    and every nearer in 8..gap { not @has_room_at(ant.ahead(nearer), other_ant, strip) }
+}
+
 pub fn Trail.due(self) -> Spot { @crumbs[0] }
 
 // Returns the number that's shown on the crumb at this spot. The first of the race is 1.
@@ -96,7 +115,17 @@ pub fn Trail.move_off_holes(edit self, strip: Strip) {
 // Moves the crumb that's due to the first clean paper that's far enough ahead of `ant`, in its
 // lane. Returns false if the lane has none, which takes a line of holes nearly all round the strip.
 pub fn Trail.blow_to(edit self, ant: Spot, other_ant: Spot, strip: Strip) -> Bool {
+  claim result == @has_room_ahead_of(ant, other_ant, strip)
+  claim if result { @is_blown_to(ant, other_ant, strip) } else { identical(self, old self) }
+
+  // No other crumb moves, none is gathered, and later ones are laid by the same dice.
+  claim @crumbs[1] == (old @crumbs)[1] and @crumbs[2] == (old @crumbs)[2]
+  claim @gathered == old @gathered and identical(@rng, old @rng)
+
   for distance in gust_gap..route_length {
+    invariant identical(self, old self)
+    invariant every gap in 8..distance { not @has_room_at(ant.ahead(gap), other_ant, strip) }
+
     spot = ant.ahead(distance)
     if is_clean(spot, strip, [@crumbs[1], @crumbs[2], other_ant]) {
       @crumbs[0] = spot
