@@ -123,9 +123,6 @@ pub fn Trail.blow_to(edit self, ant: Spot, other_ant: Spot, strip: Strip) -> Boo
   claim @gathered == old @gathered and identical(@rng, old @rng)
 
   for distance in gust_gap..route_length {
-    invariant identical(self, old self)
-    invariant every gap in 8..distance { not @has_room_at(ant.ahead(gap), other_ant, strip) }
-
     spot = ant.ahead(distance)
     if is_clean(spot, strip, [@crumbs[1], @crumbs[2], other_ant]) {
       @crumbs[0] = spot
