@@ -46,6 +46,11 @@ runs out, more crumbs wins. But the ant whose chew tears the strip loses, whatev
   at once.
 - **Holes** are the same for both of you. One that opens under you, on either face, drops you
   through dazed, and yours do that to the rival. Its hole can also put a `!` under your chew.
+- **Gusts** help the ant that's left behind. When either of you gathers three crumbs in a row, the
+  next is blown into the other's lane, 8 spots ahead of it, or further if a hole, ink, a crumb or an
+  ant is there. The bottom line says so for 2 seconds. The crumb is still due, for whoever gets
+  there first, and the count starts again. The scores make no difference, but there's no gust if the
+  other ant is already on that crumb, or if its lane has no room for one.
 - **In the close view** it has an `R` in its top row, which is shaded (`░`) when it's on the back,
   and a `*` at each corner while it chews. Over a crumb, a blot or a shadow, only that row shows.
 - **The results** keep your wins, losses and draws against each level. Only a solo race counts
@@ -96,6 +101,13 @@ With a rival:
   that at most once in three ticks, and never starts a chew that would tear the strip.
 - The ant whose chew tears the strip loses. When time runs out, more crumbs wins, and equal scores
   draw. Each such race goes on the record once, under its level, as it ends.
+- A gust blows exactly when an ant gathers its third crumb in a row, the other doesn't gather the
+  next at once, and the other's lane has room. That's the same for either ant, at any score. The
+  count starts again at three, when the other ant gathers a crumb, and in each race.
+- The crumb lands on the first spot, 8 or more ahead of the other ant in its lane, that has no hole,
+  ink, ant or other crumb. The gust changes no score or number, and moves no ant or other crumb.
+- The latest gust is chosen for the bottom line for 2 seconds of the race's clock, with its crumb's
+  number and the ant that it blew to. A solo race never has one. Drawing it is only tested.
 - The map chooses `R` for the rival's spot and no other, unless your ant is there.
 
 Around it:
@@ -115,8 +127,8 @@ for the crumb that's due, for which ant is whose and for a race that's over.
   terminal pauses the race.
 - That there are 30 ticks to a second, and that they wait for a slow or jammed terminal.
 - What's drawn: the `!` of a warning, holes, cracks, frays, shadows, numbers, the rival, the map,
-  the hint, the scores, the title and the results, with their counts of holes and of wins. Also that
-  no mark in a race is lost against its background, with 16 colors or 256.
+  the hint, the scores, a gust's message, the title and the results, with their counts of holes and
+  of wins. Also that no mark in a race is lost against its background, with 16 colors or 256.
 - Where ink is spilled, how laps are counted, and the spacing of the first three crumbs and of one
   that a hole displaces.
 - That the path of holes is what really makes paper fall open, against a model of a glued sheet.
