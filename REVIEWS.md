@@ -1,0 +1,56 @@
+# Reviews
+
+## 2027-01-07, at 709c153
+One small bug, and nothing wrong with holes, tears, crumbs or gusts.
+
+### What I tried
+- 12,000 whole races: strips 0 to 999 at each level, with no keys, two kinds of random keys, and a
+  player who chases crumbs. None panicked, with up to 67 holes. README.md's figures are right.
+- 3,201 gusts in 600 more races, to see who gathered each crumb and whether another crumb moved.
+- The built program on a terminal. A race took 120.0 seconds with no keys, with keys held down, and
+  at 400 by 100. I also tried 300 resizes from 0 by 0 to 700 by 200, a hang-up, Ctrl-Z during a
+  gust's message, Tab and a double `r` at the results, bad options, and 24 odd key sequences.
+- I read screens as text, so I haven't judged the colors. I didn't try a stalled link.
+
+### Bug: the rival lets its chances go by with a `!` under its chew, and tears the strip
+**Input.** Strip 408, against easy or fair. Press these keys once that many ticks have gone by. I
+sent them through the view, with `Player.new(408, :fair)` from src/view.tests.
+
+| Tick | 1 | 62 | 80 | 94 | 157 | 181 | 200 | 206 | 220 | 233 |
+|-|-|-|-|-|-|-|-|-|-|-|
+| Keys | Space | Space | `w` | Space | Space | `s`, Space | `w` | Space | `s` | Space |
+
+The rival starts a chew at spot 2, lane 0 in tick 243. In tick 245 my hole puts a `!` under it.
+
+**The right answer.** It gives the chew up in tick 246, and the race goes on. NOTES.md says that it
+"gives that up at its next chance to move", and README.md that it gets a chance ten times a second.
+The ticket says "the rival gives up a chew when a `!` appears under it".
+
+**What it did.** It chewed on through its chances in ticks 246, 249 and 252. In tick 255, while it
+led 1 to 0, the screen said "The rival tore the strip! You won."
+
+It's rare: the rival tore the strip in 10 of the 9,000 races with keys, and had let a chance go by
+in 8 of them, at all three levels. The question that the owner answered called such a tear
+"likeliest for easy", so "the next chance that it takes" may be what was meant. If so, it's NOTES.md
+that's wrong.
+
+### For the owner to decide
+These break no rule.
+1. **Should the rival be able to miss one crumb for a whole race?** With no key pressed, easy scores
+   0 on strips 282, 790 and 796, and fair goes 117 seconds without a crumb on strip 452. Nobody
+   gathers a crumb for over a minute on 146 of 1,000 strips against easy, 40 against fair and 1
+   against fierce.
+2. **Should the leader be able to take a blown crumb before it's ever drawn?** On strip 80 against
+   fierce, with no keys, tick 2406 says "A gust blew crumb 26 your way!", and the rival has gathered
+   it in that same tick. That happened in 3 of 900 races with no keys. With a player who chases
+   crumbs, the ant that a gust was meant to help gathered 60% of the blown crumbs.
+3. **Should the rival's lapses be the same in every race?** On every strip, easy makes no move for
+   2.5 seconds from 1:41 on the clock, and for 2.6 from 1:05. A player could learn those.
+
+On the open question in NOTES.md: the furthest gust that I measured in the 12,000 races left its
+crumb 18 spots ahead.
+
+### A gap in the checks
+In a copy, I made the app play every rival as fair, whatever was chosen. All 165 tests passed, and
+so did the proofs of `App.tick`, where the change was. The committed program does play the chosen
+level.
