@@ -67,20 +67,16 @@ They differ in how many of those they take. Over strips 0 to 99, with no key pre
 
 ## What's proved
 These hold for every strip and any keys, whenever a move finishes without a panic. Times are proved
-as numbers of ticks.
+as numbers of ticks. The proofs stop at the game's state and what it decides to show. Which key asks
+for which move, when ticks come, and all drawing are only tested.
 
 In a race, for both ants alike:
 - A hole opens at exactly two spots, half the route apart and mirrored across the width. An ant that
-  chews it or steps into it comes out at the other one. So does one that it opens under, which
-  ends that tick with all 3 seconds of its daze to come.
+  chews it or steps into it comes out at the other one. If it opens under the other ant, that ant
+  falls through too, and is dazed for the full 3 seconds.
 - Holes never close, and only the last tick of a chew makes one.
 - The strip is torn exactly when touching holes form a path from edge to edge. The search for that
   path always ends, and never panics.
-- Until the race is over, the close view, the map and the hint each choose to warn of a spot exactly
-  when chewing it through would tear the strip. The hint does so for your ant's spot, and the map
-  for every spot but the ants' and the crumbs'.
-- A spot is chosen for a shadow exactly when there's a crumb or a blot on its back, whatever is on
-  its front, and a crumb's shadow is given that crumb's number. Drawing it is only tested.
 - No crumb is ever over a hole or on ink. The one that's laid when another is gathered is 7 to 20
   spots past the last, on one face or the other.
 - An ant's score goes up by one exactly when it's on the crumb that's due, and the next in line is
@@ -98,7 +94,8 @@ With a rival:
 - In each tick your ant takes its turn, and then the rival takes one by the same rules, unless your
   turn tore the strip or dropped it through a hole.
 - The computer does nothing but steer the rival or start its chew, as a key would yours. It does
-  that at most once in three ticks, and never starts a chew that would tear the strip.
+  that at most once in three ticks, and never starts a chew on a `!`. It can still tear the strip,
+  if a `!` appears under a chew that it has begun.
 - The ant whose chew tears the strip loses. When time runs out, more crumbs wins, and equal scores
   draw. Each such race goes on the record once, under its level, as it ends.
 - A gust blows exactly when an ant gathers its third crumb in a row, the other doesn't gather the
@@ -106,21 +103,30 @@ With a rival:
   count starts again at three, when the other ant gathers a crumb, and in each race.
 - The crumb lands on the first spot, 8 or more ahead of the other ant in its lane, that has no hole,
   ink, ant or other crumb. The gust changes no score or number, and moves no ant or other crumb.
-- The latest gust is chosen for the bottom line for 2 seconds of the race's clock, with its crumb's
-  number and the ant that it blew to. A solo race never has one. Drawing it is only tested.
-- The map chooses `R` for the rival's spot and no other, unless your ant is there.
+- A solo race never has a gust.
 
-Around it:
+What the game decides to show:
+- Until the race is over, a spot has a warning exactly when chewing it through would tear the strip.
+  The close view warns of every such spot, the map of those with no ant or crumb on them, and the
+  hint of the one that you're on.
+- A spot has a shadow exactly when there's a crumb or a blot on its back, whatever is on its front.
+  A crumb's shadow has that crumb's number.
+- The latest gust is announced for 2 seconds of the race's clock, with its crumb's number and the
+  ant that it blew to.
+- The map has `R` at the rival's spot, unless your ant is there, and nowhere else.
+
+Starting, pausing and racing again:
 - While a race is being played, it gets each tick and move that the app is given. At the title, in
   a pause and after its end, no key, timer or resize changes it, except to start a fresh one.
-- Only a race that's over has results, and only the title and the results lead to a race. It has the
-  rival that was chosen, which can only be changed there. The same strip and rival start just as
-  they did before, and a new strip has the next number.
+- Only a race that's over has results. You can only start a race, or choose its rival, at the title
+  or the results.
+- A race has a rival exactly when you chose one, and is recorded under that level. That the rival
+  then plays at that level is neither proved nor tested.
+- The same strip and rival start just as they did before, and a new strip has the next number.
 - The best score is the highest of the earlier solo races.
 
-The proofs stop at the game's state, so they don't cover which key asks for which move, when ticks
-come, or what reaches the screen. They share with the code the one-line tests for a hole, for ink,
-for the crumb that's due, for which ant is whose and for a race that's over.
+The proofs take five one-line definitions from the code on trust: whether a spot has a hole, whether
+it has ink, which crumb is due, which ant is whose, and whether a race is over.
 
 ## What's only tested
 - What each key does in each scene, that two quick keys both count, and that Ctrl-Z or a small
