@@ -54,3 +54,39 @@ crumb 18 spots ahead.
 In a copy, I made the app play every rival as fair, whatever was chosen. All 165 tests passed, and
 so did the proofs of `App.tick`, where the change was. The committed program does play the chosen
 level.
+
+## 2027-01-07, at d71d346
+No new bug. The code hasn't changed since the review above, so its bug still stands.
+
+### What I tried
+- The close view and the top line in 300 races, a million frames: strips 0 to 49 at each level, with
+  no keys and with random ones. Except as the paper swings over, neither ant hid a spot's `!` or
+  that the rival was chewing, and the rival hid no hole, blot, shadow or number.
+- A whole race of the built program in tmux. All 1,131 screens that I captured were frames of the
+  same race drawn without a terminal, so sending only the changes leaves nothing stale.
+- Colors: pictures of the title and a race with 256, 16 and none, and the contrast of every mark in
+  three races, with xterm's colors. No mark is lost. With 16, the start line, the seam, the rival
+  and the white on yellow of the messages are faint.
+- A stalled terminal, with `q`, Ctrl-C, Ctrl-Z, `p`, steering, resizes and SIGTERM during the stall,
+  and slow ones that take 1.2 to 50 KB a second. The race waited, and the keys counted.
+- Ctrl-Z twice, with `bg`, with a resize, under a script and with no shell. Each came back paused.
+- Pipes and files for input and output, which are refused, a paste, and keys in a small terminal.
+- I didn't try a real ssh link, or any terminal but tmux and my own emulator.
+
+### For the owner to decide
+These break no rule.
+1. **Should a rival that's held up beside the crumb go and get it?** With `--seed 811 --rival
+   fierce` and no keys, it's dazed at spot 71, lane 4 from 1:26 on the clock. Crumb 11 is due at
+   spot 71, lane 2, with clean paper between, and a dazed ant may change lanes. It stays put for all
+   3 seconds, runs on, and gathers the crumb at 1:16. README.md says that every level "looks for the
+   quickest way". With no keys, it sat two or more lanes from the crumb for a second or more on 73
+   of 1,000 strips as easy, 47 as fair and 18 as fierce.
+2. **Should a dazed ant be able to fall again and again?** Between two holes that lie side by side,
+   the same key leads back through each time. On strip 7, chew at the start, press `s` while
+   climbing out, chew again, and then hold `s`. In 3 seconds the lap went from 2 to 47. Each fall
+   starts the daze and the swing afresh, so the close view is squeezed while the key is held.
+3. **Should README.md's figure for a stalled link cover fewer colors?** It says about 10 seconds for
+   each megabyte. I measured 10.5 with 256 colors, 14.5 with 16, and 19 with none.
+4. **Does it matter how a signal leaves the terminal?** SIGTERM in a stall that lasts 8 more seconds
+   leaves the game's screen up, with no cursor and no line wrap. After `kill -TSTP` and `fg`, unlike
+   Ctrl-Z, the race runs on at once.
