@@ -99,13 +99,13 @@ test "a first solo race has no best to beat, whatever came before it" {
   expect app.screen().contains("You gathered") and not app.screen().contains("best")
 }
 
-fn against_easy(take race: Race) -> App {
-  App { ..App.new(7, :easy), scene: :racing, level: :easy, race }
+fn against(level: Level, take race: Race) -> App {
+  App { ..App.new(7, level), scene: :racing, level, race }
 }
 
 // A race against easy, just after the rival's or the player's hole has made the other's chew fatal.
 fn about_to_tear(racer: Racer) -> App {
-  var app = against_easy(chewing_toward_a_tear(racer))
+  var app = against(:easy, chewing_toward_a_tear(racer))
   for _ in 0..11 { app.race.tick() }
   expect not app.screen().contains("Chewing here")
   app.race.tick()
@@ -140,6 +140,17 @@ test "the last moment and the results say who tore the strip, who won, and who c
   }
 }
 
+test "the rival steers off a ! within a tenth of a second, though that drops it through a hole" {
+  (level, delay) = (each(Level.all), each(0..6))
+  var app = against(level, chewing_toward_a_tear(:rival, delay))
+  for _ in 0..11 { app.race.tick() }
+  for _ in 0..3 { app.tick() }
+  other = ant_of(app.race, :rival)
+  expect (other.spot.along, other.spot.lane) == (36, 1) and other.activity is :dazed
+  for _ in 0..60 { app.tick() }
+  expect app.scene is :racing
+}
+
 const keys = "↑↓ steer space chew p pause q quit"
 
 // Returns what the bottom line says after the player's lap.
@@ -149,7 +160,7 @@ fn App.news(self) -> Text {
 }
 
 test "a gust is announced for 2 seconds of the race's clock, which a pause stops" {
-  var app = against_easy(gathered_by([:rival, :rival]))
+  var app = against(:easy, gathered_by([:rival, :rival]))
   expect app.news() == keys
   run_onto_crumb(edit app.race, :rival, others: (2, 1))
   expect app.screen().contains("You 0   Rival 3 ") and app.screen().contains("Crumb 4 is 8 ahead\n")
@@ -165,7 +176,7 @@ test "a gust is announced for 2 seconds of the race's clock, which a pause stops
 }
 
 test "a gust that a key brings is announced at once, and for just as long" {
-  var app = against_easy(gathered_by([:player, :player]))
+  var app = against(:easy, gathered_by([:player, :player]))
   bring_to(edit app.race, (12, 3), (68, 3))
   app.steer(:left)
   for _ in 0..60 {
@@ -177,13 +188,13 @@ test "a gust that a key brings is announced at once, and for just as long" {
 }
 
 test "nothing is announced if the other ant gathers the next crumb at once" {
-  var app = against_easy(gathered_by([:player, :player]))
+  var app = against(:easy, gathered_by([:player, :player]))
   run_onto_crumb(edit app.race, :player, others: (29, 4))
   expect app.news() == keys and app.screen().contains("You 3   Rival 1 ")
 }
 
 test "the count starts again in each race, and a solo race has no gusts" {
-  var app = against_easy(gathered_by([:rival, :rival]))
+  var app = against(:easy, gathered_by([:rival, :rival]))
   app.gather(0, 2)
   app.play_to_results()
   expect app.screen().contains("You had 0 crumbs") and app.screen().contains("rival had 2 crumbs")
@@ -200,7 +211,7 @@ test "the count starts again in each race, and a solo race has no gusts" {
 }
 
 test "a gust's message stays through the last moment of a race, but not into the next" {
-  var app = against_easy(gathered_by([:player, :player]))
+  var app = against(:easy, gathered_by([:player, :player]))
   bring_to(edit app.race, (12, 3), (68, 3))
   while app.race.ticks_left > 2 { tick_without(edit app.race, Racer.all) }
   while app.race.ant.crumbs < 3 {

@@ -105,9 +105,10 @@ fn is_in_the_way(race: Race, spot: Spot) -> Bool {
 }
 
 // Strip 7, with holes at spot 0 in lanes 0 to 2, which the player chewed. `slow` has just started a
-// chew in lane 4, and the other ant one in lane 3.
-pub fn chewing_toward_a_tear(slow: Racer) -> Race {
+// chew in lane 4, and the other ant one in lane 3. It's all `delay` ticks later than it could be.
+pub fn chewing_toward_a_tear(slow: Racer, delay: Int = 0) -> Race {
   var race = Race.new(7, has_rival: true)
+  for _ in 0..delay { tick_without(edit race, Racer.all) }
   for lane in 0..3 {
     bring_to(edit race, (0, lane), (0, 4))
     race.chew()

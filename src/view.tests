@@ -611,3 +611,44 @@ test "at 80 by 24, both scores, everyone's holes and the whole hint show through
   // That has two digits for the rival, the holes, the crumb and its distance.
   expect longest >= "Time 1:00 You 0 Rival 10 Holes 10 Crumb 11 is 10 ahead on the back: chew!".size
 }
+
+// Plays on until this many ticks of the race have gone by.
+fn Player.wait_until(edit self, ticks: Int) {
+  @wait(ticks - (race.race_ticks - @state.race.ticks_left))
+}
+
+test "on strip 408, the rival gives up its chew a tick after my hole puts a ! under it" {
+  var player = Player.new(408, each(Level.easy, :fair))
+  presses = [
+    (1, " "),
+    (62, " "),
+    (80, "w"),
+    (94, " "),
+    (157, " "),
+    (181, "s "),
+    (200, "w"),
+    (206, " "),
+    (220, "s"),
+    (233, " "),
+  ]
+
+  for (ticks, keys) in presses {
+    player.wait_until(ticks)
+    player.press(keys)
+  }
+
+  for (ticks, lane, activity, is_warned) in [
+    (243, 0, ant.Activity.chewing, false),
+    (244, 0, ant.Activity.chewing, false),
+    (245, 0, ant.Activity.chewing, true),
+    (246, 1, ant.Activity.running, true),
+  ] {
+    player.wait_until(ticks)
+    other = helpers.ant_of(player.state.race, :rival)
+    expect (other.spot, other.activity) == (track.Spot { along: 2, lane }, activity)
+    expect player.state.race.warns_of(track.Spot { along: 2, lane: 0 }) == is_warned
+  }
+
+  player.wait_until(255)
+  expect player.state.scene is :racing and not player.state.race.strip.is_torn()
+}
