@@ -1,7 +1,7 @@
 // A sitting at the game: the title, then one race after another.
 import ./ant { Direction }
 import ./race { Race, Verdict, after_chewing, after_steering, after_tick, ticks_per_second }
-import ./rival { Level, plays_fair }
+import ./rival { Level, is_chewing_on_warning, plays_fair }
 
 // The last moment of a race stays on the screen for this long, to show what ended it.
 const finish_ticks = 2 * ticks_per_second
@@ -22,6 +22,9 @@ pub type App {
 
   // A race that's over is never played on, and only one that's over has results.
   claim (@scene is :finish | :results) == @race.is_over()
+
+  // A `!` under the rival's chew never outlasts a chance to move, which comes on every third tick.
+  claim @race.ticks_left % 3 != 0 or not is_chewing_on_warning(@race)
 
   // A race only changes while it's being played, and is only replaced from the title or its
   // results.

@@ -33,9 +33,15 @@ pub spec fn plays_fair(before: Race, after: Race) -> Bool {
       or (identical(after, after_chewing(before, :rival)) and not before.is_fatal_at(ant.spot)))
 }
 
+// The rival is in the middle of a chew that would tear the strip.
+pub spec fn is_chewing_on_warning(race: Race) -> Bool {
+  race.rival is some(ant) and ant.activity is :chewing and race.is_fatal_at(ant.spot)
+}
+
 // Gives the rival its chance to move, if it has one now. It moves by the calls that the keys make.
 pub fn play(edit race: Race, level: Level) {
   claim plays_fair(old race, race)
+  claim race.ticks_left % 3 != 0 or not is_chewing_on_warning(race)
 
   if race.is_over() or race.ticks_left % ticks_per_chance != 0 { return }
   ant = race.rival else return
