@@ -21,6 +21,7 @@
    player's ant does.
 10. Gusts treat both ants alike, and come only after three crumbs in a row.
 11. A gust changes no score, and moves nothing but the due crumb.
+12. The rival never lets a chance go by with a `!` under its chew.
 
 ## Other rules that a player would notice
 - The route is 72 spots long and 5 lanes wide, and the ant runs 6 spots a second.
@@ -75,9 +76,9 @@ With a rival:
   through, and one on the crumb that has just come due gathers it.
 - A chew keeps the length that it began with, even if its paper frays meanwhile.
 - The rival leaves a tenth of a second or more between moves, knows only what the map shows, and
-  never starts a chew on a `!`. If one appears under its chew, it gives that up at its next chance
-  to move. Every level takes shortcuts. The same strip, level and keys at the same moments give the
-  same race.
+  never starts a chew on a `!`. If one appears under its chew, it steers off at its very next
+  chance, even into a hole. Every level takes shortcuts. The same strip, level and keys at the same
+  moments give the same race.
 - Over strips 0 to 99, with no key pressed, easy averages 9 to 13 crumbs, fair 15 to 19, and fierce
   at least 22.
 - Whatever pauses the player's ant pauses the rival.

@@ -94,8 +94,9 @@ With a rival:
 - In each tick your ant takes its turn, and then the rival takes one by the same rules, unless your
   turn tore the strip or dropped it through a hole.
 - The computer does nothing but steer the rival or start its chew, as a key would yours. It does
-  that at most once in three ticks, and never starts a chew on a `!`. It can still tear the strip,
-  if a `!` appears under a chew that it has begun.
+  that at most once in three ticks, and never starts a chew on a `!`.
+- If a `!` appears under the rival's chew, it gives that up at its very next chance, at every level.
+  A chance comes on every third tick, so it can still tear the strip if the chew ends before then.
 - The ant whose chew tears the strip loses. When time runs out, more crumbs wins, and equal scores
   draw. Each such race goes on the record once, under its level, as it ends.
 - A gust blows exactly when an ant gathers its third crumb in a row, the other doesn't gather the

@@ -45,16 +45,22 @@ pub fn play(edit race: Race, level: Level) {
 
   if race.is_over() or race.ticks_left % ticks_per_chance != 0 { return }
   ant = race.rival else return
-
-  // Its lapses follow from the clock alone, so the same keys give the same race.
-  var lapses = random.new(race.ticks_left)
-  if not lapses.chance(level.alertness) { return }
+  if not takes_chance(race, ant, level) { return }
   match choose(ant, race.strip, race.weak_spots, race.trail.due()) {
     :chew => race.chew(:rival)
     :left => race.steer(:left, :rival)
     :right => race.steer(:right, :rival)
     :wait => {}
   }
+}
+
+// At any level, the rival is wide awake when its chew would tear the strip.
+fn takes_chance(race: Race, ant: Ant, level: Level) -> Bool {
+  if ant.activity is :chewing and race.warns_of(ant.spot) { return true }
+
+  // Its lapses follow from the clock alone, so the same keys give the same race.
+  var lapses = random.new(race.ticks_left)
+  lapses.chance(level.alertness)
 }
 
 // This is given only the rival's own ant and what the map shows. Of ink that a mark now covers,
