@@ -104,3 +104,33 @@ test "it gets to a crumb that has holes all round it" {
 
   expect ant.spot == crumb
 }
+
+// Plays on until the clock shows `until`, and returns what it showed at each chance that went by.
+fn lapses_until(edit race: Race, level: Level, until: Int) -> List<Int> {
+  var lapses = List<Int>()
+  while race.ticks_left > until {
+    race.tick()
+    if lets_chance_go(race, level) { lapses.push(race.ticks_left) }
+    play(edit race, level)
+  }
+
+  lapses
+}
+
+fn lets_chance_go(race: Race, level: Level) -> Bool {
+  race.ticks_left % 3 == 0 and not takes_chance(race, ant_of(race, :rival), level)
+}
+
+test "on strip 796, easy takes every chance from 1:30 until it has crumb 1, and then lapses again" {
+  var race = Race.new(796, has_rival: true)
+  expect lapses_until(edit race, :easy, 90 * 30 + 1).last() == 90 * 30 + 3
+  expect race.trail.gathered == 0 and race.trail.due() == Spot { along: 11, lane: 0 }
+
+  while race.trail.gathered == 0 {
+    expect lapses_until(edit race, :easy, race.ticks_left - 1) == [] and race.ticks_left >= 75 * 30
+  }
+
+  // Easy takes 17% of its chances, and it gets 200 in 20 seconds.
+  expect ant_of(race, :rival).crumbs == 1
+  expect 156 <= lapses_until(edit race, :easy, race.ticks_left - 20 * 30).size <= 176
+}
