@@ -134,3 +134,23 @@ test "on strip 796, easy takes every chance from 1:30 until it has crumb 1, and 
   expect ant_of(race, :rival).crumbs == 1
   expect 156 <= lapses_until(edit race, :easy, race.ticks_left - 20 * 30).size <= 176
 }
+
+// Returns the most ticks for which any one crumb is due, in a race where the player presses no key.
+fn longest_wait(seed: Int, level: Level) -> Int {
+  var race = Race.new(u64(seed), has_rival: true), waits = Map<Int, Int>()
+  while not race.is_over() {
+    waits.increment(race.trail.gathered)
+    race.tick()
+    play(edit race, level)
+  }
+
+  waits.values().max() else panic("a race has a tick")
+}
+
+test "at every level, no crumb stays due for more than 45 seconds" {
+  set_time_limit(180s)
+  level = each(Level.all)
+  for seed in List.filled_by(100, seed => seed) + [282, 452, 790, 796] {
+    expect longest_wait(seed, level) <= 45 * 30
+  }
+}
