@@ -79,8 +79,10 @@ With a rival:
   never starts a chew on a `!`. If one appears under its chew, it steers off at its very next
   chance, even into a hole. Every level takes shortcuts. The same strip, level and keys at the same
   moments give the same race.
+- The 30 seconds after which the rival takes every chance are counted from when the crumb comes due.
+  A hole or a gust that moves it doesn't restart them, and a chance just as they end is taken.
 - Over strips 0 to 99, with no key pressed, easy averages 9 to 13 crumbs, fair 15 to 19, and fierce
-  at least 22.
+  at least 22. No crumb there stays due for more than 45 seconds.
 - Whatever pauses the player's ant pauses the rival.
 - In the close view, a hole, blot, shadow, number or `!` that shares the rival's spot can still be
   made out. The player's ant is drawn over the rival, but never hides that it's chewing.

@@ -59,11 +59,14 @@ runs out, more crumbs wins. But the ant whose chew tears the strip loses, whatev
 Every level looks for the quickest way to the crumb, and gets a chance to move ten times a second.
 They differ in how many of those they take. Over strips 0 to 99, with no key pressed:
 
-| Level | Chances taken | Crumbs, on average | Fewest | Most |
+| Level | Chances usually taken | Crumbs, on average | Fewest | Most |
 |-|-:|-:|-:|-:|
-| easy | 17% | 11.21 | 1 | 18 |
-| fair | 27% | 16.21 | 7 | 25 |
+| easy | 17% | 12.28 | 6 | 18 |
+| fair | 27% | 16.73 | 8 | 25 |
 | fierce | 60% | 24.91 | 17 | 33 |
+
+At any level, it takes every chance while there's a `!` under its chew. It also does once the same
+crumb has been due for 30 seconds of the race's clock, until either of you gathers that crumb.
 
 ## What's proved
 These hold for every strip and any keys, whenever a move finishes without a panic. Times are proved
@@ -97,6 +100,8 @@ With a rival:
   that at most once in three ticks, and never starts a chew on a `!`.
 - If a `!` appears under the rival's chew, it gives that up at its very next chance, at every level.
   A chance comes on every third tick, so it can still tear the strip if the chew ends before then.
+- A crumb's count starts as it comes due, and nothing else restarts it. From 30 seconds, the rival
+  decides to take every chance. That it then moves, and gets to the crumb, is only tested.
 - The ant whose chew tears the strip loses. When time runs out, more crumbs wins, and equal scores
   draw. Each such race goes on the record once, under its level, as it ends.
 - A gust blows exactly when an ant gathers its third crumb in a row, the other doesn't gather the
@@ -144,6 +149,8 @@ it has ink, which crumb is due, which ant is whose, and whether a race is over.
 - That the rival moves at all, and how well: its averages, that it takes shortcuts, and that the
   same keys give the same race. The function that chooses its move is given only its own ant, the
   holes, the ink, the warnings and the crumb that's due.
+- That no crumb stays due for more than 45 seconds, on strips 0 to 99 and four hard ones, at each
+  level with no key pressed.
 
 That there's clean paper where a new crumb has to go is checked each time one is laid.
 

@@ -1,6 +1,7 @@
 import extra/tui { Frame }
 import ./helpers {
-  ant_of, bring_to, chase_crumb, chewing_toward_a_tear, gathered_by, run_onto_crumb, tick_without,
+  ant_of, bring_to, chase_crumb, chewing_toward_a_tear, duel, gathered_by, run_onto_crumb,
+  tick_without,
 }
 import ./race { Racer }
 import ./scenes
@@ -149,6 +150,44 @@ test "the rival steers off a ! within a tenth of a second, though that drops it 
   expect (other.spot.along, other.spot.lane) == (36, 1) and other.activity is :dazed
   for _ in 0..60 { app.tick() }
   expect app.scene is :racing
+}
+
+// Plays on until the clock shows `until`, and returns what it showed at the last chance to go by.
+fn App.last_lapse(edit self, until: Int) -> Int? {
+  var last: Int? = none
+  while @race.ticks_left > until {
+    if rival.lets_chance_go(after_tick(@race), :easy) { last = @race.ticks_left - 1 }
+    @tick()
+  }
+
+  last
+}
+
+test "a pause doesn't count toward a crumb's 30 seconds, and nor does an earlier race" {
+  var app = App.new(796, :easy)
+  app.play()
+  _ = app.last_lapse(91 * 30)
+  app.pause()
+  for _ in 0..10 * 30 { app.tick() }
+  app.play()
+  expect app.last_lapse(87 * 30) == 90 * 30 + 3 and app.race.trail.gathered == 0
+
+  app.play_to_results()
+  app.race_same_strip()
+  expect app.last_lapse(87 * 30) == 90 * 30 + 3 and app.race.trail.gathered == 0
+}
+
+test "if I gather a crumb after 29.5 seconds, the rival doesn't start to take every chance" {
+  var app = against(:easy, duel((48, 1), (60, 1)))
+  while app.race.ticks_left > 91 * 30 { tick_without(edit app.race, Racer.all) }
+  bring_to(edit app.race, (48, 1), (60, 1))
+  app.pause()
+  for _ in 0..10 * 30 { app.tick() }
+  app.play()
+  for _ in 0..15 { app.tick() }
+  app.steer(:left)
+  expect app.race.ant.crumbs == 1 and app.race.trail.gathered == 1
+  expect app.last_lapse(87 * 30) is some(clock) and clock < 88 * 30
 }
 
 const keys = "↑↓ steer space chew p pause q quit"

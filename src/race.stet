@@ -39,6 +39,7 @@ pub type Race {
   pub readonly rival: Ant? = none,
   pub readonly ticks_left: Size = race_ticks,
   pub readonly ending: Ending? = none,
+  pub readonly due_since: Int = race_ticks,  // `ticks_left`, as the crumb that's due came due
   streak: Streak? = none,
   last_gust: Gust? = none,
 
@@ -152,6 +153,12 @@ spec fn follows_gusts(before: Race, after: Race, mover: Racer, clock: Int) -> Bo
     }
 }
 
+// A crumb's count starts as the one before it is gathered, and nothing else restarts it.
+spec fn times_crumb(before: Race, after: Race, clock: Int) -> Bool {
+  is_new = after.trail.gathered != before.trail.gathered
+  after.due_since == if is_new { clock } else { before.due_since }
+}
+
 // On the last tick of a chew, a hole opens at the ant's spot and at its back. On any other tick the
 // holes stay as they are.
 spec fn opens_hole_when_due(ant: Ant, before: Strip, after: Strip) -> Bool {
@@ -194,6 +201,7 @@ spec fn is_turn(before: Race, after: Race, racer: Racer) -> Bool {
     })
     and gathers_in_order(before, after, racer)
     and follows_gusts(before, after, racer, before.ticks_left - 1)
+    and times_crumb(before, after, before.ticks_left - 1)
     // No tear comes without warning, and no warning is a false alarm.
     and (after.ending == :torn(racer))
       == (ant.is_doing(:chewing, 1) and before.is_fatal_at(ant.spot))
@@ -234,7 +242,7 @@ pub fn Race.new(seed: u64, has_rival: Bool = false) -> Race {
   claim result.ticks_left == 3600 and result.ant.activity is :running
   claim not result.is_over() and result.strip.openings.is_empty() and result.trail.gathered == 0
   claim (result.rival is not none) == has_rival
-  claim result.streak is none and result.last_gust is none
+  claim result.streak is none and result.last_gust is none and result.due_since == 3600
 
   var rng = random.new(seed)
   paper = Strip.new(ink.spill(edit rng))
@@ -297,6 +305,7 @@ pub fn Race.recent_gust(self) -> Gust? {
 
 pub fn Race.tick(edit self) {
   claim (old self).is_over() or @ticks_left == old @ticks_left - 1
+  claim times_crumb(old self, self, @ticks_left)
 
   // The player's ant takes its turn, and then the rival does, unless it fell or the strip tore.
   claim if not (old self).is_over() {
@@ -336,6 +345,7 @@ pub fn Race.steer(edit self, direction: Direction, racer: Racer = :player) {
   claim identical(@strip, old @strip) and @ticks_left == old @ticks_left
   claim gathers_in_order(old self, self, racer) and keeps_ant(old self, self, racer.other)
   claim follows_gusts(old self, self, racer, @ticks_left)
+    and times_crumb(old self, self, @ticks_left)
   claim if not @is_over() and (old self).ant_of(racer) is some(before) {
     @ant_of(racer) is some(after) and follows_steering(before, after, direction, @strip)
   }
@@ -392,7 +402,7 @@ fn Race.finish_move(
 
   proved require if opens_hole { @is_at(racer, mover.spot.back()) }
   claim gathers_in_order(old self, self, racer)
-  claim follows_gusts(old self, self, racer, clock)
+  claim follows_gusts(old self, self, racer, clock) and times_crumb(old self, self, clock)
   claim @ending
     == if opens_hole and (old @strip).is_weak_at((old mover).spot.back()) {
       some(Ending.torn(racer))
@@ -409,7 +419,11 @@ fn Race.finish_move(
   }
 
   // An ant that chews up under the crumb that's due gets it before it can roll away.
-  if mover.gather(edit @trail, @strip) { @streak = extended(@streak, racer) }
+  if mover.gather(edit @trail, @strip) {
+    @streak = extended(@streak, racer)
+    @due_since = clock
+  }
+
   if opens_hole { @trail.move_off_holes(@strip) }
 
   // The other ant may be on the crumb that has just come due.

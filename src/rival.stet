@@ -2,14 +2,17 @@
 // the crumb that's due, but the weaker ones are slow to act on it.
 import random
 import ./ant { Ant, chew_ticks, daze_ticks, ink_ticks, landing_ticks, steps_per_spot }
-import ./race { Race, after_chewing, after_steering }
+import ./race { Race, after_chewing, after_steering, ticks_per_second }
 import ./strip { Strip }
 import ./track { Lane, Spot, lane_count, paper_length, route_length }
 
 // The rival gets a chance to move once in this many ticks, which is a tenth of a second.
 const ticks_per_chance = 3
 
-// `alertness` is the share of its chances that a level takes.
+// Once a crumb has been due for this long, the rival takes every chance until it's gathered.
+const overdue_ticks = 30 * ticks_per_second
+
+// `alertness` is the share of its chances that a level usually takes.
 pub table Level | alertness: F64 {
   easy          | 0.17
   fair          | 0.27
@@ -54,9 +57,12 @@ pub fn play(edit race: Race, level: Level) {
   }
 }
 
-// At any level, the rival is wide awake when its chew would tear the strip.
+// At any level, the rival has no lapses while its chew would tear the strip, or a crumb is overdue.
 fn takes_chance(race: Race, ant: Ant, level: Level) -> Bool {
+  claim if race.due_since - race.ticks_left >= 900 { result }
+
   if ant.activity is :chewing and race.warns_of(ant.spot) { return true }
+  if race.due_since - race.ticks_left >= overdue_ticks { return true }
 
   // Its lapses follow from the clock alone, so the same keys give the same race.
   var lapses = random.new(race.ticks_left)

@@ -15,8 +15,8 @@ fn unopposed(seed: Int, level: Level) -> Race {
 test "over strips 0 to 99, each level gathers as many crumbs as it should, and takes shortcuts" {
   set_time_limit(180s)
   (level, least, most, measured) = each(
-    (Level.easy, 900, 1300, (1121, 1, 18)),
-    (Level.fair, 1500, 1900, (1621, 7, 25)),
+    (Level.easy, 900, 1300, (1228, 6, 18)),
+    (Level.fair, 1500, 1900, (1673, 8, 25)),
     (Level.fierce, 2200, Int.max_value(), (2491, 17, 33)),
   )
 
@@ -117,7 +117,7 @@ fn lapses_until(edit race: Race, level: Level, until: Int) -> List<Int> {
   lapses
 }
 
-fn lets_chance_go(race: Race, level: Level) -> Bool {
+pub fn lets_chance_go(race: Race, level: Level) -> Bool {
   race.ticks_left % 3 == 0 and not takes_chance(race, ant_of(race, :rival), level)
 }
 
