@@ -154,3 +154,21 @@ test "at every level, no crumb stays due for more than 45 seconds" {
     expect longest_wait(seed, level) <= 45 * 30
   }
 }
+
+test "on strip 811, fierce steers over to the crumb while it's dazed, and runs on no sooner" {
+  var race = Race.new(811, has_rival: true)
+  _ = lapses_until(edit race, :fierce, 2566)  // The clock shows 1:26, and it has just fallen.
+  expect (race.ant.crumbs, ant_of(race, :rival).crumbs) == (2, 8)
+  expect race.trail.number_at(Spot { along: 71, lane: 2 }) == 11
+
+  var lanes = List<Int>()
+  for _ in 0..90 {
+    ant = ant_of(race, :rival)
+    expect ant.activity is :dazed and ant.spot.along == 71
+    lanes.push_unique(ant.spot.lane)
+    _ = lapses_until(edit race, :fierce, race.ticks_left - 1)
+  }
+
+  expect lanes.first_items(3) == [4, 3, 2]
+  expect (race.ant.crumbs, ant_of(race, :rival).crumbs) == (2, 9)
+}
