@@ -172,3 +172,49 @@ test "on strip 811, fierce steers over to the crumb while it's dazed, and runs o
   expect lanes.first_items(3) == [4, 3, 2]
   expect (race.ant.crumbs, ant_of(race, :rival).crumbs) == (2, 9)
 }
+
+// Returns a rival that's held up at `spot` in this way, whatever is really there.
+fn held_at(spot: Spot, activity: ant.Activity) -> Ant {
+  var held = Ant.new(spot.back())
+  paper = Strip.new(if activity is :stuck { Set.of([spot]) } else { Set() })
+  if activity is :dazed { held.fall(0) } else { held.chew(paper) }
+  while held.activity is :chewing { held.tick(paper, 0) }
+  expect held.spot == spot and held.activity == activity
+  held
+}
+
+type Paper = clean | inked | holed
+
+// Returns a strip that has this paper, lane by lane, at one place on the route.
+fn strip_with(along: Int, row: [Paper]) -> Strip {
+  spots = track.all_spots.filter(spot => spot.along == along)
+  var strip = Strip.new(Set.of(spots.filter(spot => row[spot.lane] is :inked)))
+  for spot in spots.filter(spot => row[spot.lane] is :holed) { strip.punch(spot) }
+  strip
+}
+
+test "however it's held up, it steers over clean paper to a crumb that's level with it" {
+  (activity, along) = (each(ant.Activity.dazed, :stuck, :landing), each(0, 71))
+  for layout in 0..3.pow(lane_count) {
+    row = List.filled_by(lane_count, lane => Paper.all[layout / 3.pow(lane) % 3])
+    strip = strip_with(along, row)
+    for lane in 0..lane_count {
+      held = held_at(Spot { along, lane }, activity)
+      for (move, lanes) in [(Move.left, -1), (Move.right, 1)] {
+        // It could be at any crumb that's short of the first hole, ink or edge.
+        var crumb = lane + lanes
+        while row.get(crumb) is some(:clean) {
+          expect choose(held, strip, Set(), Spot { along, lane: crumb }) == move
+          crumb += lanes
+        }
+      }
+    }
+  }
+}
+
+test "held up, it doesn't steer into a hole or ink for a crumb that's beyond them" {
+  strip = strip_with(71, [:clean, :clean, each(Paper.inked, :holed), :clean, :clean])
+  (lane, crumb, toward) = each((3, 0, Move.left), (1, 4, Move.right))
+  held = held_at(Spot { along: 71, lane }, :landing)
+  expect choose(held, strip, Set(), Spot { along: 71, lane: crumb }) != toward
+}
