@@ -79,6 +79,8 @@ With a rival:
   never starts a chew on a `!`. If one appears under its chew, it steers off at its very next
   chance, even into a hole. Every level takes shortcuts. The same strip, level and keys at the same
   moments give the same race.
+- When the rival is dazed, stuck or climbing out, level with the due crumb and with no hole or ink
+  between them, it steers toward the crumb on each chance that it takes.
 - The 30 seconds after which the rival takes every chance are counted from when the crumb comes due.
   A hole or a gust that moves it doesn't restart them, and a chance just as they end is taken.
 - Over strips 0 to 99, with no key pressed, easy averages 9 to 13 crumbs, fair 15 to 19, and fierce

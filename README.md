@@ -61,9 +61,9 @@ They differ in how many of those they take. Over strips 0 to 99, with no key pre
 
 | Level | Chances usually taken | Crumbs, on average | Fewest | Most |
 |-|-:|-:|-:|-:|
-| easy | 17% | 12.28 | 6 | 18 |
-| fair | 27% | 16.73 | 8 | 25 |
-| fierce | 60% | 24.91 | 17 | 33 |
+| easy | 17% | 12.41 | 6 | 18 |
+| fair | 27% | 16.78 | 8 | 25 |
+| fierce | 60% | 24.93 | 17 | 33 |
 
 At any level, it takes every chance while there's a `!` under its chew. It also does once the same
 crumb has been due for 30 seconds of the race's clock, until either of you gathers that crumb.
@@ -149,6 +149,7 @@ it has ink, which crumb is due, which ant is whose, and whether a race is over.
 - That the rival moves at all, and how well: its averages, that it takes shortcuts, and that the
   same keys give the same race. The function that chooses its move is given only its own ant, the
   holes, the ink, the warnings and the crumb that's due.
+- That a rival that's dazed, stuck or climbing out steers over clean paper to a crumb beside it.
 - That no crumb stays due for more than 45 seconds, on strips 0 to 99 and four hard ones, at each
   level with no key pressed.
 

@@ -74,10 +74,26 @@ fn takes_chance(race: Race, ant: Ant, level: Level) -> Bool {
 fn choose(ant: Ant, strip: Strip, warnings: Set<Spot>, crumb: Spot) -> Move {
   claim if result is :chew { not warnings.has(ant.spot) }
 
+  // The plan allows one move on each spot, but an ant that's held up has time for more.
+  if ant.activity is :landing | :stuck | :dazed and can_steer_to(crumb, ant.spot, strip) {
+    return if crumb.lane < ant.spot.lane { :left } else { :right }
+  }
+
   var plan = Plan { strip, warnings, crumb }
   plan.work_back_to(ant.spot)
   options = Move.all.filter_map(move => (move, try plan.ticks_for_ant(ant, move)))
   (options.min_by(option => option.1) else panic("an ant can always steer")).0
+}
+
+// Returns whether the crumb is to one side of `from`, with no hole or ink between them.
+fn can_steer_to(crumb: Spot, from: Spot, strip: Strip) -> Bool {
+  if crumb.along != from.along or crumb.lane == from.lane { return false }
+  for lane in min(from.lane, crumb.lane) + 1..max(from.lane, crumb.lane) {
+    between = Spot { ..from, lane }
+    if strip.has_hole(between) or strip.has_ink(between) { return false }
+  }
+
+  true
 }
 
 // Running past the crumb costs about a lap.

@@ -15,9 +15,9 @@ fn unopposed(seed: Int, level: Level) -> Race {
 test "over strips 0 to 99, each level gathers as many crumbs as it should, and takes shortcuts" {
   set_time_limit(180s)
   (level, least, most, measured) = each(
-    (Level.easy, 900, 1300, (1228, 6, 18)),
-    (Level.fair, 1500, 1900, (1673, 8, 25)),
-    (Level.fierce, 2200, Int.max_value(), (2491, 17, 33)),
+    (Level.easy, 900, 1300, (1241, 6, 18)),
+    (Level.fair, 1500, 1900, (1678, 8, 25)),
+    (Level.fierce, 2200, Int.max_value(), (2493, 17, 33)),
   )
 
   ants = List.filled_by(100, seed => ant_of(unopposed(seed, level), :rival))
