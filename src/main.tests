@@ -93,6 +93,23 @@ test "--rival chooses the first rival, and Tab steps on from there" {
   expect main() == 0 and last_screen().contains("Next rival: {shown} ")
 }
 
+test "the rival plays at the level that --rival gives" {
+  run_as_written()
+  set_time_limit(120s)
+  level = each(Level.all)
+  Env.arguments = ["--seed", "7", "--rival", level.name]
+  Stdin.after(10ms, "\r")
+  Stdin.after(11.01s, "q")
+  expect main() == 0
+
+  // After 11 seconds, each level has the rival at a different spot on the map.
+  map = last_screen().lines()[18..23].map(line => line.pad_end(80).char_list())
+  for other in Level.all {
+    spot = rival.unopposed(7, other)[11 * 30 - 1].spot
+    expect (map[spot.lane][4 + spot.along] == 'R') == (other == level)
+  }
+}
+
 test "--rival refuses anything else, as --seed does" {
   (option, value) = each(("--rival", "hard"), ("--rival", ""), ("--rival", "Fair"), ("--seed", "x"))
   Env.arguments = [option, value]

@@ -1,14 +1,15 @@
 import ./helpers { ant_of, duel }
 
-// Returns a whole race in which the player presses no key.
-fn unopposed(seed: Int, level: Level) -> Race {
-  var race = Race.new(u64(seed), has_rival: true)
+// Returns the rival after each tick of a whole race in which the player presses no key.
+pub fn unopposed(seed: Int, level: Level) -> List<Ant> {
+  var race = Race.new(u64(seed), has_rival: true), ants = List<Ant>()
   while not race.is_over() {
     race.tick()
     play(edit race, level)
+    ants.push(ant_of(race, :rival))
   }
 
-  race
+  ants
 }
 
 // README.md gives the measured figures, so it has to change when they do.
@@ -20,10 +21,15 @@ test "over strips 0 to 99, each level gathers as many crumbs as it should, and t
     (Level.fierce, 2200, Int.max_value(), (2493, 17, 33)),
   )
 
-  ants = List.filled_by(100, seed => ant_of(unopposed(seed, level), :rival))
+  ants = List.filled_by(100, seed => unopposed(seed, level).last() else panic("a race has a tick"))
   scores = ants.map(ant => Int(ant.crumbs)).sorted()
   expect least <= scores.sum() <= most and (scores.sum(), scores[0], scores[99]) == measured
   expect ants.all(ant => ant.holes > 0)
+}
+
+test "on strip 7, the three levels give three different races" {
+  [easy, fair, fierce] = Level.all.map(level => unopposed(7, level)) else panic("there are three")
+  expect easy != fair and easy != fierce and fair != fierce
 }
 
 // The player steers and chews at random, which riddles the strip with holes and warnings.

@@ -557,6 +557,29 @@ test "the next race has the rival that was chosen" {
   expect (player.state.race.rival is none) == (level is none)
 }
 
+test "however I choose a level, I get move for move the race that counts toward its figures" {
+  set_time_limit(120s)
+  level = each(Level.all)
+
+  // This is what --rival gave, which Tab then changes if it has to.
+  var player = Player.at_title(7, each(none, some(Level.easy), :fair, :fierce))
+  is_rematch = each(false, true)
+  if is_rematch {
+    player.press("\r")
+    while player.state.scene is :racing { player.state.tick() }
+    player.skip_to_results()
+  }
+
+  while not player.screen().contains("Next rival: {level.name} ") { player.press("\t") }
+  player.press(if is_rematch { "r" } else { "\r" })
+  for other in rival.unopposed(7, level) {
+    player.state.tick()
+    expect player.state.race.rival == other
+  }
+
+  expect player.state.scene is :finish
+}
+
 test "at 80 by 24, the title says how to win" {
   var player = Player.at_title()
   lines = player.screen().lines()
