@@ -17,11 +17,13 @@
 7. While a race is on, the close view, the map and the hint warn of the same spots, which are
    exactly those where a finished chew would tear the strip.
 8. No crumb or blot ever hides the shadow of what's on the back of the paper.
-9. The rival never cheats: it runs, steers, chews, falls and waits by exactly the rules that the
-   player's ant does.
+9. The rival plays at the level that the player chose, and never cheats: it runs, steers, chews,
+   falls and waits by exactly the rules that the player's ant does, and moves at most ten times a
+   second.
 10. Gusts treat both ants alike, and come only after three crumbs in a row.
 11. A gust changes no score, and moves nothing but the due crumb.
 12. The rival never lets a chance go by with a `!` under its chew.
+13. The same strip, level and keys at the same moments give the same race.
 
 ## Other rules that a player would notice
 - The route is 72 spots long and 5 lanes wide, and the ant runs 6 spots a second.
@@ -77,8 +79,7 @@ With a rival:
 - A chew keeps the length that it began with, even if its paper frays meanwhile.
 - The rival leaves a tenth of a second or more between moves, knows only what the map shows, and
   never starts a chew on a `!`. If one appears under its chew, it steers off at its very next
-  chance, even into a hole. Every level takes shortcuts. The same strip, level and keys at the same
-  moments give the same race.
+  chance, even into a hole. Every level takes shortcuts.
 - When the rival is dazed, stuck or climbing out, level with the due crumb and with no hole or ink
   between them, it steers toward the crumb on each chance that it takes.
 - The 30 seconds after which the rival takes every chance are counted from when the crumb comes due.

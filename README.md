@@ -126,8 +126,9 @@ Starting, pausing and racing again:
   a pause and after its end, no key, timer or resize changes it, except to start a fresh one.
 - Only a race that's over has results. You can only start a race, or choose its rival, at the title
   or the results.
-- A race has a rival exactly when you chose one, and is recorded under that level. That the rival
-  then plays at that level is neither proved nor tested.
+- A race has a rival exactly when you chose one, and is recorded under that level. The computer is
+  told to play at that level in every tick, so a change that told it fair, whatever you chose, would
+  fail the proofs. That it then plays as that level should is only tested.
 - The same strip and rival start just as they did before, and a new strip has the next number.
 - The best score is the highest of the earlier solo races.
 
@@ -146,6 +147,8 @@ it has ink, which crumb is due, which ant is whose, and whether a race is over.
 - That the path of holes is what really makes paper fall open, against a model of a glued sheet.
 - The balance: simple computer players score more by chewing, and can tear the strip if careless.
 - `--rival`, the order that Tab steps in, and where the rival starts.
+- That on strip 7 each level gives the very race that counts toward its figures above, however you
+  chose it. Playing every rival as fair fails these tests too.
 - That the rival moves at all, and how well: its averages, that it takes shortcuts, and that the
   same keys give the same race. The function that chooses its move is given only its own ant, the
   holes, the ink, the warnings and the crumb that's due.

@@ -1,7 +1,7 @@
 // A sitting at the game: the title, then one race after another.
 import ./ant { Direction }
 import ./race { Race, Verdict, after_chewing, after_steering, after_tick, ticks_per_second }
-import ./rival { Level, is_chewing_on_warning, plays_fair }
+import ./rival { Level, after_playing, is_chewing_on_warning, plays_fair }
 
 // The last moment of a race stays on the screen for this long, to show what ended it.
 const finish_ticks = 2 * ticks_per_second
@@ -105,6 +105,11 @@ pub fn App.tick(edit self) {
     plays_fair(after_tick(old @race), @race)
   } else {
     keeps_race(old self, self)
+  }
+
+  // The rival plays at the level that the race was started at, and goes on the record under.
+  claim if old @scene is :racing and @level is some(level) {
+    identical(@race, after_playing(after_tick(old @race), level))
   }
 
   // Time alone only leads from the end of a race to its results, 2 seconds later.

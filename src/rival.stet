@@ -57,6 +57,12 @@ pub fn play(edit race: Race, level: Level) {
   }
 }
 
+// A claim can't edit a race, so this gives it the race after the rival's chance.
+pub fn after_playing(take race: Race, level: Level) -> Race {
+  play(edit race, level)
+  race
+}
+
 // At any level, the rival has no lapses while its chew would tear the strip, or a crumb is overdue.
 fn takes_chance(race: Race, ant: Ant, level: Level) -> Bool {
   claim if race.due_since - race.ticks_left >= 900 { result }
