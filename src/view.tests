@@ -454,7 +454,25 @@ fn Player.at_the_last_lane() -> Player {
   player
 }
 
-fn Player.hint(edit self) -> Text { @screen().lines()[0][40..].trim() }
+fn Player.hint(edit self) -> Text { @screen().lines()[0].pad_end(80)[40..].trim() }
+
+test "when time runs out, the top line has no hint" {
+  (seed, level, line) = each(
+    (7, none, " Time 0:00  Crumbs 0   Lap 8   Holes 0"),
+    (811, some(Level.fierce), " Time 0:00  You 6   Rival 26  Holes 21"),
+  )
+
+  var player = Player.new(u64(seed), level)
+  while player.state.scene is :racing { player.state.tick() }
+  expect player.screen().contains("Time's up!") and player.screen().lines()[0].trim_end() == line
+}
+
+test "a pause keeps its hint" {
+  var player = Player.new(7)
+  player.press("p")
+  expect player.screen().contains("Paused")
+  expect player.hint() == "Crumb 1 is 15 ahead on the back: chew!"
+}
 
 // Returns the spots that have this mark on the map, each as (along, lane).
 fn Player.on_map(edit self, mark: Char) -> List<(Int, Int)> {
@@ -474,7 +492,7 @@ test "the hint warns of a chew that would tear the strip, before it and all thro
     player.wait(1)
   }
 
-  expect player.state.race.ending is :torn(_) and player.hint().starts_with("Crumb 1 ")
+  expect player.state.race.ending is :torn(_) and player.hint() == ""
 }
 
 test "the map marks the spots that would tear the strip, over ink and +, until it's torn" {
