@@ -53,6 +53,9 @@ pub fn hint(race: Race) -> Text {
   // Wherever the crumb is, the hint is a warning just when a chew would end the race.
   claim (result == "Chewing here tears the strip!") == race.is_fatal_at(race.ant.spot)
 
+  // There's a hint for just as long as the race is on.
+  claim result.is_empty() == race.is_over()
+
   if race.warns_of(race.ant.spot) { return "Chewing here tears the strip!" }
   crumb = "Crumb {race.trail.gathered + 1}"
   distance = race.ant.spot.distance_to(race.trail.due())
