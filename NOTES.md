@@ -36,7 +36,8 @@
 - If a chew comes out at the crumb that's due, the ant gathers it. Any other crumb at a new hole
   moves to clean paper, and keeps its number.
 - On a spot that has a `!`, the whole hint is "Chewing here tears the strip!", wherever the crumb
-  is, and during the chew too. The chew is still allowed. A race that's over has no warnings.
+  is, and during the chew too. The chew is still allowed.
+- A race that's over has no warnings, and no hint at all. A pause keeps its hint.
 - On the map, `@` goes over `R`, and `R` over everything else. A crumb goes over a `!`, and a `!`
   goes over ink and `+`.
 - Crumbs may lie back to back. A crumb's shadow has its number, and it's plain which face each thing

@@ -115,6 +115,7 @@ What the game decides to show:
 - Until the race is over, a spot has a warning exactly when chewing it through would tear the strip.
   The close view warns of every such spot, the map of those with no ant or crumb on them, and the
   hint of the one that you're on.
+- There's a hint for just as long as the race is on, and none once it's over.
 - A spot has a shadow exactly when there's a crumb or a blot on its back, whatever is on its front.
   A crumb's shadow has that crumb's number.
 - The latest gust is announced for 2 seconds of the race's clock, with its crumb's number and the

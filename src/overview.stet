@@ -56,6 +56,7 @@ pub fn hint(race: Race) -> Text {
   // There's a hint for just as long as the race is on.
   claim result.is_empty() == race.is_over()
 
+  if race.is_over() { return "" }
   if race.warns_of(race.ant.spot) { return "Chewing here tears the strip!" }
   crumb = "Crumb {race.trail.gathered + 1}"
   distance = race.ant.spot.distance_to(race.trail.due())

@@ -642,9 +642,8 @@ test "at 80 by 24, both scores, everyone's holes and the whole hint show through
     race = copy player.state.race
     (mine, theirs) = (race.ant, helpers.ant_of(race, :rival))
     line = player.screen().lines()[0].words().list().join(" ")
-    expect line.ends_with(
-      " You {mine.crumbs} Rival {theirs.crumbs} Holes {mine.holes + theirs.holes} {overview.hint(race)}"
-    )
+    status = " You {mine.crumbs} Rival {theirs.crumbs} Holes {mine.holes + theirs.holes}"
+    expect line.ends_with(if race.is_over() { status } else { "{status} {overview.hint(race)}" })
 
     longest = max(longest, line.size)
   }
