@@ -1,9 +1,8 @@
 # Notes
 
 ## Open questions
-- What should a gust do when holes and ink fill the other ant's lane for a long way? No crumb may
-  lie on either, so for now it goes as far along that lane as it has to, short of a whole lap. If
-  there's no room even then, the crumb stays, there's no message, and the count starts again.
+- Should the bottom line's keys go with the hint when a race is over? For now only the hint does, so
+  the last moment still lists "space chew", though only `q` works then.
 
 ## Rules that must always hold
 1. Every hole opens at exactly two places, half the route apart and mirrored across the width, and
@@ -102,6 +101,8 @@ Gusts, which a solo race doesn't have:
 - It comes down on the first spot, 8 or more ahead of that ant in its lane, that has no hole, ink,
   ant or other crumb. What's on the back of the spot doesn't matter. If the crumb was already there,
   that's still a gust.
+- It goes as far along that lane as it has to, short of a whole lap. If there's no room even then,
+  the crumb stays, there's no message, and the count starts again.
 - That's counted from where the ant is once the gathering move is done: after a fall that the move
   caused, and before the rival's turn if it was the player's.
 - The count starts again after a gust, whenever the other ant gathers a crumb, and in each race. If
