@@ -269,3 +269,16 @@ test "Ctrl-Z comes back to the title, or to a pause" {
   (keys, words) = each(("x", "ANT ON A TWISTED LOOP"), ("\rp", "Paused"))
   expect screen_after([(10ms, keys), (100ms, ctrl_z)], 400ms).contains(words) and suspensions() == 1
 }
+
+test "--help lists the options, and starts no game" {
+  Env.arguments = ["--help"]
+  tasks.each_index(1, _ => { _ = main() })  // The help ends the program, and so this task.
+  expect tasks.Exit.quit.calls.map(call => call.args.code) == [0]
+  expect Terminal.set_input_mode.calls.is_empty()
+  help = Stdout.out.utf8_lossy()
+  expect help.contains("--seed N ") and not help.contains("\x1b")
+  expect help.lines().any(line => {
+    line.contains("--rival LEVEL ")
+      and line.ends_with("none, easy, fair or fierce (none by default)")
+  })
+}

@@ -720,3 +720,20 @@ test "in races where both ants chase crumbs and chew at random, gusts match a si
   expect Racer.all.all(racer => referee.gusts.count(to => to == racer) >= 10)
     and referee.detours >= 10
 }
+
+test "between two holes that lie side by side, each step is another fall and a full daze" {
+  var race = Race.new(7)
+  race.chew()
+  race.wait(chew_ticks)
+  race.steer(:right)
+  race.wait(landing_ticks)
+  race.chew()
+  race.wait(frayed_chew_ticks)
+  expect race.ant.spot == at(0, 1) and race.ant.lap() == 2
+  for (spot, lap) in [(at(36, 2), 2), (at(0, 1), 3), (at(36, 2), 3)] {
+    race.steer(:right)
+    expect race.ant.spot == spot and race.ant.lap() == lap and race.strip.hole_count() == 2
+    expect race.ant.activity is :dazed and race.ant.busy_ticks == 3 * 30
+    race.wait(30)
+  }
+}

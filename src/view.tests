@@ -692,3 +692,65 @@ test "on strip 408, the rival gives up its chew a tick after my hole puts a ! un
   player.wait_until(255)
   expect player.state.scene is :racing and not player.state.race.strip.is_torn()
 }
+
+// Returns the clock on the top line, and its color.
+fn Player.clock(edit self) -> (Text, tui.Color) {
+  frame = @session.render((edit provider) => with ui.View = edit provider { show(edit @state) })
+  run = frame.runs()[0].first_where(run => run.text.contains("Time")) else panic("there's a clock")
+  (copy run.text, run.style.color)
+}
+
+test "the clock turns from white to red as it gets to 0:10" {
+  var player = Player.new(7)
+  for _ in 0..3299 { player.state.tick() }
+  expect player.clock() == ("Time 0:11", :numbered(231))
+  player.wait(1)
+  expect player.clock() == ("Time 0:10", :numbered(203))
+}
+
+test "the last moment keeps the race's keys, and a solo race's results sum it up over their own" {
+  var player = Player.new(7)
+  while player.state.scene is :racing { player.state.tick() }
+  expect player.screen().lines()[23].trim() == "↑↓ steer   space chew   p pause   q quit"
+  player.skip_to_results()
+  for words in [
+    "Time's up!",
+    "You gathered 0 crumbs.",
+    "You chewed 0 holes by lap 8.",
+    "This was strip 7.",
+  ] {
+    expect player.screen().contains(words)
+  }
+
+  expect player.screen().lines()[23].trim() == "enter new strip   r same strip   q quit"
+}
+
+test "after a solo tear, the top line and the results count the holes and the laps" {
+  var player = Player.new(7)
+  player.tear_the_strip()
+  expect player.screen().lines()[0] == " Time 1:56  Crumbs 0   Lap 3   Holes 5"
+  player.skip_to_results()
+  expect player.screen().contains("The strip tore!")
+  expect player.screen().contains("You chewed 5 holes by lap 3.")
+}
+
+test "a larger terminal has the race in its middle, and shows more of the paper" {
+  var player = Player.new(7, :fair)
+  expect not player.screen().contains("░ 1 ░")
+  player.session.resize((100, 31))
+  lines = player.screen().split('\n').map(line => "{line}")
+  expect [0, 1, 2, 27, 28, 29, 30].all(row => lines[row].is_blank())
+  expect lines[3].starts_with(" Time 2:00") and lines[3].ends_with("chew!") and lines[3].size == 99
+  expect lines[4] == "▄".repeat(100)
+  expect lines[23].char_list()[14] == '@' and lines[25].char_list()[14] == 'R'
+  expect lines[20] == "▀".repeat(100) and lines[26].starts_with(" Lap 1 ")
+  expect lines[5..20].any(line => line.contains("░ 1 ░"))
+}
+
+test "the start line and the seam are drawn across the paper" {
+  var player = Player.new(7)
+  expect player.tile(0, 0) == ["▀▄   ", "▀▄   ", "▀▄  ·"]
+  player.run_up_to(36)
+  expect player.state.race.ant.spot.along == 31
+  expect player.tile(36, 2) == ["┆    ", "┆    ", "┆   ·"]
+}
