@@ -31,8 +31,8 @@ pub type Verdict = won | lost | drew
 // The crumbs that one ant has gathered in a row, since the last gust.
 data Streak { racer: Racer, crumbs: Size }
 
-// The crumb with this number was blown to that ant, when the clock showed `ticks_left`.
-pub data Gust { crumb: Int, to: Racer, ticks_left: Int }
+// The crumb with this number was blown to that ant, `age` ticks ago.
+pub data Gust { crumb: Int, to: Racer, age: Size = 0 }
 
 pub type Race {
   pub readonly strip: Strip,
@@ -41,7 +41,6 @@ pub type Race {
   pub readonly rival: Ant? = none,
   pub readonly ticks_left: Size = race_ticks,
   pub readonly ending: Ending? = none,
-  pub readonly due_since: Int = race_ticks,  // `ticks_left`, as the crumb that's due came due
   streak: Streak? = none,
   last_gust: Gust? = none,
 
@@ -82,7 +81,7 @@ pub fn Race.new(seed: u64, has_rival: Bool = false) -> Race {
   claim result.ticks_left == 3600 and result.ant.activity is :running
   claim not result.is_over() and result.strip.openings.is_empty() and result.trail.gathered == 0
   claim (result.rival is not none) == has_rival
-  claim result.streak is none and result.last_gust is none and result.due_since == 3600
+  claim result.streak is none and result.last_gust is none and result.trail.ticks_due == 0
 
   var rng = random.new(seed)
   paper = Strip.new(ink.spill(edit rng))
@@ -137,20 +136,26 @@ pub fn Race.warns_of(self, spot: Spot) -> Bool {
 // Returns the latest gust, for 2 seconds of the race's clock.
 pub fn Race.recent_gust(self) -> Gust? {
   claim if result is not none { result == @last_gust }
-  claim (result is not none) == (@last_gust is some(gust) and @ticks_left > gust.ticks_left - 60)
+  claim (result is not none) == (@last_gust is some(gust) and gust.age < 60)
 
   gust = try @last_gust
-  if gust.ticks_left - @ticks_left < gust_news_ticks { gust } else { none }
+  if gust.age < gust_news_ticks { gust } else { none }
 }
 
 pub fn Race.tick(edit self) {
   claim (old self).is_over() or @ticks_left == old @ticks_left - 1
-  claim times_crumb(old self, self, @ticks_left)
+
+  // A crumb has been due for a tick longer, unless it has only just come due.
+  claim (old self).is_over()
+    or @trail.ticks_due
+      == if @trail.gathered == (old @trail).gathered { (old @trail).ticks_due + 1 } else { 0 }
 
   // The player's ant takes its turn, and then the rival does, unless it fell or the strip tore.
   claim if not (old self).is_over() {
-    between = after_turn(old self, :player)
-    is_turn(old self, between, :player)
+    aged = after_aging(old self)
+    between = after_turn(aged, :player)
+    is_a_tick_older(old self, aged)
+      and is_turn(aged, between, :player)
       and if between.is_over() or (old self).undermines(:player) {
         stands_still(between, self)
       } else {
@@ -170,6 +175,7 @@ pub fn Race.tick(edit self) {
   }
 
   if @is_over() { return }
+  @age()
 
   // A fall takes the place of the rival's turn, or its daze would be a tick shorter than the
   // player's.
@@ -184,8 +190,7 @@ pub fn Race.tick(edit self) {
 pub fn Race.steer(edit self, direction: Direction, racer: Racer = :player) {
   claim identical(@strip, old @strip) and @ticks_left == old @ticks_left
   claim gathers_in_order(old self, self, racer) and keeps_ant(old self, self, racer.other)
-  claim follows_gusts(old self, self, racer, @ticks_left)
-    and times_crumb(old self, self, @ticks_left)
+  claim follows_gusts(old self, self, racer) and follows_ticks_due(old self, self)
   claim if not @is_over() and (old self).ant_of(racer) is some(before) {
     @ant_of(racer) is some(after) and follows_steering(before, after, direction, @strip)
   }
@@ -199,7 +204,7 @@ pub fn Race.steer(edit self, direction: Direction, racer: Racer = :player) {
   if @is_over() { return }
   var ant = @ant_of(racer) else return
   ant.steer(direction, @strip, @ticks_left)
-  @finish_move(racer, ant, @ticks_left)
+  @finish_move(racer, ant)
 }
 
 pub fn Race.chew(edit self, racer: Racer = :player) {
@@ -212,7 +217,16 @@ pub fn Race.chew(edit self, racer: Racer = :player) {
   if @is_over() { return }
   var ant = @ant_of(racer) else return
   ant.chew(@strip)
-  @finish_move(racer, ant, @ticks_left)
+  @finish_move(racer, ant)
+}
+
+// This comes before the ants' turns, so that what they bring about is still new as the tick ends.
+fn Race.age(edit self) {
+  claim (old self).is_over() or is_a_tick_older(old self, self)
+
+  if @is_over() { return }
+  @trail.tick()
+  if edit @last_gust is some(gust) { gust.age += 1 }
 }
 
 fn Race.take_turn(edit self, racer: Racer) {
@@ -223,18 +237,11 @@ fn Race.take_turn(edit self, racer: Racer) {
   var ant = @ant_of(racer) else return
   opens_hole = ant.is_nearly_through()
   ant.tick(@strip, @ticks_left)
-  @finish_move(racer, ant, @ticks_left - 1, opens_hole)
+  @finish_move(racer, ant, opens_hole)
 }
 
-// Puts `mover` in its ant's place, and works out what its move does to everything else. `clock`
-// is how many ticks will be left when the move is first shown.
-fn Race.finish_move(
-  edit self,
-  racer: Racer,
-  take mover: Ant,
-  clock: Int,
-  opens_hole: Bool = false,
-) {
+// Puts `mover` in its ant's place, and works out what its move does to everything else.
+fn Race.finish_move(edit self, racer: Racer, take mover: Ant, opens_hole: Bool = false) {
   proved require not @is_over() and @ant_of(racer)?.crumbs == mover.crumbs
   proved require if mover.activity is :chewing {
     not opens_hole and not @strip.has_hole(mover.spot)
@@ -242,7 +249,7 @@ fn Race.finish_move(
 
   proved require if opens_hole { @is_at(racer, mover.spot.back()) }
   claim gathers_in_order(old self, self, racer)
-  claim follows_gusts(old self, self, racer, clock) and times_crumb(old self, self, clock)
+  claim follows_gusts(old self, self, racer) and follows_ticks_due(old self, self)
   claim @ending
     == if opens_hole and (old @strip).is_weak_at((old mover).spot.back()) {
       some(Ending.torn(racer))
@@ -259,10 +266,7 @@ fn Race.finish_move(
   }
 
   // An ant that chews up under the crumb that's due gets it before it can roll away.
-  if mover.gather(edit @trail, @strip) {
-    @streak = extended(@streak, racer)
-    @due_since = clock
-  }
+  if mover.gather(edit @trail, @strip) { @streak = extended(@streak, racer) }
 
   if opens_hole { @trail.move_off_holes(@strip) }
 
@@ -274,7 +278,7 @@ fn Race.finish_move(
   if @streak == (Streak { racer, crumbs: streak_for_gust }) {
     @streak = none
     if other is some(ant) and @trail.blow_to(ant.spot, mover.spot, @strip) {
-      @last_gust = Gust { crumb: @trail.gathered + 1, to: racer.other, ticks_left: clock }
+      @last_gust = Gust { crumb: @trail.gathered + 1, to: racer.other }
     }
   }
 

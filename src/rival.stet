@@ -65,10 +65,10 @@ pub fn after_playing(take race: Race, level: Level) -> Race {
 
 // At any level, the rival has no lapses while its chew would tear the strip, or a crumb is overdue.
 fn takes_chance(race: Race, ant: Ant, level: Level) -> Bool {
-  claim if race.due_since - race.ticks_left >= 900 { result }
+  claim if race.trail.ticks_due >= 900 { result }
 
   if ant.activity is :chewing and race.warns_of(ant.spot) { return true }
-  if race.due_since - race.ticks_left >= overdue_ticks { return true }
+  if race.trail.ticks_due >= overdue_ticks { return true }
 
   // Its lapses follow from the clock alone, so the same keys give the same race.
   var lapses = random.new(race.ticks_left)

@@ -17,13 +17,14 @@ const gust_gap = 8
 pub type Trail {
   pub readonly crumbs: [Spot; crumbs_in_view],
   pub readonly gathered: Size,
+  pub readonly ticks_due: Size = 0,  // how long the first crumb has been due
   rng: Rng,
 }
   claim @crumbs[0] != @crumbs[1] and @crumbs[0] != @crumbs[2] and @crumbs[1] != @crumbs[2]
 
 pub fn Trail.new(take rng: Rng, strip: Strip, start: Spot) -> Trail {
   claim result.is_on_paper(strip) and result.due() != start and result.gathered == 0
-  claim result.is_off_ink(strip)
+  claim result.is_off_ink(strip) and result.ticks_due == 0
 
   first = choose_spot(edit rng, strip, start, [start])
   second = choose_spot(edit rng, strip, first, [first])
@@ -67,6 +68,16 @@ pub spec fn Trail.is_blown_to(self, ant: Spot, other_ant: Spot, strip: Strip) ->
     and every nearer in 8..gap { not @has_room_at(ant.ahead(nearer), other_ant, strip) }
 }
 
+pub spec fn Trail.is_a_tick_older_than(self, before: Trail) -> Bool {
+  identical(self, Trail { ..before, ticks_due: @ticks_due }) and @ticks_due == before.ticks_due + 1
+}
+
+pub fn Trail.tick(edit self) {
+  claim @is_a_tick_older_than(old self)
+
+  @ticks_due += 1
+}
+
 pub fn Trail.due(self) -> Spot { @crumbs[0] }
 
 // Returns the number that's shown on the crumb at this spot. The first of the race is 1.
@@ -83,6 +94,7 @@ pub fn Trail.number_at(self, spot: Spot) -> Int? {
 pub fn Trail.gather_at(edit self, spot: Spot, strip: Strip) {
   claim if spot == (old self).due() {
     @gathered == old @gathered + 1
+      and @ticks_due == 0
       and @crumbs[0] == (old @crumbs)[1]
       and @crumbs[1] == (old @crumbs)[2]
       and is_free(@crumbs[2], strip, old @crumbs)
@@ -95,11 +107,12 @@ pub fn Trail.gather_at(edit self, spot: Spot, strip: Strip) {
   newest = choose_spot(edit @rng, strip, @crumbs[2], @crumbs)
   @crumbs = [@crumbs[1], @crumbs[2], newest]
   @gathered += 1
+  @ticks_due = 0
 }
 
 // Moves any crumb that a new hole has opened under. It keeps its place in the order.
 pub fn Trail.move_off_holes(edit self, strip: Strip) {
-  claim @is_on_paper(strip) and @gathered == old @gathered
+  claim @is_on_paper(strip) and @gathered == old @gathered and @ticks_due == old @ticks_due
   claim if (old self).is_off_ink(strip) { @is_off_ink(strip) }
   claim every at in 0..crumbs_in_view {
     strip.has_hole((old @crumbs)[at]) or @crumbs[at] == (old @crumbs)[at]
@@ -120,7 +133,7 @@ pub fn Trail.blow_to(edit self, ant: Spot, other_ant: Spot, strip: Strip) -> Boo
 
   // No other crumb moves, none is gathered, and later ones are laid by the same dice.
   claim @crumbs[1] == (old @crumbs)[1] and @crumbs[2] == (old @crumbs)[2]
-  claim @gathered == old @gathered and identical(@rng, old @rng)
+  claim @gathered == old @gathered and @ticks_due == old @ticks_due and identical(@rng, old @rng)
 
   for distance in gust_gap..route_length {
     spot = ant.ahead(distance)

@@ -64,8 +64,8 @@ spec fn follows_streak(before: Race, after: Race, mover: Racer) -> Bool {
   }
 }
 
-// A gust blows just when the move brings one, whichever ant made it, and is on record from `clock`.
-spec fn follows_gusts(before: Race, after: Race, mover: Racer, clock: Int) -> Bool {
+// A gust blows just when the move brings one, whichever ant made it, and is then brand new.
+spec fn follows_gusts(before: Race, after: Race, mover: Racer) -> Bool {
   follows_streak(before, after, mover)
     and if brings_gust(before, after, mover) {
       after.ant_of(mover.other) is some(other)
@@ -73,16 +73,29 @@ spec fn follows_gusts(before: Race, after: Race, mover: Racer, clock: Int) -> Bo
         and after.last_gust is some(gust)
         and gust.crumb == before.trail.gathered + 2
         and gust.to == mover.other
-        and gust.ticks_left == clock
+        and gust.age == 0
     } else {
       after.last_gust == before.last_gust
     }
 }
 
-// A crumb's count starts as the one before it is gathered, and nothing else restarts it.
-spec fn times_crumb(before: Race, after: Race, clock: Int) -> Bool {
+// A crumb's time as the due one starts as the crumb before it is gathered. No other move restarts
+// it.
+spec fn follows_ticks_due(before: Race, after: Race) -> Bool {
   is_new = after.trail.gathered != before.trail.gathered
-  after.due_since == if is_new { clock } else { before.due_since }
+  after.trail.ticks_due == if is_new { 0 } else { before.trail.ticks_due }
+}
+
+// The crumb that's due and the latest gust are a tick older, and nothing else has changed.
+spec fn is_a_tick_older(before: Race, after: Race) -> Bool {
+  identical(after, Race { ..before, trail: after.trail, last_gust: after.last_gust })
+    and after.trail.is_a_tick_older_than(before.trail)
+    and if before.last_gust is some(was) {
+      after.last_gust is some(now)
+        and (now.crumb, now.to, now.age) == (was.crumb, was.to, was.age + 1)
+    } else {
+      after.last_gust is none
+    }
 }
 
 // On the last tick of a chew, a hole opens at the ant's spot and at its back. On any other tick the
@@ -126,8 +139,8 @@ spec fn is_turn(before: Race, after: Race, racer: Racer) -> Bool {
       keeps_ant(before, after, racer.other)
     })
     and gathers_in_order(before, after, racer)
-    and follows_gusts(before, after, racer, before.ticks_left - 1)
-    and times_crumb(before, after, before.ticks_left - 1)
+    and follows_gusts(before, after, racer)
+    and follows_ticks_due(before, after)
     // No tear comes without warning, and no warning is a false alarm.
     and (after.ending == :torn(racer))
       == (ant.is_doing(:chewing, 1) and before.is_fatal_at(ant.spot))
@@ -156,6 +169,11 @@ pub fn after_steering(take race: Race, direction: Direction, racer: Racer = :pla
 
 pub fn after_chewing(take race: Race, racer: Racer = :player) -> Race {
   race.chew(racer)
+  race
+}
+
+fn after_aging(take race: Race) -> Race {
+  race.age()
   race
 }
 
