@@ -6,17 +6,13 @@ import ./strip { Strip }
 import ./track { Spot }
 import ./trail { Trail }
 
-part race/specs
+part race/gusts, race/specs
 
 pub const ticks_per_second = 30
 pub const race_ticks = 120 * ticks_per_second
 
 pub const start = Spot { along: 0, lane: track.lane_count / 2 }
 const rival_start = Spot { along: 0, lane: track.last_lane }
-
-// An ant brings a gust by gathering this many crumbs in a row.
-const streak_for_gust = 3
-const gust_news_ticks = 2 * ticks_per_second
 
 pub table Racer | other: Racer {
   player        | :rival
@@ -28,12 +24,6 @@ pub type Ending = out_of_time | torn(by: Racer)
 // How a race against a rival went for the player.
 pub type Verdict = won | lost | drew
 
-// The crumbs that one ant has gathered in a row, since the last gust.
-data Streak { racer: Racer, crumbs: Size }
-
-// The crumb with this number was blown to that ant, `age` ticks ago.
-pub data Gust { crumb: Int, to: Racer, age: Size = 0 }
-
 pub type Race {
   pub readonly strip: Strip,
   pub readonly trail: Trail,
@@ -41,8 +31,7 @@ pub type Race {
   pub readonly rival: Ant? = none,
   pub readonly ticks_left: Size = race_ticks,
   pub readonly ending: Ending? = none,
-  streak: Streak? = none,
-  last_gust: Gust? = none,
+  gusts: Gusts = Gusts {},
 
   // These are kept from one hole to the next, as they're slow to find for each frame.
   pub readonly weak_spots: Set<Spot>,
@@ -64,11 +53,11 @@ pub type Race {
   claim @trail.gathered == @crumbs_of(:player) + @crumbs_of(:rival)
 
   // A third crumb in a row never waits for its gust, and an ant is only counted crumbs of its own.
-  claim if @streak is some(run) { run.crumbs <= 2 and run.crumbs <= @crumbs_of(run.racer) }
+  claim if @gusts.streak is some(run) { run.crumbs <= 2 and run.crumbs <= @crumbs_of(run.racer) }
 
   // A solo race has no gusts, none blows before crumb 4, and no crumb counts toward two.
-  claim if @last_gust is some(gust) {
-    @rival is not none and 4 <= gust.crumb <= @trail.gathered + 1 - (@streak?.crumbs else 0)
+  claim if @gusts.latest is some(gust) {
+    @rival is not none and 4 <= gust.crumb <= @trail.gathered + 1 - (@gusts.streak?.crumbs else 0)
   }
 
   // No move closes a hole, or changes a race that's over.
@@ -81,7 +70,7 @@ pub fn Race.new(seed: u64, has_rival: Bool = false) -> Race {
   claim result.ticks_left == 3600 and result.ant.activity is :running
   claim not result.is_over() and result.strip.openings.is_empty() and result.trail.gathered == 0
   claim (result.rival is not none) == has_rival
-  claim result.streak is none and result.last_gust is none and result.trail.ticks_due == 0
+  claim result.gusts.streak is none and result.gusts.latest is none and result.trail.ticks_due == 0
 
   var rng = random.new(seed)
   paper = Strip.new(ink.spill(edit rng))
@@ -131,15 +120,6 @@ pub fn Race.warns_of(self, spot: Spot) -> Bool {
   claim result == @is_fatal_at(spot)
 
   not @is_over() and @weak_spots.has(spot)
-}
-
-// Returns the latest gust, for 2 seconds of the race's clock.
-pub fn Race.recent_gust(self) -> Gust? {
-  claim if result is not none { result == @last_gust }
-  claim (result is not none) == (@last_gust is some(gust) and gust.age < 60)
-
-  gust = try @last_gust
-  if gust.age < gust_news_ticks { gust } else { none }
 }
 
 pub fn Race.tick(edit self) {
@@ -226,7 +206,7 @@ fn Race.age(edit self) {
 
   if @is_over() { return }
   @trail.tick()
-  if edit @last_gust is some(gust) { gust.age += 1 }
+  @gusts.tick()
 }
 
 fn Race.take_turn(edit self, racer: Racer) {
@@ -266,30 +246,15 @@ fn Race.finish_move(edit self, racer: Racer, take mover: Ant, opens_hole: Bool =
   }
 
   // An ant that chews up under the crumb that's due gets it before it can roll away.
-  if mover.gather(edit @trail, @strip) { @streak = extended(@streak, racer) }
-
+  if mover.gather(edit @trail, @strip) { @gusts.count_crumb(racer) }
   if opens_hole { @trail.move_off_holes(@strip) }
 
   // The other ant may be on the crumb that has just come due.
-  if edit other is some(ant) and ant.gather(edit @trail, @strip) {
-    @streak = extended(@streak, racer.other)
-  }
+  if edit other is some(ant) and ant.gather(edit @trail, @strip) { @gusts.count_crumb(racer.other) }
 
-  if @streak == (Streak { racer, crumbs: streak_for_gust }) {
-    @streak = none
-    if other is some(ant) and @trail.blow_to(ant.spot, mover.spot, @strip) {
-      @last_gust = Gust { crumb: @trail.gathered + 1, to: racer.other }
-    }
-  }
-
+  @gusts.blow_if_due(edit @trail, @strip, mover.spot, other?.spot)
   (@ant, @rival) = match racer {
     :player => (mover, other)
     :rival => (other else panic("the player always has an ant"), mover)
   }
-}
-
-// Returns the streak once this ant has gathered a crumb.
-fn extended(streak: Streak?, racer: Racer) -> Streak {
-  earlier = if streak is some(run) and run.racer == racer { run.crumbs } else { 0 }
-  Streak { racer, crumbs: earlier + 1 }
 }

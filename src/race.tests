@@ -623,7 +623,7 @@ test "the count starts again after a gust or the other ant's crumb, and ignores 
 
 // Strip 7, with this racer's ant at `spot`, and only one more crumb from a gust.
 fn on_a_streak(racer: Racer, spot: Spot, others: Spot) -> Race {
-  Race { ..duel_for(racer, spot, others), streak: Streak { racer, crumbs: 2 } }
+  Race { ..duel_for(racer, spot, others), gusts: Gusts { streak: Streak { racer, crumbs: 2 } } }
 }
 
 test "if the chew that gathers a third crumb drops the other ant, the gust counts from there" {
@@ -650,7 +650,7 @@ test "if the other ant's lane is all holes, the crumb stays, and the count start
   var race = on_a_streak(racer, at(51, 1), at(5, 2))
   for along in 0..36 { race.strip.punch(at(along, 2)) }
   race.steer(:left, racer)
-  expect race.the(racer).crumbs == 1 and race.trail.due() == at(31, 0) and race.streak is none
+  expect race.the(racer).crumbs == 1 and race.trail.due() == at(31, 0) and race.gusts.streak is none
   expect race.recent_gust() is none
 }
 
@@ -668,7 +668,7 @@ fn Referee.watch(edit self, before: Race, after: Race, mover: Racer) {
   scorers = [mover, mover.other].filter(racer => after.the(racer).crumbs > before.the(racer).crumbs)
   @gatherers.extend(scorers)
   if @gatherers.last_items(3) != [mover, mover, mover] {
-    expect after.last_gust == before.last_gust
+    expect after.gusts.latest == before.gusts.latest
     laid = before.trail.crumbs[scorers.size]
     expect after.trail.due() == laid or after.strip.has_hole(laid)
     return

@@ -13,7 +13,7 @@ spec fn Race.is_at(self, racer: Racer, spot: Spot) -> Bool {
 }
 
 spec fn Race.in_a_row(self, racer: Racer) -> Int {
-  if @streak is some(run) and run.racer == racer { run.crumbs } else { 0 }
+  if @gusts.streak is some(run) and run.racer == racer { run.crumbs } else { 0 }
 }
 
 // The mover scores just when it gets to the crumb that's due, and the next in line is then due. The
@@ -60,7 +60,7 @@ spec fn follows_streak(before: Race, after: Race, mover: Racer) -> Bool {
   } else if scores(before, after, mover) {
     after.in_a_row(mover) == (before.in_a_row(mover) + 1) % 3 and after.in_a_row(mover.other) == 0
   } else {
-    after.streak == before.streak
+    after.gusts.streak == before.gusts.streak
   }
 }
 
@@ -70,12 +70,12 @@ spec fn follows_gusts(before: Race, after: Race, mover: Racer) -> Bool {
     and if brings_gust(before, after, mover) {
       after.ant_of(mover.other) is some(other)
         and after.trail.is_blown_to(other.spot, before.trail.due(), after.strip)
-        and after.last_gust is some(gust)
+        and after.gusts.latest is some(gust)
         and gust.crumb == before.trail.gathered + 2
         and gust.to == mover.other
         and gust.age == 0
     } else {
-      after.last_gust == before.last_gust
+      after.gusts.latest == before.gusts.latest
     }
 }
 
@@ -88,13 +88,14 @@ spec fn follows_ticks_due(before: Race, after: Race) -> Bool {
 
 // The crumb that's due and the latest gust are a tick older, and nothing else has changed.
 spec fn is_a_tick_older(before: Race, after: Race) -> Bool {
-  identical(after, Race { ..before, trail: after.trail, last_gust: after.last_gust })
+  identical(after, Race { ..before, trail: after.trail, gusts: after.gusts })
+    and after.gusts.streak == before.gusts.streak
     and after.trail.is_a_tick_older_than(before.trail)
-    and if before.last_gust is some(was) {
-      after.last_gust is some(now)
+    and if before.gusts.latest is some(was) {
+      after.gusts.latest is some(now)
         and (now.crumb, now.to, now.age) == (was.crumb, was.to, was.age + 1)
     } else {
-      after.last_gust is none
+      after.gusts.latest is none
     }
 }
 
@@ -152,7 +153,7 @@ spec fn stands_still(before: Race, after: Race) -> Bool {
   identical((after.ant, after.rival), (before.ant, before.rival))
     and identical(after.strip, before.strip)
     and identical(after.trail, before.trail)
-    and (after.streak, after.last_gust) == (before.streak, before.last_gust)
+    and after.gusts == before.gusts
     and (before.ending is none or after.ending == before.ending)
 }
 
