@@ -6,7 +6,7 @@ import ./strip { Strip }
 import ./track { Spot }
 import ./trail { Trail }
 
-part race/gusts, race/specs
+part race/gusts, race/moves, race/specs
 
 pub const ticks_per_second = 30
 pub const race_ticks = 120 * ticks_per_second
@@ -215,46 +215,10 @@ fn Race.take_turn(edit self, racer: Racer) {
 
   if @is_over() { return }
   var ant = @ant_of(racer) else return
-  opens_hole = ant.is_nearly_through()
-  ant.tick(@strip, @ticks_left)
-  @finish_move(racer, ant, opens_hole)
-}
-
-// Puts `mover` in its ant's place, and works out what its move does to everything else.
-fn Race.finish_move(edit self, racer: Racer, take mover: Ant, opens_hole: Bool = false) {
-  proved require not @is_over() and @ant_of(racer)?.crumbs == mover.crumbs
-  proved require if mover.activity is :chewing {
-    not opens_hole and not @strip.has_hole(mover.spot)
-  }
-
-  proved require if opens_hole { @is_at(racer, mover.spot.back()) }
-  claim gathers_in_order(old self, self, racer)
-  claim follows_gusts(old self, self, racer) and follows_ticks_due(old self, self)
-  claim @ending
-    == if opens_hole and (old @strip).is_weak_at((old mover).spot.back()) {
-      some(Ending.torn(racer))
-    } else {
-      none
-    }
-
-  var other = @ant_of(racer.other)
-  if opens_hole {
-    @strip.punch(mover.spot.back())
-    @weak_spots = @strip.weak_spots()
-    if @strip.is_torn() { @ending = :torn(racer) }
-    if edit other is some(ant) and ant.is_on_paper_of(mover.spot) { ant.fall(@ticks_left) }
-  }
-
-  // An ant that chews up under the crumb that's due gets it before it can roll away.
-  if mover.gather(edit @trail, @strip) { @gusts.count_crumb(racer) }
-  if opens_hole { @trail.move_off_holes(@strip) }
-
-  // The other ant may be on the crumb that has just come due.
-  if edit other is some(ant) and ant.gather(edit @trail, @strip) { @gusts.count_crumb(racer.other) }
-
-  @gusts.blow_if_due(edit @trail, @strip, mover.spot, other?.spot)
-  (@ant, @rival) = match racer {
-    :player => (mover, other)
-    :rival => (other else panic("the player always has an ant"), mover)
+  if ant.is_nearly_through() {
+    @finish_chew(racer, ant)
+  } else {
+    ant.tick(@strip, @ticks_left)
+    @finish_move(racer, ant)
   }
 }
