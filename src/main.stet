@@ -13,25 +13,25 @@ import ./view
 
 // Races an ant around a paper loop with a half twist.
 data Options {
-  seed: u64?,                            // race on the strip with this number, and not a random one
-  rival: Rival = Rival { level: none },  // race a computer ant: none, easy, fair or fierce
+  seed: u64?,                           // race on the strip with this number, and not a random one
+  rival: LevelOption = LevelOption {},  // race a computer ant: none, easy, fair or fierce
 }
 
 Options is cli.Cli { seed as "--seed N", rival as "--rival LEVEL" }
 
-// `none` can't be the name of a case, so this can't be a plain choice.
-data Rival { level: Level? }
+// The value of --rival. `none` can't be the name of a case, so this can't be a plain choice.
+data LevelOption { level: Level? = none }
 
-Rival is Shown {
+LevelOption is Shown {
   fn text(self) -> Text { rival.name_of(@level) }
 }
 
-Rival is FromText {
+LevelOption is FromText {
   misfit = "has to be none, easy, fair or fierce"
 
-  fn read(text: Str) -> Rival? {
-    if text == rival.name_of(none) { return Rival { level: none } }
-    Rival { level: try Level.from_name(text) }
+  fn read(text: Str) -> LevelOption? {
+    if text == rival.name_of(none) { return LevelOption { level: none } }
+    LevelOption { level: try Level.from_name(text) }
   }
 }
 
