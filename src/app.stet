@@ -1,7 +1,7 @@
 // A sitting at the game: the title, then one race after another.
 import ./ant { Direction }
 import ./race { Race, Verdict, after_chewing, after_steering, after_tick, ticks_per_second }
-import ./rival { Level, after_playing, is_chewing_on_warning, plays_fair }
+import ./rival { Level, after_playing, is_chewing_on_warning, moves_legally }
 
 // The last moment of a race stays on the screen for this long, to show what ended it.
 const finish_ticks = 2 * ticks_per_second
@@ -102,7 +102,7 @@ pub fn App.times(self, verdict: Verdict, level: Level) -> Int {
 
 pub fn App.tick(edit self) {
   claim if old @scene is :racing {
-    plays_fair(after_tick(old @race), @race)
+    moves_legally(after_tick(old @race), @race)
   } else {
     keeps_race(old self, self)
   }

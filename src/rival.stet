@@ -1,7 +1,7 @@
 // The computer player, which chooses the rival's moves. Every level looks for the quickest way to
 // the crumb that's due, but the weaker ones are slow to act on it.
 import random
-import ./ant { Ant, chew_ticks, daze_ticks, ink_ticks, landing_ticks, steps_per_spot }
+import ./ant { Ant, Direction, chew_ticks, daze_ticks, ink_ticks, landing_ticks, steps_per_spot }
 import ./race { Race, after_chewing, after_steering, ticks_per_second }
 import ./strip { Strip }
 import ./track { Lane, Spot, lane_count, paper_length, route_length }
@@ -22,12 +22,14 @@ pub table Level | alertness: F64 {
 // Where a level is optional, none means a solo race.
 pub fn name_of(level: Level?) -> Str { level?.name else "none" }
 
+type Move = chew | steer(Direction) | wait
+
 // Of two moves that look as good, it makes the first here, since it may miss its next chance.
-type Move = chew | left | right | wait
+const moves: [Move; 4] = [:chew, :steer(:left), :steer(:right), :wait]
 
 // The rival has done nothing, or else just what one key would do. That's only on every third tick,
 // and never starts a chew that would tear the strip.
-pub spec fn plays_fair(before: Race, after: Race) -> Bool {
+pub spec fn moves_legally(before: Race, after: Race) -> Bool {
   if identical(after, before) { return true }
   before.ticks_left % 3 == 0
     and before.rival is some(ant)
@@ -43,7 +45,7 @@ pub spec fn is_chewing_on_warning(race: Race) -> Bool {
 
 // Gives the rival its chance to move, if it has one now. It moves by the calls that the keys make.
 pub fn play(edit race: Race, level: Level) {
-  claim plays_fair(old race, race)
+  claim moves_legally(old race, race)
   claim race.ticks_left % 3 != 0 or not is_chewing_on_warning(race)
 
   if race.is_over() or race.ticks_left % ticks_per_chance != 0 { return }
@@ -51,8 +53,7 @@ pub fn play(edit race: Race, level: Level) {
   if not takes_chance(race, ant, level) { return }
   match choose(ant, race.strip, race.weak_spots, race.trail.due()) {
     :chew => race.chew(:rival)
-    :left => race.steer(:left, :rival)
-    :right => race.steer(:right, :rival)
+    :steer(direction) => race.steer(direction, :rival)
     :wait => {}
   }
 }
@@ -75,31 +76,41 @@ fn takes_chance(race: Race, ant: Ant, level: Level) -> Bool {
   lapses.chance(level.alertness)
 }
 
-// This is given only the rival's own ant and what the map shows. Of ink that a mark now covers,
-// the map showed all at the start.
+// This isn't given the race, so that the rival can't know more than a player could. The map shows
+// all that it reads. A mark there may cover a blot, but ink never moves, and the map showed all of
+// it as the race began.
 fn choose(ant: Ant, strip: Strip, warnings: Set<Spot>, crumb: Spot) -> Move {
   claim if result is :chew { not warnings.has(ant.spot) }
 
-  // The plan allows one move on each spot, but an ant that's held up has time for more.
-  if ant.activity is :landing | :stuck | :dazed and can_steer_to(crumb, ant.spot, strip) {
-    return if crumb.lane < ant.spot.lane { :left } else { :right }
+  move_while_held(ant, strip, crumb) else planned_move(ant, strip, warnings, crumb)
+}
+
+// An ant that's held up has time to cross several lanes, while a plan allows for only one. Returns
+// its step toward a crumb that's level with it, if there's no hole or ink between them.
+fn move_while_held(ant: Ant, strip: Strip, crumb: Spot) -> Move? {
+  if ant.activity is :running | :chewing { return none }
+  if crumb.along != ant.spot.along or crumb.lane == ant.spot.lane { return none }
+  for lane in min(ant.spot.lane, crumb.lane) + 1..max(ant.spot.lane, crumb.lane) {
+    between = Spot { ..crumb, lane }
+    if strip.has_hole(between) or strip.has_ink(between) { return none }
+  }
+
+  :steer(if crumb.lane < ant.spot.lane { :left } else { :right })
+}
+
+// Returns the first move of the quickest way to the crumb.
+fn planned_move(ant: Ant, strip: Strip, warnings: Set<Spot>, crumb: Spot) -> Move {
+  claim if result is :chew { not warnings.has(ant.spot) }
+
+  // A chew on a warning is given up, by steering to a lane that's there.
+  claim if ant.activity is :chewing and warnings.has(ant.spot) {
+    result is :steer(direction) and ant.spot.lane + direction.lanes is 0..=4
   }
 
   var plan = Plan { strip, warnings, crumb }
   plan.work_back_to(ant.spot)
-  options = Move.all.filter_map(move => (move, try plan.ticks_for_ant(ant, move)))
+  options = moves.filter_map(move => (move, try plan.ticks_for_ant(ant, move)))
   (options.min_by(option => option.1) else panic("an ant can always steer")).0
-}
-
-// Returns whether the crumb is to one side of `from`, with no hole or ink between them.
-fn can_steer_to(crumb: Spot, from: Spot, strip: Strip) -> Bool {
-  if crumb.along != from.along or crumb.lane == from.lane { return false }
-  for lane in min(from.lane, crumb.lane) + 1..max(from.lane, crumb.lane) {
-    between = Spot { ..from, lane }
-    if strip.has_hole(between) or strip.has_ink(between) { return false }
-  }
-
-  true
 }
 
 // Running past the crumb costs about a lap.
@@ -117,13 +128,16 @@ type Plan {
 
 // Works out `onward` for both faces of the paper, from the crumb back to `start`.
 fn Plan.work_back_to(edit self, start: Spot) {
-  for distance in reverse 0..start.distance_to(@crumb) % paper_length {
+  // A crumb that's half a lap or more ahead is on the back of nearer paper, and a chew gets there.
+  // So the plan only goes as far as the crumb's piece of paper, whichever face that shows first.
+  paper_ahead = start.distance_to(@crumb) % paper_length
+  for distance in reverse 0..paper_ahead {
     for lane in 0..lane_count {
       front = Spot { ..start.ahead(distance), lane }
       for spot in [front, front.back()] {
         (next, delay) = @step_onto(spot.ahead(1))
         var best = @ticks_onward(next)
-        for move in Move.all {
+        for move in moves {
           if @ticks_for(next, move) is some(ticks) { best = min(best, ticks) }
         }
 
@@ -149,8 +163,8 @@ fn Plan.ticks_for(self, spot: Spot, move: Move) -> Int? {
       climb = if @strip.has_ink(spot.back()) { ink_ticks } else { landing_ticks }
       chew_ticks + climb + @ticks_onward(spot.back())
     }
-    :left | :right => {
-      lane = try Lane.of(spot.lane + if move is :left { -1 } else { 1 })
+    :steer(direction) => {
+      lane = try Lane.of(spot.lane + direction.lanes)
       (next, delay) = @step_onto(Spot { ..spot, lane })
 
       // Steering takes no time, but it counts for a tick so that the rival doesn't weave.

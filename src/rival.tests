@@ -84,7 +84,7 @@ test "it gives up a chew that has come to have a !, and otherwise finishes it" {
   race.chew(:rival)
   ant = ant_of(race, :rival)
   expect choose(ant, race.strip, Set(), race.trail.due()) is :wait
-  expect choose(ant, race.strip, Set.of([ant.spot]), race.trail.due()) is :left
+  expect choose(ant, race.strip, Set.of([ant.spot]), race.trail.due()) is :steer(:left)
 }
 
 test "it gets to a crumb that has holes all round it" {
@@ -98,8 +98,7 @@ test "it gets to a crumb that has holes all round it" {
     if ticks % ticks_per_chance == 0 {
       match choose(ant, strip, Set(), crumb) {
         :chew => ant.chew(strip)
-        :left => ant.steer(:left, strip, 0)
-        :right => ant.steer(:right, strip, 0)
+        :steer(direction) => ant.steer(direction, strip, 0)
         :wait => {}
       }
     }
@@ -206,7 +205,7 @@ test "however it's held up, it steers over clean paper to a crumb that's level w
     strip = strip_with(along, row)
     for lane in 0..lane_count {
       held = held_at(Spot { along, lane }, activity)
-      for (move, lanes) in [(Move.left, -1), (Move.right, 1)] {
+      for (move, lanes) in [(Move.steer(:left), -1), (Move.steer(:right), 1)] {
         // It could be at any crumb that's short of the first hole, ink or edge.
         var crumb = lane + lanes
         while row.get(crumb) is some(:clean) {
@@ -220,7 +219,7 @@ test "however it's held up, it steers over clean paper to a crumb that's level w
 
 test "held up, it doesn't steer into a hole or ink for a crumb that's beyond them" {
   strip = strip_with(71, [:clean, :clean, each(Paper.inked, :holed), :clean, :clean])
-  (lane, crumb, toward) = each((3, 0, Move.left), (1, 4, Move.right))
+  (lane, crumb, toward) = each((3, 0, Move.steer(:left)), (1, 4, Move.steer(:right)))
   held = held_at(Spot { along: 71, lane }, :landing)
   expect choose(held, strip, Set(), Spot { along: 71, lane: crumb }) != toward
 }
