@@ -53,12 +53,15 @@ table Corner   | ahead: Int | lanes: Int | column: Int | crack: Str {
   bottom_right | 1          | 1          | 3           | " \u{2572}"
 }
 
-// How one spot looks.
+// What's on one face of a spot. A crumb has its number.
+type Content = bare | blot | crumb(Int) | hole
+
+// What's on one spot, and how that looks.
 type Tile {
+  content: Content,
   sprite: Sprite,
   color: Color,
   background: Color,
-  number: Int? = none,  // of a crumb on this face
   behind: Shadow? = none,
   is_fatal: Bool = false,
   cracks: List<Corner> = [],
@@ -125,6 +128,11 @@ fn shown_step(ant: Ant) -> Int {
   if ant.activity is :chewing { middle_step } else { ant.step }
 }
 
+// Returns the spot that's this many columns from the ant's middle, since it may be astride two.
+fn spot_under(ant: Ant, offset: Int) -> Spot {
+  ant.spot.ahead((shown_step(ant) + offset).floor_div(steps_per_spot))
+}
+
 fn is_first_pose(ant: Ant) -> Bool {
   if ant.activity is :running { ant.step < middle_step } else { ant.busy_ticks % 8 < 4 }
 }
@@ -140,18 +148,21 @@ fn tile_at(race: Race, spot: Spot) -> Tile {
     == (race.trail.crumbs.has(spot.back()) or race.strip.has_ink(spot.back()))
 
   // Each crumb's number goes with its own face.
-  claim result.number == race.trail.number_at(spot)
+  claim result.number() == race.trail.number_at(spot)
   claim if result.behind is some(behind) { behind.number == race.trail.number_at(spot.back()) }
 
-  if race.strip.has_hole(spot) {
-    (rim, crack_color) = if is_on_tear(race, spot) {
-      (palette.danger, palette.danger)
-    } else {
-      (palette.frayed_paper, palette.fray)
-    }
+  // It's a hole or a blot just when the strip has one there.
+  claim (result.content is :hole) == race.strip.has_hole(spot)
+  claim (result.content is :blot) == race.strip.has_ink(spot)
 
-    cracks = Corner.all.filter(corner => has_hole_past(race, spot, corner))
-    return Tile { sprite: hole, color: rim, background: palette.desk, cracks, crack_color }
+  content = content_at(race, spot)
+  behind = shadow_at(race, spot)
+  (sprite, color) = match content {
+    :hole => return hole_tile(race, spot)
+    :crumb(_) =>
+      (if spot == race.trail.due() { due_crumb } else { later_crumb }, crumb_color(race, spot))
+    :blot => (blots[(spot.along / 3 + spot.lane) % blots.size], palette.ink)
+    :bare => if behind is some(cast) { (shadow, cast.color) } else { paper_marks(race, spot) }
   }
 
   is_fatal = race.warns_of(spot)
@@ -163,9 +174,17 @@ fn tile_at(race: Race, spot: Spot) -> Tile {
     palette.paper(spot.along)
   }
 
-  (sprite, color) = marks_at(race, spot)
-  number = race.trail.number_at(spot)
-  Tile { sprite, color, background, number, behind: shadow_at(race, spot), is_fatal }
+  Tile { content, sprite, color, background, behind, is_fatal }
+}
+
+spec fn Tile.number(self) -> Int? {
+  if @content is :crumb(number) { number } else { none }
+}
+
+fn content_at(race: Race, spot: Spot) -> Content {
+  if race.strip.has_hole(spot) { return :hole }
+  if race.trail.number_at(spot) is some(number) { return :crumb(number) }
+  if race.strip.has_ink(spot) { :blot } else { :bare }
 }
 
 fn shadow_at(race: Race, spot: Spot) -> Shadow? {
@@ -174,6 +193,17 @@ fn shadow_at(race: Race, spot: Spot) -> Shadow? {
   }
 
   if race.strip.has_ink(spot.back()) { Shadow { color: palette.ink_shadow } } else { none }
+}
+
+fn hole_tile(race: Race, spot: Spot) -> Tile {
+  (rim, crack_color) = if is_on_tear(race, spot) {
+    (palette.danger, palette.danger)
+  } else {
+    (palette.frayed_paper, palette.fray)
+  }
+
+  cracks = Corner.all.filter(corner => has_hole_past(race, spot, corner))
+  Tile { content: :hole, sprite: hole, color: rim, background: palette.desk, cracks, crack_color }
 }
 
 fn has_hole_past(race: Race, spot: Spot, corner: Corner) -> Bool {
@@ -187,17 +217,8 @@ fn is_on_tear(race: Race, spot: Spot) -> Bool {
     and (line.has(spot) or line.has(spot.back()))
 }
 
-// Returns what fills a spot that has no hole. Where there are several things, it's the first here.
-fn marks_at(race: Race, spot: Spot) -> (Sprite, Color) {
-  if race.trail.crumbs.has(spot) {
-    return (if spot == race.trail.due() { due_crumb } else { later_crumb }, crumb_color(race, spot))
-  }
-
-  if race.strip.has_ink(spot) {
-    return (blots[(spot.along / 3 + spot.lane) % blots.size], palette.ink)
-  }
-
-  if shadow_at(race, spot) is some(behind) { return (shadow, behind.color) }
+// Returns what fills a spot that has nothing on either face.
+fn paper_marks(race: Race, spot: Spot) -> (Sprite, Color) {
   if race.strip.is_frayed(spot) { return (frayed, palette.fray) }
   if spot.along == 0 { return (start_line, palette.ruling) }
   if spot.along == track.paper_length { return (seam, palette.ruling) }
@@ -217,13 +238,13 @@ fn draw_tile(edit frame: Frame, column: Int, row: Int, tile: Tile) {
   }
 
   // Numbers, shadows and warnings go on top, each in cells of its own, so that none is ever hidden.
-  if tile.number is some(number) {
+  if tile.content is :crumb(number) {
     label = Style { color: palette.desk, background: tile.color, bold: true }
     frame.put(column + 1, row + 1, centered(number), label)
   }
 
   // A crumb or a blot gives up its bottom row to the middle of the shadow behind it.
-  is_shared = tile.behind is not none and tile.sprite != shadow
+  is_shared = tile.behind is not none and tile.content is not :bare
   if tile.behind is some(behind) {
     shadow_row = row + if is_shared { 2 } else { 1 }
     shade = Style { color: behind.color, background: tile.background }
@@ -249,11 +270,11 @@ fn draw_ant(edit frame: Frame, race: Race) {
     for across, char in line.char_list() {
       if char == ' ' { continue }
 
-      // The ant may be astride two spots, and each shows between its legs.
+      // The paper shows between the ant's legs.
       offset = across - middle_step
-      below = race.ant.spot.ahead((shown_step(race.ant) + offset).floor_div(steps_per_spot))
-      color = if race.strip.has_hole(below) { palette.ant_in_hole } else { palette.ant }
-      style = Style { color, background: tile_at(race, below).background, bold: true }
+      tile = tile_at(race, spot_under(race.ant, offset))
+      color = if tile.content is :hole { palette.ant_in_hole } else { palette.ant }
+      style = Style { color, background: tile.background, bold: true }
       frame.put(ant_column + offset, top_row(race.ant.spot.lane) + down, "{char}", style)
     }
   }
@@ -273,11 +294,12 @@ fn draw_rival(edit frame: Frame, race: Race, rival: Ant, first_step: Int) {
 
 // `column` is that of the rival's middle.
 fn draw_rival_at(edit frame: Frame, race: Race, rival: Ant, column: Int, is_behind: Bool) {
-  spot = if is_behind { rival.spot.back() } else { rival.spot }
   sprite = rival_sprite(is_behind, rival.activity is :chewing, is_first_pose(rival))
   for offset in -middle_step..=middle_step {
-    tile = tile_at(race, spot.ahead((shown_step(rival) + offset).floor_div(steps_per_spot)))
-    color = if tile.sprite == hole {
+    under = spot_under(rival, offset)
+    spot = if is_behind { under.back() } else { under }
+    tile = tile_at(race, spot)
+    color = if tile.content is :hole {
       palette.rival_in_hole
     } else if is_behind {
       palette.rival_shadow
@@ -301,8 +323,12 @@ fn draw_rival_at(edit frame: Frame, race: Race, rival: Ant, column: Int, is_behi
 
 // Returns how many rows, from the top, can be covered without losing anything that a player needs.
 fn Tile.spare_rows(self) -> Int {
-  if @number is not none or @behind is not none or blots.has(@sprite) { return 1 }
-  if @sprite == hole or @is_fatal { lane_rows - 1 } else { lane_rows }
+  if @behind is not none { return 1 }
+  match @content {
+    :blot | :crumb(_) => 1
+    :hole => lane_rows - 1
+    :bare => if @is_fatal { lane_rows - 1 } else { lane_rows }
+  }
 }
 
 // Says why the ant has stopped. It goes behind the ant, so as not to hide what's coming.

@@ -153,11 +153,17 @@ test "a warning hides no number and none of a shadow, whatever else is on its sp
   back = each(Sight.blot, :crumb(3), :crumb(12), :crumb(100))
   tiles = [false, true].map(is_fatal => {
     behind = Shadow { color: palette.ink_shadow, number: number_of(back) }
+    content: Content = match front {
+      :bare => :bare
+      :blot => :blot
+      :crumb(number) => :crumb(number)
+    }
+
     tile = Tile {
+      content,
       sprite,
       color: palette.ink,
       background: palette.fatal_paper,
-      number: number_of(front),
       behind,
       is_fatal,
     }
