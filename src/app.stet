@@ -60,7 +60,7 @@ pub type App {
   claim every method { @best() >= (old self).best() }
 
 spec fn App.best(self) -> Int {
-  max(@earlier_best else 0, if @level is none { @race.trail.gathered } else { 0 })
+  max(@earlier_best else 0, if @level is none { @race.ant.crumbs } else { 0 })
 }
 
 spec fn keeps_race(before: App, after: App) -> Bool {
@@ -211,7 +211,7 @@ fn App.start_race(edit self, seed: u64) {
   proved require @scene is :title | :results
 
   if @scene is :results and @level is none {
-    @earlier_best = max(@earlier_best else 0, @race.trail.gathered)
+    @earlier_best = max(@earlier_best else 0, @race.ant.crumbs)
   }
 
   race = Race.new(seed, has_rival: @next_level is not none)

@@ -58,7 +58,7 @@ pub fn hint(race: Race) -> Text {
 
   if race.is_over() { return "" }
   if race.warns_of(race.ant.spot) { return "Chewing here tears the strip!" }
-  crumb = "Crumb {race.trail.gathered + 1}"
+  crumb = "Crumb {race.trail.due_number()}"
   distance = race.ant.spot.distance_to(race.trail.due())
   if distance == 0 { return "{crumb} is beside you" }
   if distance < paper_length { return "{crumb} is {distance} ahead" }

@@ -250,6 +250,7 @@ test "random keys never break a rule, from the start of a race to its end" {
     expect race.strip.hole_count() == before.strip.hole_count() or before.ant.activity is :chewing
     expect race.trail.crumbs.all(crumb => not race.strip.has_hole(crumb))
     expect (race.trail.gathered > before.trail.gathered) == (race.ant.spot == before.trail.due())
+    expect race.ant.crumbs == race.trail.gathered and race.ant.holes == race.strip.hole_count()
     expect race.ant.distance % track.route_length == race.ant.spot.along
   }
 

@@ -102,18 +102,18 @@ fn draw_results(edit frame: Frame, state: App) {
 }
 
 fn solo_results(state: App) -> List<Text> {
-  crumbs = state.race.trail.gathered
+  ant = state.race.ant
   var lines: List<Text> = [
-    "You gathered {crumbs.with_noun("crumb", "crumbs")}.",
+    "You gathered {crumb_count(ant)}.",
     "",
-    "You chewed {state.race.strip.hole_count().with_noun("hole", "holes")} by lap {state.race.ant.lap()}.",
+    "You chewed {hole_count(ant)} by lap {ant.lap()}.",
     "This was strip {state.seed}.",
   ]
 
   if state.earlier_best is some(best) {
     lines.push("")
     lines.push(
-      if crumbs > best { "That beats your best of {best}!" } else { "Your best is {best}." }
+      if ant.crumbs > best { "That beats your best of {best}!" } else { "Your best is {best}." }
     )
   }
 
@@ -133,9 +133,11 @@ fn results_against(level: Level, state: App) -> List<Text> {
   ]
 }
 
-fn tally(ant: Ant) -> Text {
-  "{ant.crumbs.with_noun("crumb", "crumbs")} and {ant.holes.with_noun("hole", "holes")}"
-}
+fn tally(ant: Ant) -> Text { "{crumb_count(ant)} and {hole_count(ant)}" }
+
+fn crumb_count(ant: Ant) -> Text { ant.crumbs.with_noun("crumb", "crumbs") }
+
+fn hole_count(ant: Ant) -> Text { ant.holes.with_noun("hole", "holes") }
 
 fn page_margin(frame: Frame) -> Int { (frame.columns - min_columns) / 2 }
 
@@ -188,6 +190,8 @@ fn draw_status(edit frame: Frame, race: Race) {
   seconds = race.ticks_left.ceil_div(ticks_per_second)
   clock_style = if seconds <= hurry_seconds { palette.alarm } else { palette.strong }
   frame.put(1, 0, "Time {seconds / 60}:{(seconds % 60).zero_pad(2)}", clock_style)
+
+  // The top line counts every hole in the strip, whichever ant chewed it.
   (lap, holes) = ("Lap {race.ant.lap()}", "Holes {race.strip.hole_count()}")
   if race.rival is some(other) {
     // With two scores, the top line has no room for both the lap and the whole hint.
@@ -196,7 +200,7 @@ fn draw_status(edit frame: Frame, race: Race) {
     frame.put(30, 0, holes, palette.plain)
     frame.put(1, last_row, lap, palette.plain)
   } else {
-    frame.put(12, 0, "Crumbs {race.trail.gathered}", palette.strong)
+    frame.put(12, 0, "Crumbs {race.ant.crumbs}", palette.strong)
     frame.put(23, 0, lap, palette.plain)
     frame.put(31, 0, holes, palette.plain)
   }

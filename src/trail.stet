@@ -80,14 +80,17 @@ pub fn Trail.tick(edit self) {
 
 pub fn Trail.due(self) -> Spot { @crumbs[0] }
 
-// Returns the number that's shown on the crumb at this spot. The first of the race is 1.
+// The first crumb of the race is number 1.
+pub fn Trail.due_number(self) -> Int { @gathered + 1 }
+
+// Returns the number that's shown on the crumb at this spot.
 pub fn Trail.number_at(self, spot: Spot) -> Int? {
   claim (result is not none) == @crumbs.has(spot)
   claim every at in 0..crumbs_in_view {
     if @crumbs[at] == spot { result == @gathered + 1 + at }
   }
 
-  @gathered + 1 + try @crumbs.find(spot)
+  @due_number() + try @crumbs.find(spot)
 }
 
 // Gathers the crumb at this spot if it's the one that's due, and lays another at the end.

@@ -30,7 +30,7 @@ fn Gusts.blow_if_due(edit self, edit trail: Trail, strip: Strip, gatherer: Spot,
   if run.crumbs != streak_for_gust { return }
   @streak = none
   if other is some(spot) and trail.blow_to(spot, gatherer, strip) {
-    @latest = Gust { crumb: trail.gathered + 1, to: run.racer.other }
+    @latest = Gust { crumb: trail.due_number(), to: run.racer.other }
   }
 }
 
