@@ -1,7 +1,7 @@
 import extra/tui { Frame }
 import ./helpers {
   ant_of, bring_to, chase_crumb, chewing_toward_a_tear, duel, gathered_by, run_onto_crumb,
-  tick_without,
+  steer_into, steer_toward, tick_without,
 }
 import ./race { Racer }
 import ./scenes
@@ -23,11 +23,10 @@ fn App.gather(edit self, mine: Int, rivals: Int = 0) {
     var waiting = List<Racer>()
     for (racer, wanted) in [(Racer.player, mine), (Racer.rival, rivals)] {
       ant = @race.ant_of(racer) else continue
-      lanes = @race.trail.due().lane - ant.spot.lane
       if ant.crumbs == wanted or (racer is :rival and @race.ticks_left > 3600 - 180) {
         waiting.push(racer)
-      } else if lanes != 0 {
-        @race.steer(if lanes < 0 { :left } else { :right }, racer)
+      } else {
+        steer_toward(edit @race, @race.trail.due().lane, racer)
       }
     }
 
@@ -253,10 +252,8 @@ test "a gust's message stays through the last moment of a race, but not into the
   var app = against(:easy, gathered_by([:player, :player]))
   bring_to(edit app.race, (12, 3), (68, 3))
   while app.race.ticks_left > 2 { tick_without(edit app.race, Racer.all) }
-  while app.race.ant.crumbs < 3 {
-    app.steer(if app.race.ant.spot.lane < 2 { :right } else { :left })
-  }
-
+  steer_into(edit app.race, 2)
+  expect app.race.ant.crumbs == 3
   while app.scene is not :results {
     expect app.news() == "A gust blew crumb 4 to the rival!"
     app.tick()

@@ -1,5 +1,7 @@
 import random
-import ./helpers { ant_of, chase_crumb, chew_nearby, duel, tears_if_chewed }
+import ./helpers {
+  ant_of, chase_crumb, chew_nearby, duel, scatter_rival, steer_toward, tears_if_chewed,
+}
 import ./tear
 
 // A frame that's wide enough to show every spot once, from 3 ahead of the ant.
@@ -188,10 +190,7 @@ fn with_holes(holes: [(Int, Int)]) -> Race {
     spot = Spot { along, lane }
     while not race.strip.has_hole(spot) {
       expect not race.is_over()
-      if race.ant.activity is :running and race.ant.spot.lane != lane {
-        race.steer(if lane < race.ant.spot.lane { :left } else { :right })
-      }
-
+      if race.ant.activity is :running { steer_toward(edit race, lane) }
       if race.ant.spot == spot { race.chew() }
       race.tick()
     }
@@ -307,10 +306,7 @@ test "wherever the rival goes, its top row shows on both faces, and what's under
   for seed in 0..12 {
     var race = Race.new(u64(seed), has_rival: true), rng = random.new(seed)
     while not race.is_over() {
-      for _ in 0..3 {
-        race.steer(if rng.chance(0.5) { :left } else { :right }, :rival)
-      }
-
+      scatter_rival(edit race, edit rng)
       if rng.chance(0.3) { race.chew(:rival) }
       rival = ant_of(race, :rival)
       picture = Picture.of(race)

@@ -1,12 +1,61 @@
-// For the tests of the close view and the map.
+// Plays races for the tests, by the moves that a player has.
 import random
-import ./ant { Ant, middle_step }
+import ./ant { Ant, Direction, middle_step }
 import ./race { Race, Racer }
+import ./rival { Level }
 import ./track { Spot }
+
+pub fn at(along: Int, lane: Int) -> Spot { Spot { along, lane } }
+
+pub fn ant_of(race: Race, racer: Racer) -> Ant {
+  race.ant_of(racer) else panic("the race has a rival")
+}
+
+// Returns which way this ant has to steer for that lane, or none if it's there.
+pub fn direction_to(ant: Ant, lane: Int) -> Direction? {
+  if lane == ant.spot.lane { none } else if lane < ant.spot.lane { :left } else { :right }
+}
+
+// Takes one step toward this lane, unless the ant is in it.
+pub fn steer_toward(edit race: Race, lane: Int, racer: Racer = :player) {
+  if direction_to(ant_of(race, racer), lane) is some(direction) { race.steer(direction, racer) }
+}
+
+pub fn steer_into(edit race: Race, lane: Int, racer: Racer = :player) {
+  while ant_of(race, racer).spot.lane != lane { steer_toward(edit race, lane, racer) }
+}
+
+// Steers for the crumb that's due, and takes a tick.
+pub fn chase_crumb(edit race: Race) {
+  steer_toward(edit race, race.trail.due().lane)
+  race.tick()
+}
+
+pub fn random_direction(edit rng: random.Rng) -> Direction {
+  if rng.chance(0.5) { :left } else { :right }
+}
+
+pub fn scatter_rival(edit race: Race, edit rng: random.Rng) {
+  for _ in 0..3 { race.steer(random_direction(edit rng), :rival) }
+}
+
+// How likely a player is to steer and to chew in any one tick, and whether a `!` puts it off.
+pub data Odds { steer: F64, chew: F64, heeds_warnings: Bool }
+
+// Takes a tick in which the player may steer or chew. In time, that riddles the strip with holes.
+pub fn blunder(edit race: Race, edit rng: random.Rng, odds: Odds) {
+  if race.ant.activity is not :chewing and rng.chance(odds.steer) {
+    race.steer(random_direction(edit rng))
+  }
+
+  is_put_off = odds.heeds_warnings and race.warns_of(race.ant.spot)
+  if rng.chance(odds.chew) and not is_put_off { race.chew() }
+  race.tick()
+}
 
 // Chews one hole near the last, and waits until the ant can run on.
 pub fn chew_nearby(edit race: Race, edit rng: random.Rng) {
-  race.steer(if rng.chance(0.5) { :left } else { :right })
+  race.steer(random_direction(edit rng))
   while not race.is_over() and race.ant.activity is not :chewing {
     race.tick()
     race.chew()
@@ -22,18 +71,21 @@ pub fn tears_if_chewed(race: Race, spot: Spot) -> Bool {
   paper.is_torn()
 }
 
-// Steers for the crumb that's due, and takes a tick.
-pub fn chase_crumb(edit race: Race) {
-  lanes = race.trail.due().lane - race.ant.spot.lane
-  if lanes != 0 {
-    race.steer(if lanes < 0 { :left } else { :right })
-  }
-
+// Takes a tick, and then gives the rival its chance, as the app does.
+pub fn take_tick(edit race: Race, level: Level) {
   race.tick()
+  rival.play(edit race, level)
 }
 
-pub fn ant_of(race: Race, racer: Racer) -> Ant {
-  race.ant_of(racer) else panic("the race has a rival")
+// Returns the rival after each tick of a whole race in which the player presses no key.
+pub fn unopposed(seed: Int, level: Level) -> List<Ant> {
+  var race = Race.new(u64(seed), has_rival: true), ants = List<Ant>()
+  while not race.is_over() {
+    take_tick(edit race, level)
+    ants.push(ant_of(race, :rival))
+  }
+
+  ants
 }
 
 // Strip 7 with a rival, played on until both ants are running in the middle of these spots. Neither
@@ -76,11 +128,7 @@ pub fn bring_to(edit race: Race, mine: (Int, Int), rivals: (Int, Int)) {
     tick_without(edit race, waiting.map(goal => goal.0))
   }
 
-  for (racer, (_, lane)) in goals {
-    while ant_of(race, racer).spot.lane != lane {
-      race.steer(if lane < ant_of(race, racer).spot.lane { :left } else { :right }, racer)
-    }
-  }
+  for (racer, (_, lane)) in goals { steer_into(edit race, lane, racer) }
 }
 
 // Takes a tick, which these ants sit out by starting a chew and then giving it up.

@@ -4,6 +4,7 @@ import system { FakeEnv, FakeLog, FakeStdin, FakeStdout }
 import tasks
 import unix { FakeTerminal }
 import extra/tui
+import ./helpers { unopposed }
 
 with Env = FakeEnv.new(),
   Log = FakeLog.new(),
@@ -105,7 +106,7 @@ test "the rival plays at the level that --rival gives" {
   // After 11 seconds, each level has the rival at a different spot on the map.
   map = last_screen().lines()[18..23].map(line => line.pad_end(80).char_list())
   for other in Level.all {
-    spot = rival.unopposed(7, other)[11 * 30 - 1].spot
+    spot = unopposed(7, other)[11 * 30 - 1].spot
     expect (map[spot.lane][4 + spot.along] == 'R') == (other == level)
   }
 }

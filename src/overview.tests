@@ -1,6 +1,8 @@
 import random
 import ./ant
-import ./helpers { ant_of, chase_crumb, chew_nearby, duel, tears_if_chewed }
+import ./helpers {
+  Odds, ant_of, blunder, chase_crumb, chew_nearby, duel, scatter_rival, steer_into, tears_if_chewed,
+}
 
 // Returns the marks on the map, by lane and then by distance from the start line.
 fn marks(race: Race) -> List<List<Char>> {
@@ -89,11 +91,7 @@ fn points_to(words: Str, ant: Spot, spot: Spot) -> Bool {
 
 test "wherever the ant is, the hint is true" {
   var race = Race.new(u64(each(0..5)))
-  lane = each(0..track.lane_count)
-  while race.ant.spot.lane != lane {
-    race.steer(if lane < race.ant.spot.lane { :left } else { :right })
-  }
-
+  steer_into(edit race, each(0..track.lane_count))
   while race.ant.lap() <= 2 {
     expect points_to(hint(race), race.ant.spot, race.trail.due())
     race.tick()
@@ -128,12 +126,7 @@ test "whatever the ant is doing, the hint warns just where a chew would tear the
   for seed in 0..20 {
     var race = Race.new(u64(seed)), rng = random.new(seed)
     while not race.is_over() {
-      if race.ant.activity is not :chewing and rng.chance(0.04) {
-        race.steer(if rng.chance(0.5) { :left } else { :right })
-      }
-
-      if rng.chance(0.5) { race.chew() }
-      race.tick()
+      blunder(edit race, edit rng, Odds { steer: 0.04, chew: 0.5, heeds_warnings: false })
       is_warning = hint(race) == "Chewing here tears the strip!"
       expect is_warning == needs_warning(race, race.ant.spot)
       if is_warning { warned_while.add(race.ant.activity) }
@@ -149,10 +142,7 @@ test "the rival is R, over everything but @" {
     var race = Race.new(u64(seed), has_rival: true), rng = random.new(seed)
     while not race.is_over() {
       chew_nearby(edit race, edit rng)
-      for _ in 0..3 {
-        race.steer(if rng.chance(0.5) { :left } else { :right }, :rival)
-      }
-
+      scatter_rival(edit race, edit rng)
       spot = ant_of(race, :rival).spot
       map = marks(race)
       expect map[spot.lane][spot.along] == if spot == race.ant.spot { '@' } else { 'R' }

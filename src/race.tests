@@ -2,7 +2,7 @@ import ./ant {
   Activity, chew_ticks, daze_ticks, frayed_chew_ticks, ink_ticks, landing_ticks, middle_step,
   steps_per_spot,
 }
-import ./helpers { bring_to, gathered_by, run_onto_crumb }
+import ./helpers { ant_of, at, bring_to, direction_to, gathered_by, run_onto_crumb, steer_toward }
 import ./track { Lane }
 
 fn Race.wait(edit self, ticks: Int) {
@@ -293,13 +293,12 @@ fn played(seed: Int, habits: Habits) -> Race {
   while not race.is_over() {
     // It presses a key at most ten times a second.
     if race.ant.activity is not :chewing and race.ticks_left % 3 == 0 {
-      lane = race.best_lane()
       if race.ant.activity is :running
           and race.wants_to_chew(habits)
           and not race.strip.has_hole(race.ant.spot) {
         race.chew()
-      } else if lane != race.ant.spot.lane {
-        race.steer(if lane < race.ant.spot.lane { :left } else { :right })
+      } else {
+        steer_toward(edit race, race.best_lane())
       }
     }
 
@@ -320,20 +319,18 @@ test "chewing pays, and careless chewing tears the strip" {
   expect careless.count(race => race.ending is :torn(_)) >= 3
 }
 
-fn at(along: Int, lane: Int) -> Spot { Spot { along, lane } }
-
 // Strip 7, with both ants running, in the middle of these spots.
 fn duel(mine: Spot, rivals: Spot) -> Race {
   Race { ..Race.new(7), ant: Ant.new(mine), rival: Ant.new(rivals) }
 }
 
-fn Race.the(self, racer: Racer) -> Ant { @ant_of(racer) else panic("the race has a rival") }
-
-fn Race.score(self) -> (Int, Int) { (@ant.crumbs, @the(:rival).crumbs) }
+fn Race.score(self) -> (Int, Int) { (@ant.crumbs, ant_of(self, :rival).crumbs) }
 
 test "the rival starts at spot 0, lane 4, on the strip that a solo race has" {
   race = Race.new(7, has_rival: true)
-  expect race.ant.spot == at(0, 2) and race.the(:rival).spot == at(0, 4) and race.score() == (0, 0)
+  expect race.ant.spot == at(0, 2)
+    and ant_of(race, :rival).spot == at(0, 4)
+    and race.score() == (0, 0)
   expect race.trail.crumbs == [at(51, 0), at(31, 0), at(12, 2)]
   expect Race.new(7).rival is none and Race.new(7).trail.crumbs == race.trail.crumbs
 }
@@ -342,13 +339,13 @@ test "the ants pass through each other" {
   var race = duel(at(0, 2), at(0, 4))
   for _ in 0..4 { race.steer(:left, :rival) }
   race.wait(5)
-  expect race.ant.spot == at(1, 2) and race.the(:rival).spot == at(1, 0)
+  expect race.ant.spot == at(1, 2) and ant_of(race, :rival).spot == at(1, 0)
 }
 
 test "if both ants run onto the crumb in the same tick, it's the player's" {
   var race = duel(at(50, 0), at(50, 0))
   race.wait(3)
-  expect race.ant.spot == at(51, 0) and race.the(:rival).spot == at(51, 0)
+  expect race.ant.spot == at(51, 0) and ant_of(race, :rival).spot == at(51, 0)
   expect race.score() == (1, 0) and race.trail.due() == at(31, 0)
 }
 
@@ -374,8 +371,8 @@ test "an ant that's chewing on the next crumb gathers it as it comes due, and ch
   expect race.score() == (0, 0)
   if steers { race.steer(:left, chewer.other) } else { race.tick() }
   expect race.score() == (1, 1) and race.trail.due() == at(12, 2)
-  expect race.the(chewer).activity is :chewing
-  expect race.the(chewer).busy_ticks == if steers { 43 } else { 42 }
+  expect ant_of(race, chewer).activity is :chewing
+  expect ant_of(race, chewer).busy_ticks == if steers { 43 } else { 42 }
 }
 
 test "in a solo race, a move for the rival does nothing" {
@@ -389,9 +386,9 @@ test "if two chews of one piece of paper would end together, the hole is the pla
   var race = duel(at(5, 1), at(41, 3))
   for racer in Racer.all { race.chew(racer) }
   race.wait(45)
-  expect race.strip.hole_count() == 1 and (race.ant.holes, race.the(:rival).holes) == (1, 0)
+  expect race.strip.hole_count() == 1 and (race.ant.holes, ant_of(race, :rival).holes) == (1, 0)
   expect race.ant.spot == at(41, 3) and race.ant.activity is :landing
-  expect race.the(:rival).spot == at(5, 1) and race.the(:rival).activity is :dazed
+  expect ant_of(race, :rival).spot == at(5, 1) and ant_of(race, :rival).activity is :dazed
 }
 
 test "if the rival's chew ends a tick sooner, the player falls through its hole" {
@@ -400,9 +397,9 @@ test "if the rival's chew ends a tick sooner, the player falls through its hole"
   race.tick()
   race.chew()
   race.wait(45)
-  expect race.strip.hole_count() == 1 and (race.ant.holes, race.the(:rival).holes) == (0, 1)
+  expect race.strip.hole_count() == 1 and (race.ant.holes, ant_of(race, :rival).holes) == (0, 1)
   expect race.ant.spot == at(41, 3) and race.ant.activity is :dazed
-  expect race.the(:rival).spot == at(5, 1) and race.the(:rival).activity is :landing
+  expect ant_of(race, :rival).spot == at(5, 1) and ant_of(race, :rival).activity is :landing
 }
 
 test "a hole that opens under either ant, on either face, dazes it for just 3 seconds" {
@@ -412,15 +409,15 @@ test "a hole that opens under either ant, on either face, dazes it for just 3 se
   race.chew(chewer)
   race.wait(44)
   if chews { race.chew(chewer.other) }
-  expect race.the(chewer.other).spot == spot
+  expect ant_of(race, chewer.other).spot == spot
   race.tick()
-  expect race.the(chewer.other).spot == spot.back()
+  expect ant_of(race, chewer.other).spot == spot.back()
   for _ in 0..90 {
-    expect race.the(chewer.other).activity is :dazed
+    expect ant_of(race, chewer.other).activity is :dazed
     race.tick()
   }
 
-  expect race.the(chewer.other).activity is :running and race.strip.hole_count() == 1
+  expect ant_of(race, chewer.other).activity is :running and race.strip.hole_count() == 1
 }
 
 test "an ant falls through a hole that the other chewed earlier" {
@@ -429,7 +426,8 @@ test "an ant falls through a hole that the other chewed earlier" {
   race.strip = Strip.new()
   race.chew(chewer)
   race.wait(48)
-  expect race.the(chewer.other).spot == at(41, 3) and race.the(chewer.other).activity is :dazed
+  expect ant_of(race, chewer.other).spot == at(41, 3)
+    and ant_of(race, chewer.other).activity is :dazed
 }
 
 test "if a hole drops both ants onto the crumb, it goes to the one that chewed" {
@@ -439,8 +437,8 @@ test "if a hole drops both ants onto the crumb, it goes to the one that chewed" 
   race.tick()
   race.chew(chewer.other)
   race.wait(44)
-  expect Racer.all.all(racer => race.the(racer).spot == at(51, 0))
-  expect race.the(chewer).crumbs == 1 and race.the(chewer.other).crumbs == 0
+  expect Racer.all.all(racer => ant_of(race, racer).spot == at(51, 0))
+  expect ant_of(race, chewer).crumbs == 1 and ant_of(race, chewer.other).crumbs == 0
 }
 
 // Strip 7 has holes at spot 0 in lanes 0 to 2, and `slow` leads 1 to 0. It starts a chew in lane 4,
@@ -451,7 +449,7 @@ fn leading_toward_a_tear(slow: Racer) -> Race {
   for lane in 0..3 { race.strip.punch(at(0, lane)) }
   race.weak_spots = race.strip.weak_spots()
   for _ in 0..4 { race.steer(:right, slow) }
-  while race.the(slow).spot != at(0, 4) { race.take_turn(slow) }
+  while ant_of(race, slow).spot != at(0, 4) { race.take_turn(slow) }
 
   expect not race.warns_of(at(0, 3)) and not race.warns_of(at(0, 4))
   for racer in Racer.all { race.chew(racer) }
@@ -468,7 +466,7 @@ test "the other ant's hole can make a chew fatal, and the ant that finishes it l
   race.wait(32)
   expect race.verdict() is none
   race.tick()
-  expect race.the(slow).crumbs == 1 and race.the(slow.other).crumbs == 0
+  expect ant_of(race, slow).crumbs == 1 and ant_of(race, slow.other).crumbs == 0
   expect race.ending == :torn(slow) and race.verdict() == verdict
 }
 
@@ -477,7 +475,7 @@ test "an ant that steers off that chew falls through the new hole, and the race 
   var race = leading_toward_a_tear(slow)
   race.wait(12)
   race.steer(:left, slow)
-  expect race.the(slow).spot == at(36, 1) and race.the(slow).activity is :dazed
+  expect ant_of(race, slow).spot == at(36, 1) and ant_of(race, slow).activity is :dazed
   race.wait(100)
   expect not race.is_over()
 }
@@ -527,7 +525,7 @@ test "two ants that move at random, and keep meeting, never break a rule" {
       }
 
       race.tick()
-      ants = Racer.all.map(racer => race.the(racer))
+      ants = Racer.all.map(racer => ant_of(race, racer))
       expect race.strip.openings.has_all(before.strip.openings)
       expect ants.sum(ant => ant.holes) == race.strip.hole_count()
       expect ants.sum(ant => ant.crumbs) == race.trail.gathered
@@ -581,7 +579,7 @@ test "a blown crumb doesn't come down under the ant that brought the gust" {
 test "a gust counts from where the rival was before its own turn in that tick" {
   var race = gathered_by([:player, :player])
   run_onto_crumb(edit race, :player, others: (2, 1))
-  expect race.the(:rival).spot == at(3, 1) and race.trail.due() == at(10, 1)
+  expect ant_of(race, :rival).spot == at(3, 1) and race.trail.due() == at(10, 1)
 }
 
 test "there's no gust if the other ant is on the next crumb, which is then its first in a row" {
@@ -634,7 +632,7 @@ test "if the chew that gathers a third crumb drops the other ant, the gust count
   race.tick()
   race.chew(racer.other)
   race.wait(44)
-  expect race.the(racer.other).spot == at(51, 0) and race.trail.due() == at(59, 0)
+  expect ant_of(race, racer.other).spot == at(51, 0) and race.trail.due() == at(59, 0)
 }
 
 test "the chew that tears the strip can still bring a gust" {
@@ -643,7 +641,7 @@ test "the chew that tears the strip can still bring a gust" {
   for lane in 0..4 { race.strip.punch(at(15, lane)) }
   race.chew(racer)
   race.wait(frayed_chew_ticks)
-  expect race.ending == :torn(racer) and race.trail.due() == race.the(racer.other).spot.ahead(8)
+  expect race.ending == :torn(racer) and race.trail.due() == ant_of(race, racer.other).spot.ahead(8)
 }
 
 test "if the other ant's lane is all holes, the crumb stays, and the count starts again" {
@@ -651,7 +649,9 @@ test "if the other ant's lane is all holes, the crumb stays, and the count start
   var race = on_a_streak(racer, at(51, 1), at(5, 2))
   for along in 0..36 { race.strip.punch(at(along, 2)) }
   race.steer(:left, racer)
-  expect race.the(racer).crumbs == 1 and race.trail.due() == at(31, 0) and race.gusts.streak is none
+  expect ant_of(race, racer).crumbs == 1
+    and race.trail.due() == at(31, 0)
+    and race.gusts.streak is none
   expect race.recent_gust() is none
 }
 
@@ -666,7 +666,8 @@ test "a solo race has no gusts" {
 type Referee { gatherers: List<Racer> = [], gusts: List<Racer> = [], detours: Int = 0 }
 
 fn Referee.watch(edit self, before: Race, after: Race, mover: Racer) {
-  scorers = [mover, mover.other].filter(racer => after.the(racer).crumbs > before.the(racer).crumbs)
+  scorers =
+    [mover, mover.other].filter(racer => ant_of(after, racer).crumbs > ant_of(before, racer).crumbs)
   @gatherers.extend(scorers)
   if @gatherers.last_items(3) != [mover, mover, mover] {
     expect after.gusts.latest == before.gusts.latest
@@ -675,10 +676,10 @@ fn Referee.watch(edit self, before: Race, after: Race, mover: Racer) {
     return
   }
 
-  var landing = after.the(mover.other).spot.ahead(8)
+  var landing = ant_of(after, mover.other).spot.ahead(8)
   while not after.is_clear(landing)
       or after.trail.crumbs[1..].has(landing)
-      or landing == after.the(mover).spot {
+      or landing == ant_of(after, mover).spot {
     landing = landing.ahead(1)
     @detours += 1
   }
@@ -700,12 +701,14 @@ test "in races where both ants chase crumbs and chew at random, gusts match a si
     referee.gatherers.clear()
     for _ in 0..race_ticks {
       for racer in Racer.all {
-        lanes = race.trail.due().lane - race.the(racer).spot.lane
+        ant = ant_of(race, racer)
 
         // They take turns at being the keen one, since a close race has few gusts.
         keenness = if Int(racer) == seed % 2 { 0.5 } else { 0.005 }
-        if lanes != 0 and race.the(racer).activity is not :chewing and rng.chance(keenness) {
-          steered = after_steering(race, if lanes < 0 { :left } else { :right }, racer)
+        if direction_to(ant, race.trail.due().lane) is some(direction)
+            and ant.activity is not :chewing
+            and rng.chance(keenness) {
+          steered = after_steering(race, direction, racer)
           referee.watch(race, steered, racer)
           race = steered
         }

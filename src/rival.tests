@@ -1,16 +1,4 @@
-import ./helpers { ant_of, duel }
-
-// Returns the rival after each tick of a whole race in which the player presses no key.
-pub fn unopposed(seed: Int, level: Level) -> List<Ant> {
-  var race = Race.new(u64(seed), has_rival: true), ants = List<Ant>()
-  while not race.is_over() {
-    race.tick()
-    play(edit race, level)
-    ants.push(ant_of(race, :rival))
-  }
-
-  ants
-}
+import ./helpers { Odds, ant_of, blunder, duel, take_tick, unopposed }
 
 // README.md gives the measured figures, so it has to change when they do.
 test "over strips 0 to 99, each level gathers as many crumbs as it should, and takes shortcuts" {
@@ -32,15 +20,7 @@ test "on strip 7, the three levels give three different races" {
   expect easy != fair and easy != fierce and fair != fierce
 }
 
-// The player steers and chews at random, which riddles the strip with holes and warnings.
-fn blunder(edit race: Race, edit rng: random.Rng) {
-  if race.ant.activity is not :chewing and rng.chance(0.05) {
-    race.steer(if rng.chance(0.5) { :left } else { :right })
-  }
-
-  if rng.chance(0.2) and not race.warns_of(race.ant.spot) { race.chew() }
-  race.tick()
-}
+const riddling = Odds { steer: 0.05, chew: 0.2, heeds_warnings: true }
 
 test "on a riddled strip, it leaves a tenth of a second between moves, and never chews on a !" {
   level = each(Level.all)
@@ -48,7 +28,7 @@ test "on a riddled strip, it leaves a tenth of a second between moves, and never
   for seed in 0..5 {
     var race = Race.new(u64(seed), has_rival: true), rng = random.new(seed), idle_ticks = 0
     while not race.is_over() {
-      blunder(edit race, edit rng)
+      blunder(edit race, edit rng, riddling)
       before = ant_of(race, :rival)
       play(edit race, level)
       after = ant_of(race, :rival)
@@ -68,7 +48,7 @@ test "the same strip, level and keys give the same race" (seed: u64, level: Leve
   races = [0, 1].map(_ => {
     var race = Race.new(seed, has_rival: true), rng = random.new(1), ants = List<Ant?>()
     for _ in 0..300 {
-      blunder(edit race, edit rng)
+      blunder(edit race, edit rng, riddling)
       play(edit race, level)
       ants.push(race.rival)
     }
@@ -145,8 +125,7 @@ fn longest_wait(seed: Int, level: Level) -> Int {
   var race = Race.new(u64(seed), has_rival: true), waits = Map<Int, Int>()
   while not race.is_over() {
     waits.increment(race.trail.gathered)
-    race.tick()
-    play(edit race, level)
+    take_tick(edit race, level)
   }
 
   waits.values().max() else panic("a race has a tick")
@@ -162,7 +141,9 @@ test "at every level, no crumb stays due for more than 45 seconds" {
 
 test "on strip 811, fierce steers over to the crumb while it's dazed, and runs on no sooner" {
   var race = Race.new(811, has_rival: true)
-  _ = lapses_until(edit race, :fierce, 2566)  // The clock shows 1:26, and it has just fallen.
+
+  // The clock then shows 1:26, and it has just fallen.
+  while race.ticks_left > 2566 { take_tick(edit race, :fierce) }
   expect (race.ant.crumbs, ant_of(race, :rival).crumbs) == (2, 8)
   expect race.trail.number_at(Spot { along: 71, lane: 2 }) == 11
 
@@ -171,7 +152,7 @@ test "on strip 811, fierce steers over to the crumb while it's dazed, and runs o
     ant = ant_of(race, :rival)
     expect ant.activity is :dazed and ant.spot.along == 71
     lanes.push_unique(ant.spot.lane)
-    _ = lapses_until(edit race, :fierce, race.ticks_left - 1)
+    take_tick(edit race, :fierce)
   }
 
   expect lanes.first_items(3) == [4, 3, 2]

@@ -1,3 +1,4 @@
+import ./helpers { at }
 import ./ink
 
 const start = Spot { along: 0, lane: 2 }
@@ -57,8 +58,6 @@ test "crumbs find room on the least paper that a race can leave" (seed: u64) {
     expect 7 <= trail.crumbs[1].distance_to(trail.crumbs[2]) % 36 <= 20
   }
 }
-
-fn at(along: Int, lane: Int) -> Spot { Spot { along, lane } }
 
 fn laid_at(crumbs: [Spot; 3]) -> Trail { Trail { crumbs, gathered: 3, rng: random.new(0) } }
 

@@ -254,12 +254,9 @@ test "the largest seed fits on the results, and the strip after it is 0" {
 // Plays out a race without drawing it, and gathers just this many crumbs on foot.
 fn Player.finish_with(edit self, crumbs: Int) {
   while @state.scene is :racing {
-    (lane, trail) = (@state.race.ant.spot.lane, copy @state.race.trail)
+    trail = copy @state.race.trail
     wanted = if trail.gathered < crumbs { trail.due().lane } else { (trail.due().lane + 1) % 5 }
-    if lane != wanted {
-      @state.steer(if wanted < lane { :left } else { :right })
-    }
-
+    if helpers.direction_to(@state.race.ant, wanted) is some(direction) { @state.steer(direction) }
     @state.tick()
   }
 
@@ -422,11 +419,8 @@ test "with 16 colors, a warning can be seen" {
 }
 
 // Steers or chews at random, and then plays on for up to 2 seconds without drawing.
-fn Player.blunder(edit self, edit rng: random.Rng) {
-  if rng.chance(0.5) {
-    @state.steer(if rng.chance(0.5) { :left } else { :right })
-  }
-
+fn Player.play_at_random(edit self, edit rng: random.Rng) {
+  if rng.chance(0.5) { @state.steer(helpers.random_direction(edit rng)) }
   if rng.chance(0.5) { @state.chew() }
   for _ in 0..rng.between(1, 60) {
     if @state.scene is :racing { @state.tick() }
@@ -441,7 +435,7 @@ test "whatever meets whatever in a race, no mark has the color of its background
   var player = Player.new(u64(seed), level), rng = random.new(seed)
   player.session.resize((400, 24))  // This is wide enough to show every spot.
   while player.state.scene is :racing {
-    player.blunder(edit rng)
+    player.play_at_random(edit rng)
     expect player.invisible_marks(support) == []
   }
 }
@@ -590,7 +584,7 @@ test "however I choose a level, I get move for move the race that counts toward 
 
   while not player.screen().contains("Next rival: {level.name} ") { player.press("\t") }
   player.press(if is_rematch { "r" } else { "\r" })
-  for other in rival.unopposed(7, level) {
+  for other in helpers.unopposed(7, level) {
     player.state.tick()
     expect player.state.race.rival == other
   }
@@ -638,7 +632,7 @@ test "a race against a rival starts with both ants on the map, and no score" {
 test "at 80 by 24, both scores, everyone's holes and the whole hint show throughout" {
   var player = Player.new(7, :fierce), rng = random.new(3), longest = 0
   while player.state.scene is :racing {
-    player.blunder(edit rng)
+    player.play_at_random(edit rng)
     race = copy player.state.race
     (mine, theirs) = (race.ant, helpers.ant_of(race, :rival))
     line = player.screen().lines()[0].words().list().join(" ")
