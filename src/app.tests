@@ -1,7 +1,7 @@
 import extra/tui { Frame }
 import ./helpers {
-  ant_of, bring_to, chase_crumb, chewing_toward_a_tear, duel, gathered_by, run_onto_crumb,
-  steer_into, steer_toward, tick_without,
+  ant_of, at, bring_to, chase_crumb, chewing_toward_a_tear, gathered_by, run_onto_crumb, steer_into,
+  steer_toward, tick_without,
 }
 import ./race { Racer }
 import ./scenes
@@ -142,7 +142,9 @@ test "the last moment and the results say who tore the strip, who won, and who c
 
 test "the rival steers off a ! within a tenth of a second, though that drops it through a hole" {
   (level, delay) = (each(Level.all), each(0..6))
-  var app = against(level, chewing_toward_a_tear(:rival, delay))
+  var race = Race.new(7, has_rival: true)
+  for _ in 0..delay { tick_without(edit race, Racer.all) }
+  var app = against(level, chewing_toward_a_tear(:rival, race))
   for _ in 0..11 { app.race.tick() }
   for _ in 0..3 { app.tick() }
   other = ant_of(app.race, :rival)
@@ -177,9 +179,10 @@ test "a pause doesn't count toward a crumb's 30 seconds, and nor does an earlier
 }
 
 test "if I gather a crumb after 29.5 seconds, the rival doesn't start to take every chance" {
-  var app = against(:easy, duel((48, 1), (60, 1)))
+  var app = against(:easy, Race.new(7, has_rival: true))
+  bring_to(edit app.race, at(48, 1), at(60, 1))
   while app.race.ticks_left > 91 * 30 { tick_without(edit app.race, Racer.all) }
-  bring_to(edit app.race, (48, 1), (60, 1))
+  bring_to(edit app.race, at(48, 1), at(60, 1))
   app.pause()
   for _ in 0..10 * 30 { app.tick() }
   app.play()
@@ -200,7 +203,7 @@ fn App.news(self) -> Text {
 test "a gust is announced for 2 seconds of the race's clock, which a pause stops" {
   var app = against(:easy, gathered_by([:rival, :rival]))
   expect app.news() == keys
-  run_onto_crumb(edit app.race, :rival, others: (2, 1))
+  run_onto_crumb(edit app.race, :rival, others: at(2, 1))
   expect app.screen().contains("You 0   Rival 3 ") and app.screen().contains("Crumb 4 is 8 ahead\n")
   for (scene, ticks) in [(Scene.racing, 30), (Scene.paused, 300), (Scene.racing, 30)] {
     if scene is :paused { app.pause() } else { app.play() }
@@ -215,7 +218,7 @@ test "a gust is announced for 2 seconds of the race's clock, which a pause stops
 
 test "a gust that a key brings is announced at once, and for just as long" {
   var app = against(:easy, gathered_by([:player, :player]))
-  bring_to(edit app.race, (12, 3), (68, 3))
+  bring_to(edit app.race, at(12, 3), at(68, 3))
   app.steer(:left)
   for _ in 0..60 {
     expect app.news() == "A gust blew crumb 4 to the rival!"
@@ -227,7 +230,7 @@ test "a gust that a key brings is announced at once, and for just as long" {
 
 test "nothing is announced if the other ant gathers the next crumb at once" {
   var app = against(:easy, gathered_by([:player, :player]))
-  run_onto_crumb(edit app.race, :player, others: (29, 4))
+  run_onto_crumb(edit app.race, :player, others: at(29, 4))
   expect app.news() == keys and app.screen().contains("You 3   Rival 1 ")
 }
 
@@ -250,7 +253,7 @@ test "the count starts again in each race, and a solo race has no gusts" {
 
 test "a gust's message stays through the last moment of a race, but not into the next" {
   var app = against(:easy, gathered_by([:player, :player]))
-  bring_to(edit app.race, (12, 3), (68, 3))
+  bring_to(edit app.race, at(12, 3), at(68, 3))
   while app.race.ticks_left > 2 { tick_without(edit app.race, Racer.all) }
   steer_into(edit app.race, 2)
   expect app.race.ant.crumbs == 3

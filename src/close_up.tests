@@ -1,6 +1,6 @@
 import random
 import ./helpers {
-  ant_of, chase_crumb, chew_nearby, duel, scatter_rival, steer_toward, tears_if_chewed,
+  ant_of, at, chase_crumb, chew_nearby, duel, scatter_rival, steer_toward, tears_if_chewed,
 }
 import ./tear
 
@@ -184,13 +184,12 @@ fn number_of(sight: Sight) -> Int? {
 }
 
 // Runs to each of these spots in turn, and chews it.
-fn with_holes(holes: [(Int, Int)]) -> Race {
+fn with_holes(holes: [Spot]) -> Race {
   var race = Race.new(7)
-  for (along, lane) in holes {
-    spot = Spot { along, lane }
+  for spot in holes {
     while not race.strip.has_hole(spot) {
       expect not race.is_over()
-      if race.ant.activity is :running { steer_toward(edit race, lane) }
+      if race.ant.activity is :running { steer_toward(edit race, spot.lane) }
       if race.ant.spot == spot { race.chew() }
       race.tick()
     }
@@ -227,25 +226,25 @@ const crack_up: List<Text> = [
 ]
 
 test "holes that meet at a corner are joined by a crack, on both faces" {
-  picture = Picture.of(with_holes([(5, 2), (6, 3)]))
+  picture = Picture.of(with_holes([at(5, 2), at(6, 3)]))
   expect picture.square(5, 2) == crack_down and picture.square(41, 1) == crack_up
 }
 
 test "a crack crosses the start line, and the seam" {
-  picture = Picture.of(with_holes([(71, 1), (0, 2)]))
+  picture = Picture.of(with_holes([at(71, 1), at(0, 2)]))
   expect picture.square(71, 1) == crack_down and picture.square(35, 2) == crack_up
 }
 
 test "holes that don't touch keep their rims, and the paper between them" {
-  race = with_holes([(5, 2), (7, 3)])
+  race = with_holes([at(5, 2), at(7, 3)])
   picture = Picture.of(race)
   expect race.strip.openings.all(spot => picture.at(spot) == ["▛▘ ▝▜", "     ", "▙▖ ▗▟"])
-  expect picture.at(Spot { along: 6, lane: 2 }) == [" ~  ~", "~  ~ ", "  ~ ·"]
-  expect picture.at(Spot { along: 6, lane: 3 }) == [" ░░░ ", "░░░░░", " ░░░ "]  // Ink is behind it.
+  expect picture.at(at(6, 2)) == [" ~  ~", "~  ~ ", "  ~ ·"]
+  expect picture.at(at(6, 3)) == [" ░░░ ", "░░░░░", " ░░░ "]  // Ink is behind it.
 }
 
 test "a chew keeps its length, and its bar is steady, though the rival frays its paper" {
-  var race = duel((5, 1), (6, 1)), bars = List<Int>()
+  var race = duel(at(5, 1), at(6, 1)), bars = List<Int>()
   race.chew(:rival)
 
   // The player waits in a chew that it gives up, until the rival has a fifth of a second to go.
@@ -255,7 +254,7 @@ test "a chew keeps its length, and its bar is steady, though the rival frays its
   race.steer(:right)
   race.chew()
   while race.ant.activity is :chewing {
-    expect race.strip.is_frayed(Spot { along: 5, lane: 1 }) == (bars.size >= 6)
+    expect race.strip.is_frayed(at(5, 1)) == (bars.size >= 6)
     bars.push(Picture.of(race).cells[5][..10].count(cell => cell == '█'))
     race.tick()
   }
@@ -264,34 +263,34 @@ test "a chew keeps its length, and its bar is steady, though the rival frays its
 }
 
 test "a rival on the back has a shadow that's unlike a blot's, and changes as it chews" {
-  var race = duel((0, 2), (41, 3))
-  expect Picture.of(race).at(Spot { along: 5, lane: 1 }) == ["R░░░░", "::.::", " ' '·"]
-  expect Picture.of(race).at(Spot { along: 6, lane: 3 }) == [" ░░░ ", "░░░░░", " ░░░ "]
+  var race = duel(at(0, 2), at(41, 3))
+  expect Picture.of(race).at(at(5, 1)) == ["R░░░░", "::.::", " ' '·"]
+  expect Picture.of(race).at(at(6, 3)) == [" ░░░ ", "░░░░░", " ░░░ "]
   race.chew(:rival)
-  expect Picture.of(race).at(Spot { along: 5, lane: 1 }) == ["*░R░*", "::.::", "*' '*"]
+  expect Picture.of(race).at(at(5, 1)) == ["*░R░*", "::.::", "*' '*"]
 }
 
 test "a rival on this face is unlike the player's ant, and changes as it chews" {
-  var race = duel((0, 2), (5, 1))
-  expect Picture.of(race).at(Spot { along: 5, lane: 1 }) == [`R/|\╭`, "()=oO", ` \|/╰`]
+  var race = duel(at(0, 2), at(5, 1))
+  expect Picture.of(race).at(at(5, 1)) == [`R/|\╭`, "()=oO", ` \|/╰`]
   race.chew(:rival)
-  expect Picture.of(race).at(Spot { along: 5, lane: 1 }) == [`*\R/*`, "()=oO", `*/|\*`]
+  expect Picture.of(race).at(at(5, 1)) == [`*\R/*`, "()=oO", `*/|\*`]
 }
 
 test "a crumb's number can be read under the rival, from either face" {
-  picture = Picture.of(duel((0, 2), (12, 2)))
-  expect picture.at(Spot { along: 12, lane: 2 })[..2] == [`R/|\╭`, "▐ 3 ▌"]
-  expect picture.at(Spot { along: 48, lane: 2 })[0] == "R░░░░"
-  expect sights_in(picture.at(Spot { along: 48, lane: 2 })[1..]).1 == :crumb(3)
+  picture = Picture.of(duel(at(0, 2), at(12, 2)))
+  expect picture.at(at(12, 2))[..2] == [`R/|\╭`, "▐ 3 ▌"]
+  expect picture.at(at(48, 2))[0] == "R░░░░"
+  expect sights_in(picture.at(at(48, 2))[1..]).1 == :crumb(3)
 }
 
 test "a rival that's behind the player's ant is drawn there" {
-  picture = Picture.of(duel((1, 2), (each(71, 35), 2)))
-  expect picture.cells_from(0, Spot { along: 71, lane: 2 })[0].starts_with("R")
+  picture = Picture.of(duel(at(1, 2), at(each(71, 35), 2)))
+  expect picture.cells_from(0, at(71, 2))[0].starts_with("R")
 }
 
 test "the player's ant is drawn over the rival, but never hides that it's chewing" {
-  var race = duel((4, 1), each((5, 1), (41, 3)))
+  var race = duel(at(4, 1), each(at(5, 1), at(41, 3)))
   race.chew(:rival)
   for _ in 0..10 {
     race.tick()

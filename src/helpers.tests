@@ -89,21 +89,29 @@ pub fn unopposed(seed: Int, level: Level) -> List<Ant> {
 }
 
 // Strip 7 with a rival, played on until both ants are running in the middle of these spots. Neither
-// chews a hole or gathers a crumb on the way, unless its own spot has the one that's due.
-pub fn duel(mine: (Int, Int), rivals: (Int, Int)) -> Race {
+// chews a hole or gathers a crumb on the way.
+pub fn duel(mine: Spot, rivals: Spot) -> Race {
   var race = Race.new(7, has_rival: true)
   bring_to(edit race, mine, rivals)
+  expect (race.ant.spot, ant_of(race, :rival).spot) == (mine, rivals)
+  expect Racer.all.all(racer => ant_of(race, racer).activity is :running)
+  expect race.trail.gathered == 0 and race.strip.hole_count() == 0
   race
 }
 
+// The same, with this racer's ant at `spot` and the other at `others`.
+pub fn duel_for(racer: Racer, spot: Spot, others: Spot) -> Race {
+  if racer is :player { duel(spot, others) } else { duel(others, spot) }
+}
+
 // Plays on until this ant runs onto the crumb that's due, while the other is running at `others`.
-pub fn run_onto_crumb(edit race: Race, racer: Racer, others: (Int, Int) = (2, 1)) {
+pub fn run_onto_crumb(edit race: Race, racer: Racer, others: Spot = Spot { along: 2, lane: 1 }) {
   (from, crumbs) = (race.trail.due().ahead(-1), ant_of(race, racer).crumbs)
   if racer is :player {
-    bring_to(edit race, (from.along, from.lane), others)
+    bring_to(edit race, from, others)
   } else {
     // The player's ant moves first, so it'll be a spot further on by then.
-    bring_to(edit race, (others.0 - 1, others.1), (from.along, from.lane))
+    bring_to(edit race, others.ahead(-1), from)
   }
 
   while ant_of(race, racer).crumbs == crumbs { race.tick() }
@@ -116,11 +124,12 @@ pub fn gathered_by(racers: [Racer]) -> Race {
   race
 }
 
-pub fn bring_to(edit race: Race, mine: (Int, Int), rivals: (Int, Int)) {
+// Plays on until both ants are in the middle of these spots.
+pub fn bring_to(edit race: Race, mine: Spot, rivals: Spot) {
   goals = [(Racer.player, mine), (Racer.rival, rivals)]
-  while not goals.all(((racer, (along, _))) => has_reached(ant_of(race, racer), along)) {
+  while not goals.all(((racer, goal)) => has_reached(ant_of(race, racer), goal.along)) {
     expect not race.is_over()
-    waiting = goals.filter(((racer, (along, _))) => has_reached(ant_of(race, racer), along))
+    waiting = goals.filter(((racer, goal)) => has_reached(ant_of(race, racer), goal.along))
     for racer in Racer.all {
       if is_in_the_way(race, ant_of(race, racer).spot.ahead(1)) { sidestep(edit race, racer) }
     }
@@ -128,7 +137,7 @@ pub fn bring_to(edit race: Race, mine: (Int, Int), rivals: (Int, Int)) {
     tick_without(edit race, waiting.map(goal => goal.0))
   }
 
-  for (racer, (_, lane)) in goals { steer_into(edit race, lane, racer) }
+  for (racer, goal) in goals { steer_into(edit race, goal.lane, racer) }
 }
 
 // Takes a tick, which these ants sit out by starting a chew and then giving it up.
@@ -152,19 +161,18 @@ fn is_in_the_way(race: Race, spot: Spot) -> Bool {
   race.strip.has_hole(spot) or race.strip.has_ink(spot) or spot == race.trail.due()
 }
 
-// Strip 7, with holes at spot 0 in lanes 0 to 2, which the player chewed. `slow` has just started a
-// chew in lane 4, and the other ant one in lane 3. It's all `delay` ticks later than it could be.
-pub fn chewing_toward_a_tear(slow: Racer, delay: Int = 0) -> Race {
-  var race = Race.new(7, has_rival: true)
-  for _ in 0..delay { tick_without(edit race, Racer.all) }
+// Plays on until the player has chewed holes at spot 0 in lanes 0 to 2. `slow` has then just
+// started a chew in lane 4, and the other ant one in lane 3.
+pub fn chewing_toward_a_tear(slow: Racer, take race: Race = Race.new(7, has_rival: true)) -> Race {
   for lane in 0..3 {
-    bring_to(edit race, (0, lane), (0, 4))
+    bring_to(edit race, at(0, lane), at(0, 4))
     race.chew()
     while race.ant.activity is :chewing { tick_without(edit race, [:rival]) }
   }
 
   (mine, rivals) = if slow is :player { (4, 3) } else { (3, 4) }
-  bring_to(edit race, (0, mine), (0, rivals))
+  bring_to(edit race, at(0, mine), at(0, rivals))
+  expect not race.warns_of(at(0, 3)) and not race.warns_of(at(0, 4))
   for racer in Racer.all { race.chew(racer) }
   race
 }

@@ -1,7 +1,8 @@
 import random
 import ./ant
 import ./helpers {
-  Odds, ant_of, blunder, chase_crumb, chew_nearby, duel, scatter_rival, steer_into, tears_if_chewed,
+  Odds, ant_of, at, blunder, chase_crumb, chew_nearby, duel, scatter_rival, steer_into,
+  tears_if_chewed,
 }
 
 // Returns the marks on the map, by lane and then by distance from the start line.
@@ -157,10 +158,10 @@ test "the rival is R, over everything but @" {
 }
 
 test "R covers a crumb or the +, but not @, and the hint and the + stay the player's" {
-  (rivals, mark, pluses) = each(((12, 2), 'R', 1), ((41, 3), 'R', 0), ((5, 1), '@', 1))
-  race = duel((5, 1), rivals)
+  (rivals, mark, pluses) = each((at(12, 2), 'R', 1), (at(41, 3), 'R', 0), (at(5, 1), '@', 1))
+  race = duel(at(5, 1), rivals)
   map = marks(race)
-  expect map[rivals.1][rivals.0] == mark
+  expect map[rivals.lane][rivals.along] == mark
     and map.sum(lane => lane.count(cell => cell == '+')) == pluses
   expect hint(race) == "Crumb 1 is 10 ahead on the back: chew!"
 }

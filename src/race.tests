@@ -2,7 +2,10 @@ import ./ant {
   Activity, chew_ticks, daze_ticks, frayed_chew_ticks, ink_ticks, landing_ticks, middle_step,
   steps_per_spot,
 }
-import ./helpers { ant_of, at, bring_to, direction_to, gathered_by, run_onto_crumb, steer_toward }
+import ./helpers {
+  ant_of, at, bring_to, chewing_toward_a_tear, direction_to, duel, duel_for, gathered_by,
+  run_onto_crumb, steer_toward,
+}
 import ./track { Lane }
 
 fn Race.wait(edit self, ticks: Int) {
@@ -16,7 +19,7 @@ fn on_clean_paper() -> Race { with_ink([]) }
 test "a lap covers both faces of the paper" {
   var race = on_clean_paper()
   race.wait(36 * steps_per_spot)
-  expect race.ant.spot == Spot { along: 36, lane: 2 } and race.ant.lap() == 1
+  expect race.ant.spot == at(36, 2) and race.ant.lap() == 1
   race.wait(36 * steps_per_spot)
   expect race.ant.spot == start and race.ant.lap() == 2
 }
@@ -29,22 +32,16 @@ test "the ant can't steer off the paper" {
   expect race.ant.spot.lane == 4
 }
 
-fn with_holes(holes: [Spot]) -> Race {
-  var race = on_clean_paper()
-  for hole in holes { race.strip.punch(hole) }
-  race
-}
-
 test "chewing takes time, and then drops the ant half a lap away in the mirrored lane" {
   var race = on_clean_paper()
   race.steer(:left)
   race.chew()
   race.wait(chew_ticks - 1)
-  expect race.ant.spot == Spot { along: 0, lane: 1 } and race.strip.hole_count() == 0
+  expect race.ant.spot == at(0, 1) and race.strip.hole_count() == 0
   race.wait(1)
-  expect race.ant.spot == Spot { along: 36, lane: 3 } and race.strip.hole_count() == 1
+  expect race.ant.spot == at(36, 3) and race.strip.hole_count() == 1
   race.wait(landing_ticks + steps_per_spot)
-  expect race.ant.spot == Spot { along: 37, lane: 3 }
+  expect race.ant.spot == at(37, 3)
 }
 
 test "a held space bar neither restarts a chew nor chews the new hole" {
@@ -63,7 +60,7 @@ test "steering gives up a chew, and leaves no hole" {
   race.wait(chew_ticks - 1)
   race.steer(:right)
   race.wait(chew_ticks)
-  expect race.strip.hole_count() == 0 and race.ant.spot == Spot { along: 9, lane: 3 }
+  expect race.strip.hole_count() == 0 and race.ant.spot == at(9, 3)
 }
 
 test "starting a chew and giving it up neither gains ground nor loses it" {
@@ -82,7 +79,8 @@ test "starting a chew and giving it up neither gains ground nor loses it" {
 }
 
 test "frayed paper is quicker to chew" {
-  var race = with_holes([Spot { along: 1, lane: 1 }])
+  var race = on_clean_paper()
+  race.strip.punch(at(1, 1))
   race.chew()
   race.wait(frayed_chew_ticks)
   expect race.strip.hole_count() == 2
@@ -92,15 +90,13 @@ test "a hole is still there half a lap later, and the ant falls through it" {
   var race = on_clean_paper()
   race.chew()
   race.wait(chew_ticks + landing_ticks + 36 * steps_per_spot)
-  expect race.ant.spot == Spot { along: 36, lane: 2 }
-    and race.ant.activity is :dazed
-    and race.ant.lap() == 2
+  expect race.ant.spot == at(36, 2) and race.ant.activity is :dazed and race.ant.lap() == 2
   expect race.strip.hole_count() == 1
 }
 
 fn held_up(activity: Activity) -> Race {
-  var race = with_ink([Spot { along: 0, lane: 3 }])
-  race.strip.punch(Spot { along: 0, lane: 1 })
+  var race = with_ink([at(0, 3)])
+  race.strip.punch(at(0, 1))
   match activity {
     :stuck => race.steer(:right)
     :dazed => race.steer(:left)
@@ -128,12 +124,13 @@ test "an ant that's held up can't chew, even on paper, and runs on just when its
 }
 
 test "steering into a hole is a fall too, and a daze can't be steered off" {
-  var race = with_holes([Spot { along: 0, lane: 1 }])
+  var race = on_clean_paper()
+  race.strip.punch(at(0, 1))
   race.steer(:left)
-  expect race.ant.spot == Spot { along: 36, lane: 3 }
+  expect race.ant.spot == at(36, 3)
   race.steer(:right)
   race.wait(daze_ticks - 1)
-  expect race.ant.spot == Spot { along: 36, lane: 4 } and race.ant.activity is :dazed
+  expect race.ant.spot == at(36, 4) and race.ant.activity is :dazed
 }
 
 // A Race has no `==`, because its random generator has none.
@@ -143,7 +140,9 @@ fn Race.summary(self) -> Text {
 }
 
 fn nearly_torn() -> Race {
-  with_holes([0, 1, 3, 4].map(lane => Spot { along: 0, lane }))
+  var race = on_clean_paper()
+  for lane in [0, 1, 3, 4] { race.strip.punch(at(0, lane)) }
+  race
 }
 
 test "the hole that completes a path tears the strip, and the race stops there" {
@@ -179,8 +178,8 @@ test "ink on the back only catches an ant that chews up into it" {
 }
 
 test "stepping into ink doesn't shorten a daze" {
-  var race = with_ink([Spot { along: 36, lane: 4 }])
-  race.strip.punch(Spot { along: 0, lane: 1 })
+  var race = with_ink([at(36, 4)])
+  race.strip.punch(at(0, 1))
   race.steer(:left)
   race.steer(:right)
   expect race.ant.busy_ticks == daze_ticks
@@ -319,11 +318,6 @@ test "chewing pays, and careless chewing tears the strip" {
   expect careless.count(race => race.ending is :torn(_)) >= 3
 }
 
-// Strip 7, with both ants running, in the middle of these spots.
-fn duel(mine: Spot, rivals: Spot) -> Race {
-  Race { ..Race.new(7), ant: Ant.new(mine), rival: Ant.new(rivals) }
-}
-
 fn Race.score(self) -> (Int, Int) { (@ant.crumbs, ant_of(self, :rival).crumbs) }
 
 test "the rival starts at spot 0, lane 4, on the strip that a solo race has" {
@@ -356,11 +350,6 @@ test "a rival that gets to the crumb one tick sooner has it" {
   expect race.ant.spot == at(50, 0) and race.score() == (0, 1)
   race.wait(1)
   expect race.ant.spot == at(51, 0) and race.score() == (0, 1) and race.trail.due() == at(31, 0)
-}
-
-// Strip 7, with this racer's ant at `spot` and the other at `others`.
-fn duel_for(racer: Racer, spot: Spot, others: Spot) -> Race {
-  if racer is :player { duel(spot, others) } else { duel(others, spot) }
 }
 
 test "an ant that's chewing on the next crumb gathers it as it comes due, and chews on" {
@@ -441,24 +430,9 @@ test "if a hole drops both ants onto the crumb, it goes to the one that chewed" 
   expect ant_of(race, chewer).crumbs == 1 and ant_of(race, chewer.other).crumbs == 0
 }
 
-// Strip 7 has holes at spot 0 in lanes 0 to 2, and `slow` leads 1 to 0. It starts a chew in lane 4,
-// as the other ant starts one in lane 3.
-fn leading_toward_a_tear(slow: Racer) -> Race {
-  var race = duel_for(slow, at(51, 1), at(0, 3))
-  race.steer(:left, slow)
-  for lane in 0..3 { race.strip.punch(at(0, lane)) }
-  race.weak_spots = race.strip.weak_spots()
-  for _ in 0..4 { race.steer(:right, slow) }
-  while ant_of(race, slow).spot != at(0, 4) { race.take_turn(slow) }
-
-  expect not race.warns_of(at(0, 3)) and not race.warns_of(at(0, 4))
-  for racer in Racer.all { race.chew(racer) }
-  race
-}
-
 test "the other ant's hole can make a chew fatal, and the ant that finishes it loses despite a lead" {
   (slow, verdict) = each((Racer.player, Verdict.lost), (Racer.rival, Verdict.won))
-  var race = leading_toward_a_tear(slow)
+  var race = chewing_toward_a_tear(slow, gathered_by([slow]))
   race.wait(11)
   expect not race.warns_of(at(0, 4))
   race.tick()
@@ -472,7 +446,7 @@ test "the other ant's hole can make a chew fatal, and the ant that finishes it l
 
 test "an ant that steers off that chew falls through the new hole, and the race goes on" {
   slow = each(Racer.all)
-  var race = leading_toward_a_tear(slow)
+  var race = chewing_toward_a_tear(slow, gathered_by([slow]))
   race.wait(12)
   race.steer(:left, slow)
   expect ant_of(race, slow).spot == at(36, 1) and ant_of(race, slow).activity is :dazed
@@ -481,7 +455,7 @@ test "an ant that steers off that chew falls through the new hole, and the race 
 }
 
 test "if the player tears the strip, the rival doesn't move in that tick, or ever again" {
-  var race = leading_toward_a_tear(:player)
+  var race = chewing_toward_a_tear(:player, gathered_by([:player]))
   race.wait(44)
   rival = copy race.rival
   race.tick()
@@ -550,7 +524,7 @@ test "the rival's third crumb in a row blows the next to the player, who runs on
   expect race.trail.crumbs == [at(31, 0), at(12, 2), at(29, 4)]
   run_onto_crumb(edit race, :rival)
   expect race.trail.crumbs == [at(12, 2), at(29, 4), at(44, 3)]
-  run_onto_crumb(edit race, :rival, others: (2, 1))
+  run_onto_crumb(edit race, :rival, others: at(2, 1))
   expect race.ant.spot == at(2, 1) and race.score() == (0, 3)
   expect race.trail.crumbs == [at(10, 1), at(44, 3), at(54, 3)]
   expect race.trail.number_at(at(10, 1)) == 4
@@ -560,7 +534,7 @@ test "the rival's third crumb in a row blows the next to the player, who runs on
 
 test "steering onto a third crumb brings the gust at once, even past the start line" {
   var race = gathered_by([:player, :player])
-  bring_to(edit race, (12, 3), (68, 3))
+  bring_to(edit race, at(12, 3), at(68, 3))
   expect race.score() == (2, 0)
   race.steer(:left)
   expect race.score() == (3, 0) and race.trail.crumbs == [at(4, 3), at(44, 3), at(54, 3)]
@@ -568,7 +542,7 @@ test "steering onto a third crumb brings the gust at once, even past the start l
 
 test "a blown crumb doesn't come down under the ant that brought the gust" {
   var race = gathered_by([:player, :player])
-  run_onto_crumb(edit race, :player, others: (4, 2))
+  run_onto_crumb(edit race, :player, others: at(4, 2))
   expect race.trail.due() == at(13, 2) and race.score() == (3, 0)
 
   // It goes to whichever ant gets there first.
@@ -578,13 +552,13 @@ test "a blown crumb doesn't come down under the ant that brought the gust" {
 
 test "a gust counts from where the rival was before its own turn in that tick" {
   var race = gathered_by([:player, :player])
-  run_onto_crumb(edit race, :player, others: (2, 1))
+  run_onto_crumb(edit race, :player, others: at(2, 1))
   expect ant_of(race, :rival).spot == at(3, 1) and race.trail.due() == at(10, 1)
 }
 
 test "there's no gust if the other ant is on the next crumb, which is then its first in a row" {
   var race = gathered_by([:player, :player])
-  run_onto_crumb(edit race, :player, others: (29, 4))
+  run_onto_crumb(edit race, :player, others: at(29, 4))
   expect race.score() == (3, 1) and race.trail.due() == at(44, 3)
   expect race.blown_as_gathered_by([:rival, :rival]) == [7]
 }
@@ -595,7 +569,7 @@ fn Race.blown_as_gathered_by(edit self, racers: [Racer]) -> List<Int> {
   var blown = List<Int>()
   for racer in racers {
     [_, next, last] = copy @trail.crumbs
-    run_onto_crumb(edit self, racer, others: (69, 1))
+    run_onto_crumb(edit self, racer, others: at(69, 1))
     expect @trail.crumbs[1] == last
     if @trail.due() == next { continue }
     expect @trail.due() == at(5, 1) and @recent_gust()?.to == racer.other

@@ -1,4 +1,4 @@
-import ./helpers { Odds, ant_of, blunder, duel, take_tick, unopposed }
+import ./helpers { Odds, ant_of, at, blunder, duel, take_tick, unopposed }
 
 // README.md gives the measured figures, so it has to change when they do.
 test "over strips 0 to 99, each level gathers as many crumbs as it should, and takes shortcuts" {
@@ -60,7 +60,7 @@ test "the same strip, level and keys give the same race" (seed: u64, level: Leve
 }
 
 test "it gives up a chew that has come to have a !, and otherwise finishes it" {
-  var race = duel((15, 2), (15, 4))
+  var race = duel(at(15, 2), at(15, 4))
   race.chew(:rival)
   ant = ant_of(race, :rival)
   expect choose(ant, race.strip, Set(), race.trail.due()) is :wait
@@ -68,7 +68,7 @@ test "it gives up a chew that has come to have a !, and otherwise finishes it" {
 }
 
 test "it gets to a crumb that has holes all round it" {
-  crumb = Spot { along: 10, lane: 0 }
+  crumb = at(10, 0)
   var strip = Strip.new(), ant = Ant.new(Spot { along: each(0, 36), lane: each(0..lane_count) })
   for spot in track.all_spots.filter(spot => spot != crumb and spot.touches(crumb)) {
     strip.punch(spot)
@@ -109,7 +109,7 @@ pub fn lets_chance_go(race: Race, level: Level) -> Bool {
 test "on strip 796, easy takes every chance from 1:30 until it has crumb 1, and then lapses again" {
   var race = Race.new(796, has_rival: true)
   expect lapses_until(edit race, :easy, 90 * 30 + 1).last() == 90 * 30 + 3
-  expect race.trail.gathered == 0 and race.trail.due() == Spot { along: 11, lane: 0 }
+  expect race.trail.gathered == 0 and race.trail.due() == at(11, 0)
 
   while race.trail.gathered == 0 {
     expect lapses_until(edit race, :easy, race.ticks_left - 1) == [] and race.ticks_left >= 75 * 30
@@ -145,7 +145,7 @@ test "on strip 811, fierce steers over to the crumb while it's dazed, and runs o
   // The clock then shows 1:26, and it has just fallen.
   while race.ticks_left > 2566 { take_tick(edit race, :fierce) }
   expect (race.ant.crumbs, ant_of(race, :rival).crumbs) == (2, 8)
-  expect race.trail.number_at(Spot { along: 71, lane: 2 }) == 11
+  expect race.trail.number_at(at(71, 2)) == 11
 
   var lanes = List<Int>()
   for _ in 0..90 {

@@ -2,7 +2,7 @@
 import colors { ColorSupport }
 import random
 import ./ant
-import ./helpers
+import ./helpers { at }
 import ./overview
 import ./palette
 import ./rival { Level }
@@ -444,7 +444,7 @@ test "whatever meets whatever in a race, no mark has the color of its background
 fn Player.at_the_last_lane() -> Player {
   var player = Player.new(7)
   player.chew_four_lanes()
-  expect player.state.race.ant.spot == track.Spot { along: 0, lane: 4 }
+  expect player.state.race.ant.spot == at(0, 4)
   player
 }
 
@@ -492,7 +492,7 @@ test "the hint warns of a chew that would tear the strip, before it and all thro
 test "the map marks the spots that would tear the strip, over ink and +, until it's torn" {
   var player = Player.at_the_last_lane()
   expect player.on_map('!') == [(1, 4), (35, 0), (36, 0), (37, 0), (71, 4)]
-  expect player.state.race.strip.has_ink(track.Spot { along: 36, lane: 0 })
+  expect player.state.race.strip.has_ink(at(36, 0))
   expect player.on_map('@') == [(0, 4)] and player.on_map('+') == []
   player.chew_through()
   expect player.state.race.ending is :torn(_) and player.on_map('!') == []
@@ -528,7 +528,7 @@ test "crumbs that lie back to back each show the other's shadow, with its number
 
 test "a crumb shows the shadow of a blot behind it" {
   var player = Player.new(30)
-  expect player.state.race.strip.has_ink(track.Spot { along: 48, lane: 3 })
+  expect player.state.race.strip.has_ink(at(48, 3))
   expect player.tile(12, 1) == ["▗▟█▙▖", "█ 1 █", "░░░░░"]
 
   // From the other face, the number is in the shadow, so that the blot can't pass for the crumb.
@@ -680,7 +680,7 @@ test "on strip 408, the rival gives up its chew a tick after my hole puts a ! un
     player.wait_until(ticks)
     other = helpers.ant_of(player.state.race, :rival)
     expect (other.spot, other.activity) == (track.Spot { along: 2, lane }, activity)
-    expect player.state.race.warns_of(track.Spot { along: 2, lane: 0 }) == is_warned
+    expect player.state.race.warns_of(at(2, 0)) == is_warned
   }
 
   player.wait_until(255)
