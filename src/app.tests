@@ -1,5 +1,5 @@
 import extra/tui { Frame }
-import ./helpers {
+import ./helpers/races {
   ant_of, at, bring_to, chase_crumb, chewing_toward_a_tear, gathered_by, run_onto_crumb, steer_into,
   steer_toward, tick_without,
 }

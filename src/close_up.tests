@@ -1,34 +1,9 @@
 import random
-import ./helpers {
+import ./helpers/races {
   ant_of, at, chase_crumb, chew_nearby, duel, scatter_rival, steer_toward, tears_if_chewed,
 }
+import ./helpers/screens { Picture }
 import ./tear
-
-// A frame that's wide enough to show every spot once, from 3 ahead of the ant.
-type Picture { cells: List<List<Char>>, ant: Spot, step: Int }
-
-fn Picture.of(race: Race) -> Picture {
-  var frame = Frame.new((400, rows))
-  draw(edit frame, race)
-
-  // Source code can't have the cracks' own characters, so slashes stand in for them.
-  text = frame.text().replace("\u{2571}", "/").replace("\u{2572}", `\`)
-  cells = text.split('\n').map(line => line.pad_end(400).char_list())
-  Picture { cells, ant: race.ant.spot, step: race.ant.step }
-}
-
-// Returns the spot's three rows of five cells.
-fn Picture.at(self, spot: Spot) -> List<Text> {
-  ahead = 3 + (spot.along - @ant.along - 3).floor_mod(72)
-  @cells_from(12 + 5 * ahead - @step, spot)
-}
-
-// Returns three rows of five cells in the spot's lane, from the column `left`.
-fn Picture.cells_from(self, left: Int, spot: Spot) -> List<Text> {
-  @cells[1 + 3 * spot.lane..4 + 3 * spot.lane].map(row => {
-    row[left..left + 5].map(cell => "{cell}").join("")
-  })
-}
 
 // Returns how a hole at this spot should look: cracked toward each hole that it touches by a
 // corner, and with its rim at the other corners.

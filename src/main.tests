@@ -4,7 +4,8 @@ import system { FakeEnv, FakeLog, FakeStdin, FakeStdout }
 import tasks
 import unix { FakeTerminal }
 import extra/tui
-import ./helpers { unopposed }
+import ./helpers/races { unopposed }
+import ./helpers/screens { Marks }
 
 with Env = FakeEnv.new(),
   Log = FakeLog.new(),
@@ -104,10 +105,10 @@ test "the rival plays at the level that --rival gives" {
   expect main() == 0
 
   // After 11 seconds, each level has the rival at a different spot on the map.
-  map = last_screen().lines()[18..23].map(line => line.pad_end(80).char_list())
+  map = Marks.on(last_screen())
   for other in Level.all {
     spot = unopposed(7, other)[11 * 30 - 1].spot
-    expect (map[spot.lane][4 + spot.along] == 'R') == (other == level)
+    expect (map.at(spot) == 'R') == (other == level)
   }
 }
 

@@ -1,23 +1,17 @@
 import random
 import ./ant
-import ./helpers {
+import ./helpers/races {
   Odds, ant_of, at, blunder, chase_crumb, chew_nearby, duel, scatter_rival, steer_into,
   tears_if_chewed,
 }
-
-// Returns the marks on the map, by lane and then by distance from the start line.
-fn marks(race: Race) -> List<List<Char>> {
-  var frame = Frame.new((columns, rows))
-  draw(edit frame, race)
-  frame.text().split('\n').map(line => line.pad_end(columns).char_list())
-}
+import ./helpers/screens { Marks }
 
 test "the map shows the ant, where it would come out, and the crumbs" {
   var race = Race.new(1)
   race.steer(:left)
-  map = marks(race)
-  expect map[1][0] == '@' and map[3][36] == '+'
-  expect race.trail.crumbs.map(crumb => map[crumb.lane][crumb.along]) == ['1', '2', '3']
+  map = Marks.of(race)
+  expect map.at(at(0, 1)) == '@' and map.at(at(36, 3)) == '+'
+  expect race.trail.crumbs.map(crumb => map.at(crumb)) == ['1', '2', '3']
 }
 
 test "the map shows both mouths of a hole" {
@@ -25,9 +19,9 @@ test "the map shows both mouths of a hole" {
   race.steer(:left)
   race.chew()
   for _ in 0..100 { race.tick() }
-  map = marks(race)
-  expect map[1][0] == 'o' and map[3][36] == 'o'
-  expect map.sum(lane => lane.count(mark => mark == 'o')) == 2
+  map = Marks.of(race)
+  expect map.at(at(0, 1)) == 'o' and map.at(at(36, 3)) == 'o'
+  expect map.spots_with('o').size == 2
 }
 
 test "the hint advises chewing just when the crumb is nearer through the paper" {
@@ -44,18 +38,16 @@ test "the hint advises chewing just when the crumb is nearer through the paper" 
 
 test "the map shows ink on its own face only" {
   race = Race.new(u64(each(0..5)))
-  map = marks(race)
-  expect track.all_spots.all(
-    spot => (map[spot.lane][spot.along] == '▪') == race.strip.has_ink(spot)
-  )
+  map = Marks.of(race)
+  expect track.all_spots.all(spot => (map.at(spot) == '▪') == race.strip.has_ink(spot))
 }
 
 test "the hint and the map count on as crumbs are gathered" {
   var race = Race.new(1)
   while race.trail.gathered < 8 and not race.is_over() { chase_crumb(edit race) }
-  map = marks(race)
+  map = Marks.of(race)
   expect hint(race).starts_with("Crumb 9 ")
-  expect race.trail.crumbs.map(crumb => map[crumb.lane][crumb.along]) == ['9', '0', '1']
+  expect race.trail.crumbs.map(crumb => map.at(crumb)) == ['9', '0', '1']
 }
 
 test "the hint says when the crumb is beside the ant, on either face" {
@@ -109,10 +101,10 @@ test "as a strip is chewed to pieces, the map has a ! just where it would tear" 
     var race = Race.new(u64(seed)), rng = random.new(seed)
     while not race.is_over() {
       chew_nearby(edit race, edit rng)
-      map = marks(race)
+      map = Marks.of(race)
       for spot in track.all_spots {
         is_covered = spot == race.ant.spot or race.trail.crumbs.has(spot)
-        is_marked = map[spot.lane][spot.along] == '!'
+        is_marked = map.at(spot) == '!'
         expect is_marked == (needs_warning(race, spot) and not is_covered)
         if is_marked { warnings += 1 }
       }
@@ -145,9 +137,9 @@ test "the rival is R, over everything but @" {
       chew_nearby(edit race, edit rng)
       scatter_rival(edit race, edit rng)
       spot = ant_of(race, :rival).spot
-      map = marks(race)
-      expect map[spot.lane][spot.along] == if spot == race.ant.spot { '@' } else { 'R' }
-      expect map.sum(lane => lane.count(mark => mark == 'R')) <= 1
+      map = Marks.of(race)
+      expect map.at(spot) == if spot == race.ant.spot { '@' } else { 'R' }
+      expect map.spots_with('R').size <= 1
       if race.strip.has_hole(spot) { covered.add('o') }
       if race.strip.has_ink(spot) { covered.add('▪') }
       if race.warns_of(spot) { covered.add('!') }
@@ -160,8 +152,7 @@ test "the rival is R, over everything but @" {
 test "R covers a crumb or the +, but not @, and the hint and the + stay the player's" {
   (rivals, mark, pluses) = each((at(12, 2), 'R', 1), (at(41, 3), 'R', 0), (at(5, 1), '@', 1))
   race = duel(at(5, 1), rivals)
-  map = marks(race)
-  expect map[rivals.lane][rivals.along] == mark
-    and map.sum(lane => lane.count(cell => cell == '+')) == pluses
+  map = Marks.of(race)
+  expect map.at(rivals) == mark and map.spots_with('+').size == pluses
   expect hint(race) == "Crumb 1 is 10 ahead on the back: chew!"
 }

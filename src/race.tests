@@ -2,7 +2,7 @@ import ./ant {
   Activity, chew_ticks, daze_ticks, frayed_chew_ticks, ink_ticks, landing_ticks, middle_step,
   steps_per_spot,
 }
-import ./helpers {
+import ./helpers/races {
   ant_of, at, bring_to, chewing_toward_a_tear, direction_to, duel, duel_for, gathered_by,
   run_onto_crumb, steer_toward,
 }
@@ -631,7 +631,7 @@ test "if the other ant's lane is all holes, the crumb stays, and the count start
 
 test "a solo race has no gusts" {
   var race = Race.new(7)
-  while race.trail.gathered < 3 { helpers.chase_crumb(edit race) }
+  while race.trail.gathered < 3 { races.chase_crumb(edit race) }
   expect race.trail.crumbs == [at(29, 4), at(44, 3), at(54, 3)]
 }
 

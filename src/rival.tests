@@ -1,4 +1,4 @@
-import ./helpers { Odds, ant_of, at, blunder, duel, take_tick, unopposed }
+import ./helpers/races { Odds, ant_of, at, blunder, duel, take_tick, unopposed }
 
 // README.md gives the measured figures, so it has to change when they do.
 test "over strips 0 to 99, each level gathers as many crumbs as it should, and takes shortcuts" {

@@ -1,4 +1,4 @@
-import ./helpers { at }
+import ./helpers/races { at }
 import ./ink
 
 const start = Spot { along: 0, lane: 2 }

@@ -2,7 +2,8 @@
 import colors { ColorSupport }
 import random
 import ./ant
-import ./helpers { at }
+import ./helpers/races { at }
+import ./helpers/screens { Marks, Picture, cells_of }
 import ./overview
 import ./palette
 import ./rival { Level }
@@ -109,15 +110,9 @@ test "a spot that would tear the strip is marked, and chewing it ends the race" 
   expect player.screen().contains("The strip tore")
 }
 
-// Returns the middle row of a spot that's near the start, as the first screen shows it.
-fn middle_of(screen: Str, spot: track.Spot) -> Text {
-  cells = screen.lines()[3 + 3 * spot.lane].pad_end(80).char_list()
-  cells[10 + 5 * spot.along..15 + 5 * spot.along].map(cell => "{cell}").join("")
-}
-
 test "ink is solid on this face, and a mirrored shadow if it's on the back" {
   var player = Player.new()
-  screen = player.screen()
+  (screen, picture) = (player.screen(), player.picture())
   for spot in track.all_spots.filter(spot => 1 <= spot.along <= 13) {
     if player.state.race.trail.crumbs.any(crumb => crumb == spot or crumb == spot.back()) {
       continue
@@ -125,8 +120,8 @@ test "ink is solid on this face, and a mirrored shadow if it's on the back" {
 
     is_inked = player.state.race.strip.has_ink(spot)
     behind = track.Spot { along: spot.along + 36, lane: 4 - spot.lane }
-    expect middle_of(screen, spot).contains("███") == is_inked
-    expect (middle_of(screen, spot) == "░░░░░")
+    expect picture.at(spot)[1].contains("███") == is_inked
+    expect (picture.at(spot)[1] == "░░░░░")
       == (player.state.race.strip.has_ink(behind) and not is_inked)
   }
 
@@ -141,7 +136,7 @@ test "a crumb shows its number, and so does its shadow" {
     is_in_front = crumb.along < 36
     spot = if is_in_front { crumb } else { crumb.back() }
     if spot.along > 13 or player.state.race.strip.has_ink(spot) { continue }
-    expect middle_of(player.screen(), spot) == if is_in_front { "█ 1 █" } else { "░ 1 ░" }
+    expect player.picture().at(spot)[1] == if is_in_front { "█ 1 █" } else { "░ 1 ░" }
     faces_seen.add(is_in_front)
   }
 
@@ -150,7 +145,7 @@ test "a crumb shows its number, and so does its shadow" {
 
 test "at 80 by 24, the title gives the length of a race and the map's marks, and nothing is cut" {
   var player = Player.at_title()
-  lines = player.screen().lines().map(line => line.pad_end(80).char_list())
+  lines = cells_of(player.screen(), 80)
   beside_picture = lines[..23].flat_map(line => line[39..].map(cell => "{cell}")).join("")
   text = beside_picture.words().list().join(" ")
   expect text.starts_with("ANT ON A TWISTED LOOP")
@@ -256,7 +251,7 @@ fn Player.finish_with(edit self, crumbs: Int) {
   while @state.scene is :racing {
     trail = copy @state.race.trail
     wanted = if trail.gathered < crumbs { trail.due().lane } else { (trail.due().lane + 1) % 5 }
-    if helpers.direction_to(@state.race.ant, wanted) is some(direction) { @state.steer(direction) }
+    if races.direction_to(@state.race.ant, wanted) is some(direction) { @state.steer(direction) }
     @state.tick()
   }
 
@@ -420,7 +415,7 @@ test "with 16 colors, a warning can be seen" {
 
 // Steers or chews at random, and then plays on for up to 2 seconds without drawing.
 fn Player.play_at_random(edit self, edit rng: random.Rng) {
-  if rng.chance(0.5) { @state.steer(helpers.random_direction(edit rng)) }
+  if rng.chance(0.5) { @state.steer(races.random_direction(edit rng)) }
   if rng.chance(0.5) { @state.chew() }
   for _ in 0..rng.between(1, 60) {
     if @state.scene is :racing { @state.tick() }
@@ -468,13 +463,7 @@ test "a pause keeps its hint" {
   expect player.hint() == "Crumb 1 is 15 ahead on the back: chew!"
 }
 
-// Returns the spots that have this mark on the map, each as (along, lane).
-fn Player.on_map(edit self, mark: Char) -> List<(Int, Int)> {
-  map = @screen().lines()[18..23].map(line => line.pad_end(80).char_list())
-  track.all_spots
-    .filter(spot => map[spot.lane][4 + spot.along] == mark)
-    .map(spot => (spot.along, spot.lane))
-}
+fn Player.on_map(edit self, mark: Char) -> List<track.Spot> { Marks.on(@screen()).spots_with(mark) }
 
 test "the hint warns of a chew that would tear the strip, before it and all through it" {
   var player = Player.at_the_last_lane()
@@ -491,9 +480,9 @@ test "the hint warns of a chew that would tear the strip, before it and all thro
 
 test "the map marks the spots that would tear the strip, over ink and +, until it's torn" {
   var player = Player.at_the_last_lane()
-  expect player.on_map('!') == [(1, 4), (35, 0), (36, 0), (37, 0), (71, 4)]
+  expect player.on_map('!') == [at(1, 4), at(35, 0), at(36, 0), at(37, 0), at(71, 4)]
   expect player.state.race.strip.has_ink(at(36, 0))
-  expect player.on_map('@') == [(0, 4)] and player.on_map('+') == []
+  expect player.on_map('@') == [at(0, 4)] and player.on_map('+') == []
   player.chew_through()
   expect player.state.race.ending is :torn(_) and player.on_map('!') == []
 }
@@ -502,16 +491,13 @@ test "past the danger, the hint is about the crumb again, and the map keeps its 
   var player = Player.at_the_last_lane()
   while player.state.race.ant.spot.along < 2 { player.wait(1) }
   expect player.hint() == "Crumb 1 is 13 ahead on the back: chew!"
-  expect player.on_map('!') == [(0, 4), (1, 4), (35, 0), (36, 0), (37, 0), (71, 4)]
-  expect player.on_map('+') == [(38, 0)]
+  expect player.on_map('!') == [at(0, 4), at(1, 4), at(35, 0), at(36, 0), at(37, 0), at(71, 4)]
+  expect player.on_map('+') == [at(38, 0)]
 }
 
-// Returns the three rows of a spot that's in the close view, once the paper is flat.
-fn Player.tile(edit self, along: Int, lane: Int) -> List<Text> {
-  left = 12 + 5 * (along - @state.race.ant.spot.along) - @state.race.ant.step
-  @screen().lines()[2 + 3 * lane..5 + 3 * lane].map(line => {
-    line.pad_end(80).char_list()[left..left + 5].map(cell => "{cell}").join("")
-  })
+fn Player.picture(edit self) -> Picture {
+  screen = @screen()
+  Picture.on(screen, @state.race.ant)
 }
 
 // Plays on, without drawing, until this place on the route is well in view.
@@ -521,26 +507,26 @@ fn Player.run_up_to(edit self, along: Int) {
 
 test "crumbs that lie back to back each show the other's shadow, with its number" {
   var player = Player.new(118)
-  expect player.tile(10, 1) == [" ▄▄▄ ", "▐ 3 ▌", "░ 1 ░"]
+  expect player.picture().at(at(10, 1)) == [" ▄▄▄ ", "▐ 3 ▌", "░ 1 ░"]
   player.run_up_to(46)
-  expect player.tile(46, 3) == ["▗▟█▙▖", "█ 1 █", "░ 3 ░"]
+  expect player.picture().at(at(46, 3)) == ["▗▟█▙▖", "█ 1 █", "░ 3 ░"]
 }
 
 test "a crumb shows the shadow of a blot behind it" {
   var player = Player.new(30)
   expect player.state.race.strip.has_ink(at(48, 3))
-  expect player.tile(12, 1) == ["▗▟█▙▖", "█ 1 █", "░░░░░"]
+  expect player.picture().at(at(12, 1)) == ["▗▟█▙▖", "█ 1 █", "░░░░░"]
 
   // From the other face, the number is in the shadow, so that the blot can't pass for the crumb.
   player.run_up_to(48)
-  expect player.tile(48, 3) == ["▘▄█▙▖", "▟███▌", "░ 1 ░"]
+  expect player.picture().at(at(48, 3)) == ["▘▄█▙▖", "▟███▌", "░ 1 ░"]
 }
 
 test "a blot shows a shadow just if there's ink behind it" {
   var player = Player.new(118)
-  expect player.tile(12, 2) == ["▗▟█▄▝", "▐███▙", "▖▜█▀▘"]
+  expect player.picture().at(at(12, 2)) == ["▗▟█▄▝", "▐███▙", "▖▜█▀▘"]
   player.run_up_to(18)
-  expect player.tile(18, 0) == ["▗▟█▄▝", "▐███▙", "░░░░░"]
+  expect player.picture().at(at(18, 0)) == ["▗▟█▄▝", "▐███▙", "░░░░░"]
 }
 
 test "Tab steps round the rivals at the title and the results, and does nothing in any other scene" {
@@ -584,7 +570,7 @@ test "however I choose a level, I get move for move the race that counts toward 
 
   while not player.screen().contains("Next rival: {level.name} ") { player.press("\t") }
   player.press(if is_rematch { "r" } else { "\r" })
-  for other in helpers.unopposed(7, level) {
+  for other in races.unopposed(7, level) {
     player.state.tick()
     expect player.state.race.rival == other
   }
@@ -623,7 +609,7 @@ test "the rival plays while the race is on, and whatever pauses the player's ant
 
 test "a race against a rival starts with both ants on the map, and no score" {
   var player = Player.new(7, :fair)
-  expect player.on_map('@') == [(0, 2)] and player.on_map('R') == [(0, 4)]
+  expect player.on_map('@') == [at(0, 2)] and player.on_map('R') == [at(0, 4)]
   lines = player.screen().lines().map(line => "{line}")
   expect lines[0].starts_with(" Time 2:00  You 0   Rival 0   Holes 0  ")
   expect lines[23].starts_with(" Lap 1  ")
@@ -634,7 +620,7 @@ test "at 80 by 24, both scores, everyone's holes and the whole hint show through
   while player.state.scene is :racing {
     player.play_at_random(edit rng)
     race = copy player.state.race
-    (mine, theirs) = (race.ant, helpers.ant_of(race, :rival))
+    (mine, theirs) = (race.ant, races.ant_of(race, :rival))
     line = player.screen().lines()[0].words().list().join(" ")
     status = " You {mine.crumbs} Rival {theirs.crumbs} Holes {mine.holes + theirs.holes}"
     expect line.ends_with(if race.is_over() { status } else { "{status} {overview.hint(race)}" })
@@ -678,7 +664,7 @@ test "on strip 408, the rival gives up its chew a tick after my hole puts a ! un
     (246, 1, ant.Activity.running, true),
   ] {
     player.wait_until(ticks)
-    other = helpers.ant_of(player.state.race, :rival)
+    other = races.ant_of(player.state.race, :rival)
     expect (other.spot, other.activity) == (track.Spot { along: 2, lane }, activity)
     expect player.state.race.warns_of(at(2, 0)) == is_warned
   }
@@ -743,8 +729,8 @@ test "a larger terminal has the race in its middle, and shows more of the paper"
 
 test "the start line and the seam are drawn across the paper" {
   var player = Player.new(7)
-  expect player.tile(0, 0) == ["▀▄   ", "▀▄   ", "▀▄  ·"]
+  expect player.picture().at(at(0, 0)) == ["▀▄   ", "▀▄   ", "▀▄  ·"]
   player.run_up_to(36)
   expect player.state.race.ant.spot.along == 31
-  expect player.tile(36, 2) == ["┆    ", "┆    ", "┆   ·"]
+  expect player.picture().at(at(36, 2)) == ["┆    ", "┆    ", "┆   ·"]
 }

@@ -1,9 +1,9 @@
 // Plays races for the tests, by the moves that a player has.
 import random
-import ./ant { Ant, Direction, middle_step }
-import ./race { Race, Racer }
-import ./rival { Level }
-import ./track { Spot }
+import ../ant { Ant, Direction, middle_step }
+import ../race { Race, Racer }
+import ../rival { Level }
+import ../track { Spot }
 
 pub fn at(along: Int, lane: Int) -> Spot { Spot { along, lane } }
 
