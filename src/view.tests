@@ -1,54 +1,15 @@
-// A Session runs the view with no terminal.
 import colors { ColorSupport }
 import random
 import ./ant
+import ./helpers/players { Player, down, up }
 import ./helpers/races { at }
-import ./helpers/screens { Marks, Picture, cells_of }
+import ./helpers/screens { cells_of }
 import ./overview
 import ./palette
 import ./rival { Level }
 import ./track
 
 with Backlog = backlog.Frames.new()
-
-const up = "\x1b[A"
-const down = "\x1b[B"
-
-type Player { state: App, session: ui.Session }
-
-fn Player.at_title(seed: u64 = 1, level: Level? = none) -> Player {
-  var player = Player { state: App.new(seed, level), session: ui.Session.new((80, 24)) }
-  _ = player.screen()
-  player
-}
-
-// Returns a player whose race has just begun.
-fn Player.new(seed: u64 = 1, level: Level? = none) -> Player {
-  var player = Player.at_title(seed, level)
-  player.press("\r")
-  player
-}
-
-fn Player.screen(edit self) -> Text {
-  frame = @session.render((edit provider) => with ui.View = edit provider { show(edit @state) })
-  frame.text()
-}
-
-fn Player.press(edit self, keys: Str) {
-  @session.send_keys(keys)
-  _ = @screen()
-}
-
-fn Player.wait(edit self, ticks: Int) {
-  for _ in 0..ticks {
-    @session.advance(tick)
-    _ = @screen()
-  }
-}
-
-fn Player.ant_row(edit self) -> Int? {
-  @screen().lines().find_where(line => line.contains("██━●█"))
-}
 
 test "the arrows, w and s, and k and j all steer" {
   (left, right) = each((up, down), ("w", "s"), ("k", "j"), ("W", "S"))
@@ -84,21 +45,6 @@ test "a chewing ant is drawn in the middle of its spot, wherever on it the chew 
   player.press(" ")
   from_the_middle.press(" ")
   expect player.screen() == from_the_middle.screen()
-}
-
-fn Player.chew_through(edit self) {
-  @press(" ")
-  while @state.race.ant.activity is :chewing and not @state.race.is_over() { @wait(1) }
-}
-
-// Chews straight across the start line, and stops on the last lane. Each hole mirrors the lanes.
-fn Player.chew_four_lanes(edit self) {
-  @press(up + up)
-  for hole in 0..4 {
-    @chew_through()
-    @press(if hole % 2 == 0 { up } else { down })
-    while @state.race.ant.activity is not :running { @wait(1) }
-  }
 }
 
 test "a spot that would tear the strip is marked, and chewing it ends the race" {
@@ -198,11 +144,6 @@ test "every scene can be drawn at any size, and q quits it" {
   expect player.session.has_quit()
 }
 
-fn Player.tear_the_strip(edit self) {
-  @chew_four_lanes()
-  @chew_through()
-}
-
 test "the results outlast the space bar, and lead to the same strip or a new one" {
   (key, seed) = each(("r", 1), ("\r", 2))
   var player = Player.new()
@@ -244,33 +185,6 @@ test "the largest seed fits on the results, and the strip after it is 0" {
   expect player.screen().contains("strip 18446744073709551615.")
   player.press("\r")
   expect player.state.seed == 0
-}
-
-// Plays out a race without drawing it, and gathers just this many crumbs on foot.
-fn Player.finish_with(edit self, crumbs: Int) {
-  while @state.scene is :racing {
-    trail = copy @state.race.trail
-    wanted = if trail.gathered < crumbs { trail.due().lane } else { (trail.due().lane + 1) % 5 }
-    if races.direction_to(@state.race.ant, wanted) is some(direction) { @state.steer(direction) }
-    @state.tick()
-  }
-
-  expect @state.race.trail.gathered == crumbs
-}
-
-fn Player.skip_to_results(edit self) {
-  while @state.scene is :finish { @state.tick() }
-  _ = @screen()
-}
-
-fn Player.in_scene(scene: app.Scene) -> Player {
-  var player = Player.at_title()
-  if scene is not :title { player.state.play() }
-  if scene is :paused { player.state.pause() }
-  if scene is :finish | :results { player.finish_with(1) }
-  if scene is :results { player.skip_to_results() }
-  _ = player.screen()
-  player
 }
 
 type Effect =
@@ -390,7 +304,7 @@ test "a race that runs out of time says so for 2 seconds, and then shows its res
 // Returns the marks that can't be seen on a terminal with these colors, because it shows them in
 // the color of their background.
 fn Player.invisible_marks(edit self, support: ColorSupport) -> List<Text> {
-  frame = @session.render((edit provider) => with ui.View = edit provider { show(edit @state) })
+  frame = @frame()
   var display = tui.Display.new(tui.Modes { palette: support })
   var terminal_screen = tui.Pane.new(frame.columns, frame.rows, 0)
   _ = terminal_screen.push(display.draw(frame))
@@ -411,15 +325,6 @@ test "with 16 colors, a warning can be seen" {
   var player = Player.new()
   player.chew_four_lanes()
   expect player.screen().contains("!~  !") and not player.invisible_marks(:ansi16).has("!")
-}
-
-// Steers or chews at random, and then plays on for up to 2 seconds without drawing.
-fn Player.play_at_random(edit self, edit rng: random.Rng) {
-  if rng.chance(0.5) { @state.steer(races.random_direction(edit rng)) }
-  if rng.chance(0.5) { @state.chew() }
-  for _ in 0..rng.between(1, 60) {
-    if @state.scene is :racing { @state.tick() }
-  }
 }
 
 test "whatever meets whatever in a race, no mark has the color of its background" {
@@ -452,7 +357,7 @@ test "when time runs out, the top line has no hint" {
   )
 
   var player = Player.new(u64(seed), level)
-  while player.state.scene is :racing { player.state.tick() }
+  player.skip_to_finish()
   expect player.screen().contains("Time's up!") and player.screen().lines()[0].trim_end() == line
 }
 
@@ -462,8 +367,6 @@ test "a pause keeps its hint" {
   expect player.screen().contains("Paused")
   expect player.hint() == "Crumb 1 is 15 ahead on the back: chew!"
 }
-
-fn Player.on_map(edit self, mark: Char) -> List<track.Spot> { Marks.on(@screen()).spots_with(mark) }
 
 test "the hint warns of a chew that would tear the strip, before it and all through it" {
   var player = Player.at_the_last_lane()
@@ -493,11 +396,6 @@ test "past the danger, the hint is about the crumb again, and the map keeps its 
   expect player.hint() == "Crumb 1 is 13 ahead on the back: chew!"
   expect player.on_map('!') == [at(0, 4), at(1, 4), at(35, 0), at(36, 0), at(37, 0), at(71, 4)]
   expect player.on_map('+') == [at(38, 0)]
-}
-
-fn Player.picture(edit self) -> Picture {
-  screen = @screen()
-  Picture.on(screen, @state.race.ant)
 }
 
 // Plays on, without drawing, until this place on the route is well in view.
@@ -564,7 +462,7 @@ test "however I choose a level, I get move for move the race that counts toward 
   is_rematch = each(false, true)
   if is_rematch {
     player.press("\r")
-    while player.state.scene is :racing { player.state.tick() }
+    player.skip_to_finish()
     player.skip_to_results()
   }
 
@@ -675,7 +573,7 @@ test "on strip 408, the rival gives up its chew a tick after my hole puts a ! un
 
 // Returns the clock on the top line, and its color.
 fn Player.clock(edit self) -> (Text, tui.Color) {
-  frame = @session.render((edit provider) => with ui.View = edit provider { show(edit @state) })
+  frame = @frame()
   run = frame.runs()[0].first_where(run => run.text.contains("Time")) else panic("there's a clock")
   (copy run.text, run.style.color)
 }
@@ -690,7 +588,7 @@ test "the clock turns from white to red as it gets to 0:10" {
 
 test "the last moment keeps the race's keys, and a solo race's results sum it up over their own" {
   var player = Player.new(7)
-  while player.state.scene is :racing { player.state.tick() }
+  player.skip_to_finish()
   expect player.screen().lines()[23].trim() == "↑↓ steer   space chew   p pause   q quit"
   player.skip_to_results()
   for words in [
