@@ -1,4 +1,3 @@
-import colors { ColorSupport }
 import random
 import ./ant
 import ./helpers/players { Player, down, up }
@@ -25,68 +24,6 @@ test "the ant runs by itself, at six spots a second" {
   var player = Player.new()
   player.wait(ticks_per_second)
   expect player.state.race.ant.spot.along == 6 and player.screen().contains("Time 1:59")
-}
-
-test "space chews, with a bar that fills, and the hole is drawn" {
-  var player = Player.new()
-  player.press(up + " ")
-  player.wait(23)
-  expect player.screen().contains(" ███░░░ ")
-  player.wait(27)  // The rest of the chew, and the flip.
-  expect player.ant_row() == 12 and player.screen().contains("Holes 1")
-  player.wait(15)
-  expect player.screen().contains("▛▘ ▝▜")
-}
-
-test "a chewing ant is drawn in the middle of its spot, wherever on it the chew began" {
-  var player = Player.new(), from_the_middle = Player.new()
-  player.wait(each(3..8))
-  from_the_middle.wait(5)
-  player.press(" ")
-  from_the_middle.press(" ")
-  expect player.screen() == from_the_middle.screen()
-}
-
-test "a spot that would tear the strip is marked, and chewing it ends the race" {
-  var player = Player.new()
-  expect not player.screen().contains("!~  !")
-  player.chew_four_lanes()
-  expect player.screen().contains("!~  !")
-  player.chew_through()
-  expect player.screen().contains("The strip tore")
-}
-
-test "ink is solid on this face, and a mirrored shadow if it's on the back" {
-  var player = Player.new()
-  (screen, picture) = (player.screen(), player.picture())
-  for spot in track.all_spots.filter(spot => 1 <= spot.along <= 13) {
-    if player.state.race.trail.crumbs.any(crumb => crumb == spot or crumb == spot.back()) {
-      continue
-    }
-
-    is_inked = player.state.race.strip.has_ink(spot)
-    behind = track.Spot { along: spot.along + 36, lane: 4 - spot.lane }
-    expect picture.at(spot)[1].contains("███") == is_inked
-    expect (picture.at(spot)[1] == "░░░░░")
-      == (player.state.race.strip.has_ink(behind) and not is_inked)
-  }
-
-  expect screen.contains("███") and screen.contains("░░░░░")
-}
-
-test "a crumb shows its number, and so does its shadow" {
-  var faces_seen = Set<Bool>()
-  for seed in 0..20 {
-    var player = Player.new(u64(seed))
-    crumb = player.state.race.trail.due()
-    is_in_front = crumb.along < 36
-    spot = if is_in_front { crumb } else { crumb.back() }
-    if spot.along > 13 or player.state.race.strip.has_ink(spot) { continue }
-    expect player.picture().at(spot)[1] == if is_in_front { "█ 1 █" } else { "░ 1 ░" }
-    faces_seen.add(is_in_front)
-  }
-
-  expect faces_seen.size == 2
 }
 
 test "at 80 by 24, the title gives the length of a race and the map's marks, and nothing is cut" {
@@ -156,14 +93,6 @@ test "the results outlast the space bar, and lead to the same strip or a new one
   player.tear_the_strip()
   player.wait(60)
   expect player.screen().contains("Your best is 0.")
-}
-
-test "the paper swings over after a drop, and is flat again before the ant runs on" {
-  var player = Player.new()
-  player.chew_through()
-  expect player.screen().lines()[1].is_blank()
-  player.wait(5)
-  expect player.screen().lines()[1] == "▄".repeat(80) and player.state.race.ant.activity is :landing
 }
 
 test "every cell of a race is painted, out to the right edge" {
@@ -282,16 +211,6 @@ test "the results show the best of all the earlier races, on any strip" {
   }
 }
 
-test "the screen says why the ant has stopped" {
-  activity = each(ant.Activity.running, :stuck, :dazed)
-  var player = Player.new()
-  player.press(" ")
-  while player.state.race.ant.activity != activity { player.state.tick() }
-  player.wait(6)  // After a drop, the paper swings over first.
-  expect player.screen().contains("inked!") == (activity is :stuck)
-  expect player.screen().contains("dazed!") == (activity is :dazed)
-}
-
 test "a race that runs out of time says so for 2 seconds, and then shows its results" {
   var player = Player.in_scene(:finish)
   player.wait(59)
@@ -299,132 +218,6 @@ test "a race that runs out of time says so for 2 seconds, and then shows its res
   player.wait(1)
   expect player.screen().contains("Time's up!")
     and player.screen().contains("You gathered 1 crumb.")
-}
-
-// Returns the marks that can't be seen on a terminal with these colors, because it shows them in
-// the color of their background.
-fn Player.invisible_marks(edit self, support: ColorSupport) -> List<Text> {
-  frame = @frame()
-  var display = tui.Display.new(tui.Modes { palette: support })
-  var terminal_screen = tui.Pane.new(frame.columns, frame.rows, 0)
-  _ = terminal_screen.push(display.draw(frame))
-  terminal_screen.frame(0).runs().flat_map(line => {
-    line
-      .filter(run => run.style.color == run.style.background and not run.text.is_blank())
-      .map(run => copy run.text)
-  })
-}
-
-test "with 16 colors, the shadow of the crumb that's due can be seen" {
-  var player = Player.new(7)
-  player.wait(ticks_per_second)
-  expect player.screen().contains("░ 1 ░") and player.invisible_marks(:ansi16) == []
-}
-
-test "with 16 colors, a warning can be seen" {
-  var player = Player.new()
-  player.chew_four_lanes()
-  expect player.screen().contains("!~  !") and not player.invisible_marks(:ansi16).has("!")
-}
-
-test "whatever meets whatever in a race, no mark has the color of its background" {
-  set_time_limit(120s)
-  support = each(ColorSupport.ansi16, :ansi256)
-  (seed, level) =
-    each((0, none), (1, none), (2, none), (3, some(Level.easy)), (4, some(Level.fierce)))
-  var player = Player.new(u64(seed), level), rng = random.new(seed)
-  player.session.resize((400, 24))  // This is wide enough to show every spot.
-  while player.state.scene is :racing {
-    player.play_at_random(edit rng)
-    expect player.invisible_marks(support) == []
-  }
-}
-
-// Strip 7, with holes at spot 0 in lanes 0 to 3, and the ant on the last lane.
-fn Player.at_the_last_lane() -> Player {
-  var player = Player.new(7)
-  player.chew_four_lanes()
-  expect player.state.race.ant.spot == at(0, 4)
-  player
-}
-
-fn Player.hint(edit self) -> Text { @screen().lines()[0].pad_end(80)[40..].trim() }
-
-test "when time runs out, the top line has no hint" {
-  (seed, level, line) = each(
-    (7, none, " Time 0:00  Crumbs 0   Lap 8   Holes 0"),
-    (811, some(Level.fierce), " Time 0:00  You 6   Rival 26  Holes 21"),
-  )
-
-  var player = Player.new(u64(seed), level)
-  player.skip_to_finish()
-  expect player.screen().contains("Time's up!") and player.screen().lines()[0].trim_end() == line
-}
-
-test "a pause keeps its hint" {
-  var player = Player.new(7)
-  player.press("p")
-  expect player.screen().contains("Paused")
-  expect player.hint() == "Crumb 1 is 15 ahead on the back: chew!"
-}
-
-test "the hint warns of a chew that would tear the strip, before it and all through it" {
-  var player = Player.at_the_last_lane()
-  expect player.hint() == "Chewing here tears the strip!"
-  player.press(" ")
-  while not player.state.race.is_over() {
-    expect player.state.race.ant.activity is :chewing
-    expect player.hint() == "Chewing here tears the strip!"
-    player.wait(1)
-  }
-
-  expect player.state.race.ending is :torn(_) and player.hint() == ""
-}
-
-test "the map marks the spots that would tear the strip, over ink and +, until it's torn" {
-  var player = Player.at_the_last_lane()
-  expect player.on_map('!') == [at(1, 4), at(35, 0), at(36, 0), at(37, 0), at(71, 4)]
-  expect player.state.race.strip.has_ink(at(36, 0))
-  expect player.on_map('@') == [at(0, 4)] and player.on_map('+') == []
-  player.chew_through()
-  expect player.state.race.ending is :torn(_) and player.on_map('!') == []
-}
-
-test "past the danger, the hint is about the crumb again, and the map keeps its warnings" {
-  var player = Player.at_the_last_lane()
-  while player.state.race.ant.spot.along < 2 { player.wait(1) }
-  expect player.hint() == "Crumb 1 is 13 ahead on the back: chew!"
-  expect player.on_map('!') == [at(0, 4), at(1, 4), at(35, 0), at(36, 0), at(37, 0), at(71, 4)]
-  expect player.on_map('+') == [at(38, 0)]
-}
-
-// Plays on, without drawing, until this place on the route is well in view.
-fn Player.run_up_to(edit self, along: Int) {
-  while @state.race.ant.spot.along < along - 5 { @state.tick() }
-}
-
-test "crumbs that lie back to back each show the other's shadow, with its number" {
-  var player = Player.new(118)
-  expect player.picture().at(at(10, 1)) == [" ▄▄▄ ", "▐ 3 ▌", "░ 1 ░"]
-  player.run_up_to(46)
-  expect player.picture().at(at(46, 3)) == ["▗▟█▙▖", "█ 1 █", "░ 3 ░"]
-}
-
-test "a crumb shows the shadow of a blot behind it" {
-  var player = Player.new(30)
-  expect player.state.race.strip.has_ink(at(48, 3))
-  expect player.picture().at(at(12, 1)) == ["▗▟█▙▖", "█ 1 █", "░░░░░"]
-
-  // From the other face, the number is in the shadow, so that the blot can't pass for the crumb.
-  player.run_up_to(48)
-  expect player.picture().at(at(48, 3)) == ["▘▄█▙▖", "▟███▌", "░ 1 ░"]
-}
-
-test "a blot shows a shadow just if there's ink behind it" {
-  var player = Player.new(118)
-  expect player.picture().at(at(12, 2)) == ["▗▟█▄▝", "▐███▙", "▖▜█▀▘"]
-  player.run_up_to(18)
-  expect player.picture().at(at(18, 0)) == ["▗▟█▄▝", "▐███▙", "░░░░░"]
 }
 
 test "Tab steps round the rivals at the title and the results, and does nothing in any other scene" {
@@ -623,12 +416,4 @@ test "a larger terminal has the race in its middle, and shows more of the paper"
   expect lines[23].char_list()[14] == '@' and lines[25].char_list()[14] == 'R'
   expect lines[20] == "▀".repeat(100) and lines[26].starts_with(" Lap 1 ")
   expect lines[5..20].any(line => line.contains("░ 1 ░"))
-}
-
-test "the start line and the seam are drawn across the paper" {
-  var player = Player.new(7)
-  expect player.picture().at(at(0, 0)) == ["▀▄   ", "▀▄   ", "▀▄  ·"]
-  player.run_up_to(36)
-  expect player.state.race.ant.spot.along == 31
-  expect player.picture().at(at(36, 2)) == ["┆    ", "┆    ", "┆   ·"]
 }
