@@ -6,6 +6,13 @@ import ./helpers/races {
 import ./race { Racer }
 import ./scenes
 
+// Only this file may write an App's fields, so it has the two helpers that set up a race in one.
+pub fn against(level: Level, take race: Race) -> App {
+  App { ..App.new(7, level), scene: :racing, level, race }
+}
+
+pub fn edit_race(edit state: App, change: fn(edit Race)) { change(edit state.race) }
+
 fn App.screen(self) -> Text {
   var frame = Frame.new((80, 24))
   scenes.draw(edit frame, self)
@@ -99,10 +106,6 @@ test "a first solo race has no best to beat, whatever came before it" {
   expect app.screen().contains("You gathered") and not app.screen().contains("best")
 }
 
-fn against(level: Level, take race: Race) -> App {
-  App { ..App.new(7, level), scene: :racing, level, race }
-}
-
 // A race against easy, just after the rival's or the player's hole has made the other's chew fatal.
 fn about_to_tear(racer: Racer) -> App {
   var app = against(:easy, chewing_toward_a_tear(racer))
@@ -138,58 +141,6 @@ test "the last moment and the results say who tore the strip, who won, and who c
   ] {
     expect app.screen().contains(words)
   }
-}
-
-test "the rival steers off a ! within a tenth of a second, though that drops it through a hole" {
-  (level, delay) = (each(Level.all), each(0..6))
-  var race = Race.new(7, has_rival: true)
-  for _ in 0..delay { tick_without(edit race, Racer.all) }
-  var app = against(level, chewing_toward_a_tear(:rival, race))
-  for _ in 0..11 { app.race.tick() }
-  for _ in 0..3 { app.tick() }
-  other = ant_of(app.race, :rival)
-  expect (other.spot.along, other.spot.lane) == (36, 1) and other.activity is :dazed
-  for _ in 0..60 { app.tick() }
-  expect app.scene is :racing
-}
-
-// Plays on until the clock shows `until`, and returns what it showed at the last chance to go by.
-fn App.last_lapse(edit self, until: Int) -> Int? {
-  var last: Int? = none
-  while @race.ticks_left > until {
-    if rival.lets_chance_go(after_tick(@race), :easy) { last = @race.ticks_left - 1 }
-    @tick()
-  }
-
-  last
-}
-
-test "a pause doesn't count toward a crumb's 30 seconds, and nor does an earlier race" {
-  var app = App.new(796, :easy)
-  app.play()
-  _ = app.last_lapse(91 * 30)
-  app.pause()
-  for _ in 0..10 * 30 { app.tick() }
-  app.play()
-  expect app.last_lapse(87 * 30) == 90 * 30 + 3 and app.race.trail.gathered == 0
-
-  app.play_to_results()
-  app.race_same_strip()
-  expect app.last_lapse(87 * 30) == 90 * 30 + 3 and app.race.trail.gathered == 0
-}
-
-test "if I gather a crumb after 29.5 seconds, the rival doesn't start to take every chance" {
-  var app = against(:easy, Race.new(7, has_rival: true))
-  bring_to(edit app.race, at(48, 1), at(60, 1))
-  while app.race.ticks_left > 91 * 30 { tick_without(edit app.race, Racer.all) }
-  bring_to(edit app.race, at(48, 1), at(60, 1))
-  app.pause()
-  for _ in 0..10 * 30 { app.tick() }
-  app.play()
-  for _ in 0..15 { app.tick() }
-  app.steer(:left)
-  expect app.race.ant.crumbs == 1 and app.race.trail.gathered == 1
-  expect app.last_lapse(87 * 30) is some(clock) and clock < 88 * 30
 }
 
 const keys = "↑↓ steer space chew p pause q quit"

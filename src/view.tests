@@ -6,7 +6,6 @@ import ./helpers/screens { cells_of }
 import ./overview
 import ./palette
 import ./rival { Level }
-import ./track
 
 with Backlog = backlog.Frames.new()
 
@@ -246,56 +245,11 @@ test "the next race has the rival that was chosen" {
   expect (player.state.race.rival is none) == (level is none)
 }
 
-test "however I choose a level, I get move for move the race that counts toward its figures" {
-  set_time_limit(120s)
-  level = each(Level.all)
-
-  // This is what --rival gave, which Tab then changes if it has to.
-  var player = Player.at_title(7, each(none, some(Level.easy), :fair, :fierce))
-  is_rematch = each(false, true)
-  if is_rematch {
-    player.press("\r")
-    player.skip_to_finish()
-    player.skip_to_results()
-  }
-
-  while not player.screen().contains("Next rival: {level.name} ") { player.press("\t") }
-  player.press(if is_rematch { "r" } else { "\r" })
-  for other in races.unopposed(7, level) {
-    player.state.tick()
-    expect player.state.race.rival == other
-  }
-
-  expect player.state.scene is :finish
-}
-
 test "at 80 by 24, the title says how to win" {
   var player = Player.at_title()
   lines = player.screen().lines()
   expect lines[20].starts_with(" More crumbs than the rival, R, wins.  ")
   expect lines[21].trim() == "Whoever tears the strip loses."
-}
-
-test "the rival plays while the race is on, and whatever pauses the player's ant pauses it" {
-  var player = Player.new(7, :fierce), unpaused = Player.new(7, :fierce)
-  player.wait(10)
-  match each("p", "\x1b", "\x1a", "small") {
-    "small" => {
-      player.session.resize((79, 24))
-      expect player.screen().contains("at least 80 by 24")
-    }
-    key => player.press(key)
-  }
-
-  _ = player.session.take_hand_over()  // as main does after Ctrl-Z
-  player.wait(30)
-  player.session.resize((80, 24))
-  player.press("p")
-  player.wait(90)
-  unpaused.wait(100)
-  expect player.state.race.ticks_left == unpaused.state.race.ticks_left
-  expect player.state.race.rival == unpaused.state.race.rival
-  expect player.state.race.rival?.holes == 1
 }
 
 test "a race against a rival starts with both ants on the map, and no score" {
@@ -321,47 +275,6 @@ test "at 80 by 24, both scores, everyone's holes and the whole hint show through
 
   // That has two digits for the rival, the holes, the crumb and its distance.
   expect longest >= "Time 1:00 You 0 Rival 10 Holes 10 Crumb 11 is 10 ahead on the back: chew!".size
-}
-
-// Plays on until this many ticks of the race have gone by.
-fn Player.wait_until(edit self, ticks: Int) {
-  @wait(ticks - (race.race_ticks - @state.race.ticks_left))
-}
-
-test "on strip 408, the rival gives up its chew a tick after my hole puts a ! under it" {
-  var player = Player.new(408, each(Level.easy, :fair))
-  presses = [
-    (1, " "),
-    (62, " "),
-    (80, "w"),
-    (94, " "),
-    (157, " "),
-    (181, "s "),
-    (200, "w"),
-    (206, " "),
-    (220, "s"),
-    (233, " "),
-  ]
-
-  for (ticks, keys) in presses {
-    player.wait_until(ticks)
-    player.press(keys)
-  }
-
-  for (ticks, lane, activity, is_warned) in [
-    (243, 0, ant.Activity.chewing, false),
-    (244, 0, ant.Activity.chewing, false),
-    (245, 0, ant.Activity.chewing, true),
-    (246, 1, ant.Activity.running, true),
-  ] {
-    player.wait_until(ticks)
-    other = races.ant_of(player.state.race, :rival)
-    expect (other.spot, other.activity) == (track.Spot { along: 2, lane }, activity)
-    expect player.state.race.warns_of(at(2, 0)) == is_warned
-  }
-
-  player.wait_until(255)
-  expect player.state.scene is :racing and not player.state.race.strip.is_torn()
 }
 
 // Returns the clock on the top line, and its color.
