@@ -11,6 +11,10 @@ pub fn ant_of(race: Race, racer: Racer) -> Ant {
   race.ant_of(racer) else panic("the race has a rival")
 }
 
+pub fn is_clear(race: Race, spot: Spot) -> Bool {
+  not race.strip.has_hole(spot) and not race.strip.has_ink(spot)
+}
+
 // Returns which way this ant has to steer for that lane, or none if it's there.
 pub fn direction_to(ant: Ant, lane: Int) -> Direction? {
   if lane == ant.spot.lane { none } else if lane < ant.spot.lane { :left } else { :right }
@@ -158,7 +162,7 @@ fn has_reached(ant: Ant, along: Int) -> Bool {
 }
 
 fn is_in_the_way(race: Race, spot: Spot) -> Bool {
-  race.strip.has_hole(spot) or race.strip.has_ink(spot) or spot == race.trail.due()
+  not is_clear(race, spot) or spot == race.trail.due()
 }
 
 // Plays on until the player has chewed holes at spot 0 in lanes 0 to 2. `slow` has then just
