@@ -76,8 +76,8 @@ The screen:
 The rival:
 - It starts at spot 0, lane 4, and steers or starts a chew at the end of a tick. Whatever pauses the
   player's ant pauses it.
-- A hole that opens under either ant ends its chew, even if that hole tears the strip. If a hole
-  drops both ants onto the due crumb, it goes to the one that chewed.
+- A hole that opens under the other ant ends its chew, and drops it even if the strip tears. If a
+  hole drops both ants onto the due crumb, it goes to the one that chewed.
 - The 30 seconds after which it takes every chance aren't restarted by a hole or a gust that moves
   the crumb, and a chance just as they end is taken.
 - Over strips 0 to 99, with no key pressed, easy has to average 9 to 13 crumbs, fair 15 to 19, and
